@@ -1,0 +1,19 @@
+# Notes
+
+## Open questions
+- **Which laws can be declared?** The spec says "such as regrouping or reordering". There are four:
+  associative, commutative, idempotent and a two-sided identity. The last two are there because
+  exclusive scans and overlapping windows can't be judged without them. There's one operation, so
+  there are no inverses and no distributive law.
+- **Does work that reaches no output count?** Here it does, in both the work and the depth, since a
+  machine still has to do it.
+
+## Rules that must always hold
+1. A routine passes only if it gives the intended outputs for every operation that obeys the laws
+   I declared, and then it does pass.
+2. Each input's appearances in each output are counted exactly, however many there are, and are
+   listed in the order that they were combined.
+3. The laws that I'm told my routine needs are enough, and none of them could be dropped.
+4. The work counts every combination that my routine made, and the depth is their longest chain.
+5. A pass speaks only for the sizes that were run. Running no sizes isn't a pass.
+6. A routine can't look inside an element, compare two, or make one up.
