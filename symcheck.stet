@@ -2,3 +2,7 @@
 // intended expressions under the laws that the caller declares.
 
 pub module
+
+import ./core/laws
+
+pub type Laws = laws.Laws
