@@ -1,0 +1,49 @@
+// What a routine is given: symbols that it can't look into, and a context that combines them.
+import ./terms { Id, Terms }
+
+// A symbolic value. Its fields are private, and it has no line for Equal, Shown or a format, so all
+// that a routine can do with one is to move it, copy it or pass it to the context.
+pub type Element { run_size: Size, id: Id }
+
+// The operation that a routine combines elements with. It's unique, since what was done with a copy
+// would go unrecorded.
+pub unique type Context { size: Size, terms: Terms }
+
+// Returns the element that changes nothing, if the identity law is declared. If it isn't, this is
+// just one more symbol. Asking for it isn't work, but combining it is.
+pub fn Context.identity(self) -> Element { Element { run_size: @size, id: @size } }
+
+// Returns left * right, and records the combination.
+pub fn Context.combine(edit self, left: Element, right: Element) -> Element {
+  claim @terms.items == old @terms.items + [:combined(left.id, right.id)]
+  claim result.id == old @terms.items.size
+
+  Element { run_size: @size, id: @terms.add(:combined(@id_of(left), @id_of(right))) }
+}
+
+fn Context.id_of(self, element: Element) -> Id {
+  if element.run_size != @size or element.id >= @terms.items.size {
+    panic("the routine used an element from another run")
+  }
+
+  element.id
+}
+
+// Every term that a routine made, and those that it returned.
+pub data Circuit { terms: Terms, outputs: List<Id> }
+
+// The routine is `readonly`, so that it can't keep an element for a later run, where the same id
+// would stand for another term.
+pub fn run<E>(
+  size: Size,
+  routine: readonly fn(edit Context, [Element]) -> List<Element> fails E,
+) -> Circuit fails E {
+  var terms = Terms()
+  inputs = List.filled_by(size, input => Element { run_size: size, id: terms.add(:input(input)) })
+  _ = terms.add(:identity)
+
+  var context = Context { size, terms }
+  returned = routine(edit context, inputs)
+  outputs = returned.map(element => context.id_of(element))
+  Circuit { terms: take context.terms, outputs }
+}

@@ -1,0 +1,98 @@
+// A store of expressions that share their parts. Doubling a term 100 times takes 100 entries,
+// though the expression has 2^100 leaves, so code that reads the store mustn't write expressions
+// out.
+
+// A position in a Terms.
+pub type Id = Size
+
+pub type Term = identity | input(Size) | combined(Id, Id)
+
+pub type Terms { pub readonly items: List<Term> }
+  // A term's operands come before it, so one pass from the front can evaluate them all.
+  claim every id, term in @items {
+    if term is :combined(left, right) { left < id and right < id }
+  }
+
+pub fn Terms.new() -> Terms { Terms { items: [] } }
+
+pub fn Terms.add(edit self, term: Term) -> Id {
+  require if term is :combined(left, right) { left < @items.size and right < @items.size }
+
+  claim @items == old @items + [term] and result == old @items.size
+
+  @items.push(term)
+  @items.size - 1
+}
+
+// The length of the longest chain of combinations that ends in a term.
+pub spec fn Terms.depth_of(self, id: Int) -> Int {
+  decreases id
+  claim result >= 0
+
+  match @items.get(id) {
+    some(:combined(left, right)) => 1 + max(@depth_of(left), @depth_of(right))
+    else => 0
+  }
+}
+
+pub fn Terms.depths(self) -> List<Size> {
+  claim result.size == @items.size
+  claim every id, depth in result { depth == @depth_of(id) }
+
+  var depths = List<Size>()
+  for term in @items {
+    depths.push(match term {
+      :combined(left, right) => 1 + max(depths[left], depths[right])
+      :identity | :input(_) => 0
+    })
+  }
+
+  depths
+}
+
+// Says of each term whether it's one of the roots or a part of one.
+pub fn Terms.reached_from(self, roots: [Id]) -> List<Bool> {
+  var is_reached = List.filled(@items.size, false)
+  for root in roots { is_reached[root] = true }
+  for id, term in reverse @items {
+    if is_reached[id] and term is :combined(left, right) {
+      is_reached[left] = true
+      is_reached[right] = true
+    }
+  }
+
+  is_reached
+}
+
+type Piece = operand(Id) | literal(Text)
+
+// Writes a term as "(x0 * x1) * e". After `max_leaves` leaves, each operand that's left is "...".
+pub fn Terms.write(self, root: Id, max_leaves: Size) -> Text {
+  var text = "", leaves = 0, pending: List<Piece> = [:operand(root)]
+  while pending.pop() is some(piece) {
+    match piece {
+      :literal(literal) => text.add(literal)
+      :operand(_) if leaves == max_leaves => text.add("...")
+      :operand(id) => match @items[id] {
+        :identity => {
+          text.add("e")
+          leaves += 1
+        }
+        :input(input) => {
+          text.add("x{input}")
+          leaves += 1
+        }
+        :combined(left, right) => {
+          if id != root {
+            text.add("(")
+            pending.push(:literal(")"))
+          }
+
+          pending.extend([:operand(right), :literal(" * "), :operand(left)])
+        }
+      }
+    }
+  }
+
+  text
+}
