@@ -1,5 +1,7 @@
 // What one routine did at one size.
+import big { Nat }
 import ./context { Circuit }
+import ./leaves
 
 // A routine's cost, if each combination takes one step.
 pub data Cost {
@@ -13,7 +15,9 @@ pub type Recording {
   pub readonly cost: Cost,
   circuit: Circuit,
   depths: List<Size>,
+  is_blank: List<Bool>,
 }
+  claim leaves.marks_blanks(@circuit.terms, @is_blank)
 
 pub fn new(size: Size, take circuit: Circuit) -> Recording {
   spec terms = (old circuit).terms
@@ -30,7 +34,8 @@ pub fn new(size: Size, take circuit: Circuit) -> Recording {
     depth: depths.max() else 0,
   }
 
-  Recording { size, cost, circuit, depths }
+  is_blank = leaves.blanks(circuit.terms)
+  Recording { size, cost, circuit, depths, is_blank }
 }
 
 fn unused_work(circuit: Circuit) -> Size {
@@ -44,6 +49,34 @@ fn unused_work(circuit: Circuit) -> Size {
 }
 
 pub fn Recording.output_count(self) -> Size { @circuit.outputs.size }
+
+// Returns how many times each input appears in an output, indexed by the input. This takes a pass
+// over the whole recording.
+pub fn Recording.appearances(self, output: Size) -> List<Nat> {
+  require output < @output_count()
+
+  claim result.size == @size
+  claim every input, count in result {
+    count.value() == @inputs_of(output).count(each => each == input)
+  }
+
+  leaves.appearances(@circuit.terms, @circuit.outputs[output], @size)
+}
+
+// Lists the inputs in an output from left to right, with any repeats, and without identities. A
+// routine that keeps doubling a value can make more than memory holds, so pass a `limit` for that.
+pub fn Recording.order(self, output: Size, limit: Size = Size.max_items()) -> List<Int> {
+  require output < @output_count()
+
+  claim result == @inputs_of(output)[..min(limit, @inputs_of(output).size)]
+
+  leaves.in_order(@circuit.terms, @is_blank, @circuit.outputs[output], limit)
+}
+
+spec fn Recording.inputs_of(self, output: Int) -> [Int] {
+  root = @circuit.outputs.get(output) else return []
+  leaves.inputs_of(@circuit.terms, root)
+}
 
 // The longest chain of combinations that an output waits for.
 pub fn Recording.depth(self, output: Size) -> Size {

@@ -1,3 +1,4 @@
+import big { Nat }
 import sim
 import symcheck { Cost }
 import tasks
@@ -32,6 +33,33 @@ test "a routine may have no inputs and no outputs" {
   recording = symcheck.record(0, (edit _, xs) => copy xs)
   expect recording.output_count() == 0
   expect recording.cost == Cost { work: 0, unused_work: 0, depth: 0 }
+}
+
+test "an output's inputs are counted and listed in order" {
+  recording = symcheck.record(4, (edit context, xs) => {
+    pair = context.combine(xs[2], xs[0])
+    [context.combine(context.combine(pair, context.identity()), context.combine(xs[3], pair))]
+  })
+
+  expect recording.order(0) == [2, 0, 3, 2, 0]
+  expect recording.order(0, limit: 3) == [2, 0, 3]
+  expect "{recording.appearances(0)}" == "[2, 0, 2, 1]"
+}
+
+test "appearances are exact far past 64 bits" {
+  recording = symcheck.record(2, (edit context, xs) => {
+    var doubled = xs[1], blank = context.identity()
+    for _ in 0..200 {
+      doubled = context.combine(doubled, doubled)
+      blank = context.combine(blank, blank)
+    }
+
+    [context.combine(context.combine(blank, xs[0]), context.combine(doubled, xs[1]))]
+  })
+
+  one = Nat.from_u64(1)
+  expect recording.appearances(0) == [one, one.shl(200).add(one)]
+  expect recording.order(0, limit: 3) == [0, 1, 1]
 }
 
 data OddSize { size: Int }
