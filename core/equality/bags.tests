@@ -1,0 +1,32 @@
+import ../laws { Laws }
+import ./model
+
+fn expect_as_model(terms: Terms, idempotent: Bool) {
+  laws = Laws { associative: true, commutative: true, idempotent }
+  model.expect_classes(terms, laws, classes(terms, model.all_ids(terms), idempotent))
+}
+
+test "all small bags are told apart as in the model" {
+  expect_as_model(model.all_terms(4, 4), each(false, true))
+}
+
+test "larger bags are told apart as in the model" (picks: List<(u8, u8)>, idempotent: Bool) {
+  expect_as_model(model.picked_terms(each(2, 9), picks), idempotent)
+}
+
+test "a bag is the same in whatever order it's filled" (inputs: List<u8>, idempotent: Bool) {
+  var terms = model.picked_terms(256, [])
+  var forward = 256, sorted = 256
+  for input in inputs { forward = terms.add(:combined(forward, input)) }
+  for input in inputs.sorted() { sorted = terms.add(:combined(input, sorted)) }
+  found = classes(terms, [forward, sorted], idempotent)
+  expect found[0] == found[1]
+}
+
+test "counts that differ by 2^64 are told apart" {
+  var terms = model.picked_terms(1, []), doubled = 0
+  for _ in 0..64 { doubled = terms.add(:combined(doubled, doubled)) }
+  roots = [0, terms.add(:combined(doubled, 0)), terms.add(:combined(0, doubled))]
+  found = classes(terms, roots, is_idempotent: false)
+  expect found[0] != found[1] and found[1] == found[2]
+}
