@@ -11,3 +11,4 @@ pub fn Pool.id_of(edit self, value: T) -> Size {
 }
 
 pub fn Pool.at(self, id: Size) -> read T { @values.key_at(id) }
+pub fn Pool.size(self) -> Size { @values.size }

@@ -1,0 +1,65 @@
+import ../laws { Laws }
+import ./model
+
+fn expect_as_model(terms: Terms) {
+  model.expect_classes(terms, Laws { associative: true }, classes(terms, model.all_ids(terms)))
+}
+
+test "all small words are told apart as in the model" { expect_as_model(model.all_terms(1, 6)) }
+
+test "larger words are told apart as in the model" (picks: List<(u8, u8)>) {
+  expect_as_model(model.picked_terms(each(1, 3), picks))
+}
+
+type Input = Int where 0 <= it < 3
+
+test "a word is the same however it's grouped" (word: List<Input>, cuts: List<u8>) {
+  var terms = model.picked_terms(3, []), in_turn = 3, parts: List<Id> = [3]
+  for input in word {
+    in_turn = terms.add(:combined(in_turn, input))
+    parts.push(input)
+  }
+
+  while parts.size > 1 {
+    at = Int(cuts.get(parts.size) else 255) % (parts.size - 1)
+    parts[at] = terms.add(:combined(parts[at], parts.remove(at + 1)))
+  }
+
+  found = classes(terms, [in_turn, parts[0]])
+  expect found[0] == found[1]
+}
+
+fn doubled(edit terms: Terms, id: Id, times: Size) -> Id {
+  var power = id
+  for _ in 0..times { power = terms.add(:combined(power, power)) }
+  power
+}
+
+test "(ab)^n a is a (ba)^n, and isn't (ba)^n a, for n = 2^300" {
+  var terms = model.picked_terms(2, [])
+  abs = doubled(edit terms, terms.add(:combined(0, 1)), 300)
+  bas = doubled(edit terms, terms.add(:combined(1, 0)), 300)
+  roots = [terms.add(:combined(abs, 0)), terms.add(:combined(0, bas)), terms.add(:combined(bas, 0))]
+  found = classes(terms, roots)
+  expect found[0] == found[1] and found[0] != found[2]
+}
+
+// With f(n + 1) = f(n) f(n - 1), the words f(n) f(n - 1) and f(n - 1) f(n) differ only in their
+// last two letters, which are swapped.
+test "Fibonacci words of 10^41 letters that differ in two are told apart" {
+  var terms = model.picked_terms(2, []), shorter = 0, longer = 1
+  for _ in 0..200 {
+    (shorter, longer) = (longer, terms.add(:combined(longer, shorter)))
+  }
+
+  forward = terms.add(:combined(longer, shorter))
+  backward = terms.add(:combined(shorter, longer))
+  roots = [
+    forward,
+    backward,
+    terms.add(:combined(forward, longer)),
+    terms.add(:combined(longer, backward)),
+  ]
+  found = classes(terms, roots)
+  expect found[0] != found[1] and found[2] == found[3]
+}
