@@ -1,0 +1,54 @@
+import ./model
+
+fn expect_as_model(terms: Terms) {
+  ids = model.all_ids(terms)
+  model.expect_classes(terms, band_laws, classes(terms, ids))
+  forms = ids.map(id => model.normal_form(terms, id, band_laws))
+  for a in ids {
+    for b in 0..a { expect are_equal(terms, a, b) == (forms[a] == forms[b]) }
+  }
+}
+
+test "all small words are told apart as in the model" { expect_as_model(model.all_terms(2, 3)) }
+
+test "larger words are told apart as in the model" (picks: List<(u8, u8)>) {
+  expect_as_model(model.picked_terms(3, picks))
+}
+
+// These sizes are published, as sequence A030449 in the OEIS.
+test "there are 1, 6 and 159 different words on one, two and three symbols" {
+  (symbols, expected) = each((1, 1), (2, 6), (3, 159))
+  var forms = Forms {}
+  var found = Set.of(List.filled_by(symbols, symbol => forms.leaf(symbol))), next = 0
+  while next < found.size {
+    for symbol in 0..symbols {
+      found.add(forms.product(found.key_at(next), forms.leaf(symbol)))
+    }
+
+    next += 1
+  }
+
+  expect found.size == expected
+}
+
+fn spelled(edit terms: Terms, word: Str) -> Id {
+  var id = Int(word[0] - 'a')
+  for letter in word.bytes[1..] { id = terms.add(:combined(id, Int(letter - 'a'))) }
+  id
+}
+
+fn words_are_equal(a: Str, b: Str) -> Bool {
+  var terms = model.picked_terms(4, [])
+  (first, second) = (spelled(edit terms, a), spelled(edit terms, b))
+  are_equal(terms, first, second)
+}
+
+expect words_are_equal("abcbabc", "abc")
+expect words_are_equal("abcacabc", "abc")
+expect words_are_equal("cdadab", "cdab")
+expect words_are_equal("abacacab", "abacab")
+expect not words_are_equal("aba", "ab")
+
+// The symbols first appear in the same order from both sides.
+expect not words_are_equal("abcacbc", "abc")
+expect not words_are_equal("abaca", "abca")
