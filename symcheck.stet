@@ -3,6 +3,7 @@
 
 pub module
 
+import ./core/comparison
 import ./core/context
 import ./core/laws
 import ./core/recording
@@ -12,6 +13,8 @@ pub type Element = context.Element
 pub type Laws = laws.Laws
 pub type Cost = recording.Cost
 pub type Recording = recording.Recording
+pub type Comparison = comparison.Comparison
+pub type Outcome = comparison.Outcome
 
 // Runs a routine once, on the symbols x0, x1 and so on, and returns what it did. If the routine
 // fails, so does this.
@@ -20,4 +23,53 @@ pub fn record<E>(
   routine: readonly fn(edit Context, [Element]) -> List<Element> fails E,
 ) -> Recording fails E {
   recording.new(size, context.run(size, routine))
+}
+
+// Runs a routine at one size, and compares its outputs with those of `intended`. That's `fold`,
+// `scan` or another of the routines below, or a plain one of your own.
+pub fn compare<E>(
+  size: Size,
+  declared: Laws,
+  intended: readonly fn(edit Context, [Element]) -> List<Element> fails E,
+  routine: readonly fn(edit Context, [Element]) -> List<Element> fails E,
+) -> Comparison fails E {
+  comparison.new(record(size, routine), record(size, intended), declared)
+}
+
+// One output, (x0 * x1) * x2 and so on. With no inputs, it's the identity.
+pub fn fold(edit operation: Context, inputs: [Element]) -> List<Element> {
+  [scan(edit operation, inputs).last() else operation.identity()]
+}
+
+// An output for each input: x0, x0 * x1, (x0 * x1) * x2 and so on.
+pub fn scan(edit operation: Context, inputs: [Element]) -> List<Element> {
+  var outputs = copy inputs
+  for at in 1..outputs.size {
+    outputs[at] = operation.combine(outputs[at - 1], outputs[at])
+  }
+
+  outputs
+}
+
+// An output for each input, which leaves that input out: e, x0, x0 * x1 and so on.
+pub fn exclusive_scan(edit operation: Context, inputs: [Element]) -> List<Element> {
+  if inputs.is_empty() { return [] }
+  var outputs = scan(edit operation, inputs[..inputs.size - 1])
+  outputs.insert(0, operation.identity())
+  outputs
+}
+
+// A scan from the right. Of three inputs, it makes x0 * (x1 * x2), x1 * x2 and x2.
+pub fn suffix_scan(edit operation: Context, inputs: [Element]) -> List<Element> {
+  var outputs = copy inputs
+  for at in reverse 1..outputs.size {
+    outputs[at - 1] = operation.combine(outputs[at - 1], outputs[at])
+  }
+
+  outputs
+}
+
+// Moves elements without combining them: each output is the input that `source` names for it.
+pub fn route(inputs: [Element], output_count: Size, source: fn(Int) -> Int) -> List<Element> {
+  List.filled_by(output_count, output => inputs[source(output)])
 }

@@ -13,7 +13,7 @@ pub data Cost {
 pub type Recording {
   pub readonly size: Size,
   pub readonly cost: Cost,
-  circuit: Circuit,
+  internal readonly circuit: Circuit,
   depths: List<Size>,
   is_blank: List<Bool>,
 }

@@ -1,0 +1,110 @@
+import symcheck { Context, Cost, Element, Laws }
+import ./routines
+
+const associative = Laws { associative: true }
+
+fn expressions(recording: symcheck.Recording) -> List<Text> {
+  List.filled_by(recording.output_count(), output => recording.expression(output))
+}
+
+expect expressions(symcheck.record(3, symcheck.fold)) == ["(x0 * x1) * x2"]
+expect expressions(symcheck.record(0, symcheck.fold)) == ["e"]
+expect expressions(symcheck.record(3, symcheck.scan)) == ["x0", "x0 * x1", "(x0 * x1) * x2"]
+expect expressions(symcheck.record(3, symcheck.exclusive_scan)) == ["e", "x0", "x0 * x1"]
+expect expressions(symcheck.record(3, symcheck.suffix_scan)) == ["x0 * (x1 * x2)", "x1 * x2", "x2"]
+expect expressions(symcheck.record(0, symcheck.scan)).is_empty()
+expect expressions(symcheck.record(0, symcheck.exclusive_scan)).is_empty()
+expect expressions(symcheck.record(0, symcheck.suffix_scan)).is_empty()
+
+test "a tree of sums needs regrouping, and passes only if that's declared" (declared: Laws) {
+  outcome = symcheck.compare(100, declared, symcheck.fold, (edit context, xs) => [
+    routines.tree_fold(xs, (a, b) => context.combine(a, b)),
+  ]).outcome
+
+  expect outcome.passed() == declared.associative
+  expect outcome.required_laws == [associative]
+  expect outcome.cost == Cost { work: 99, unused_work: 0, depth: 7 }
+}
+
+test "a strided sum needs reordering too" (declared: Laws) {
+  outcome = symcheck.compare(100, declared, symcheck.fold, (edit context, xs) => [
+    routines.strided_fold(xs, (a, b) => context.combine(a, b)),
+  ]).outcome
+
+  expect outcome.passed() == (declared.associative and declared.commutative)
+  expect outcome.required_laws == [Laws { associative: true, commutative: true }]
+}
+
+test "Kogge and Stone's scan has the textbook's work and depth" {
+  outcome = symcheck.compare(1024, associative, symcheck.scan, (edit context, xs) => {
+    routines.kogge_stone(xs, (a, b) => context.combine(a, b))
+  }).outcome
+
+  expect outcome.passed() and outcome.required_laws == [associative]
+  expect outcome.cost == Cost { work: 1024 * 10 - 1023, unused_work: 0, depth: 10 }
+}
+
+test "Blelloch's scan needs an identity, and throws away the totals on its right edge" {
+  compared = symcheck.compare(8, associative, symcheck.exclusive_scan, (edit context, xs) => {
+    routines.blelloch(xs, context.identity(), (a, b) => context.combine(a, b))
+  })
+
+  expect compared.wrong_outputs == [1, 2, 3, 4, 5, 6, 7]
+  expect compared.outcome.required_laws == [Laws { associative: true, identity: true }]
+  expect compared.outcome.cost == Cost { work: 14, unused_work: 3, depth: 5 }
+}
+
+fn windows(edit context: Context, xs: [Element], width: Size) -> List<Element> {
+  List.filled_by(xs.size - width + 1, at => symcheck.fold(edit context, xs[at..at + width])[0])
+}
+
+test "overlapping windows need idempotence, but not reordering" {
+  outcome = symcheck.compare(
+    40,
+    associative,
+    (edit context, xs) => windows(edit context, xs, 11),
+    (edit context, xs) => {
+      routines.overlapping_windows(xs, 11, (a, b) => context.combine(a, b))
+    },
+  ).outcome
+
+  expect outcome.wrong_count == 30
+  expect outcome.required_laws == [Laws { associative: true, idempotent: true }]
+}
+
+test "a rotation needs no laws, and no laws mend one that goes the wrong way" {
+  (distance, required) = each((3, List.filled(1, Laws {})), (7, List<Laws>()))
+  outcome = symcheck.compare(
+    10,
+    Laws {},
+    (edit _, xs) => symcheck.route(xs, 10, at => (at + 3) % 10),
+    (edit _, xs) => { routines.rotate_by_reversals(xs, distance) },
+  ).outcome
+
+  expect outcome.passed() == (distance == 3) and outcome.required_laws == required
+  expect outcome.cost.work == 0
+}
+
+test "either of two laws can be enough" {
+  outcome = symcheck.compare(
+    1,
+    Laws {},
+    (edit context, xs) => [context.combine(xs[0], context.identity())],
+    (edit context, xs) => [context.combine(context.identity(), xs[0])],
+  ).outcome
+
+  expect outcome.required_laws == [Laws { commutative: true }, Laws { identity: true }]
+}
+
+test "too few outputs or too many fail, whatever the laws" (declared: Laws) {
+  count = each(0, 2, 4)
+  outcome = symcheck.compare(
+    3,
+    declared,
+    (edit _, xs) => copy xs,
+    (edit _, xs) => { symcheck.route(xs, count, at => at % 3) },
+  ).outcome
+
+  expect not outcome.passed() and outcome.required_laws.is_empty()
+  expect outcome.output_count == count and outcome.intended_output_count == 3
+}
