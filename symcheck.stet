@@ -5,6 +5,7 @@ pub module
 
 import ./core/comparison
 import ./core/context
+import ./core/difference
 import ./core/laws
 import ./core/recording
 
@@ -15,6 +16,9 @@ pub type Cost = recording.Cost
 pub type Recording = recording.Recording
 pub type Comparison = comparison.Comparison
 pub type Outcome = comparison.Outcome
+pub type Difference = difference.Difference
+pub type Miscount = difference.Miscount
+pub type Reordering = difference.Reordering
 
 // Runs a routine once, on the symbols x0, x1 and so on, and returns what it did. If the routine
 // fails, so does this.

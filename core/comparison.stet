@@ -1,4 +1,5 @@
 // Compares what a routine did at one size with what was intended.
+import ./difference { Difference }
 import ./equality/outputs
 import ./laws { Laws }
 import ./recording { Cost, Recording }
@@ -55,4 +56,12 @@ pub fn new(take found: Recording, take intended: Recording, declared: Laws) -> C
   }
 
   Comparison { found, intended, declared, outcome, wrong_outputs }
+}
+
+// Says which inputs an output lacks, repeats or reorders. It can be asked about an output that
+// passed, to see what the laws excused. Each call takes several passes over both recordings.
+pub fn Comparison.difference(self, output: Size) -> Difference {
+  require output < @found.output_count(), output < @intended.output_count()
+
+  difference.of(@found, @intended, output)
 }

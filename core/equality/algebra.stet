@@ -6,6 +6,10 @@ pub type Symbol = Size
 
 pub const identity: Symbol = 0
 
+pub fn input_of(symbol: Symbol) -> Int? {
+  if symbol == identity { none } else { symbol - 1 }
+}
+
 pub trait Algebra {
   type Value: Copy + Owned
   leaf(edit self, symbol: Symbol) -> Self.Value
@@ -27,4 +31,22 @@ pub fn evaluate<A: Algebra>(edit algebra: A, terms: Terms, roots: [Id]) -> List<
   }
 
   roots.map(root => values[places[root]])
+}
+
+pub type Side = front | back
+
+// Lists a term's symbols in the order that they first appear, reading from one side.
+pub fn first_seen(terms: Terms, root: Id, side: Side) -> List<Symbol> {
+  var symbols = Set<Symbol>(), visited = Set<Id>(), pending: List<Id> = [root]
+  while pending.pop() is some(id) {
+    if not visited.add(id) { continue }
+    match terms.items[id] {
+      :identity => symbols.add(identity)
+      :input(input) => symbols.add(input + 1)
+      :combined(left, right) =>
+        pending.extend(if side is :front { [right, left] } else { [left, right] })
+    }
+  }
+
+  symbols.into_list()
 }

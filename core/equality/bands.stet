@@ -2,14 +2,12 @@
 // calls a band. Deleting doubled parts isn't enough here, since abc * b * abc equals abc.
 import ../laws { Laws }
 import ../terms { Id, Terms }
-import ./algebra { Algebra, Symbol }
+import ./algebra { Algebra, Side, Symbol, first_seen }
 import ./pool { Pool }
 import ./spans { Span }
 import ./words
 
 const band_laws = Laws { associative: true, idempotent: true }
-
-type Side = front | back
 
 // The general method can take time cubic in the number of symbols, so cheaper ones go first.
 pub fn are_equal(terms: Terms, a: Id, b: Id) -> Bool {
@@ -26,22 +24,6 @@ pub fn are_equal(terms: Terms, a: Id, b: Id) -> Bool {
 }
 
 fn are_alike(pair: [Size]) -> Bool { pair[0] == pair[1] }
-
-// Lists a term's symbols in the order that they first appear, reading from one side.
-fn first_seen(terms: Terms, root: Id, side: Side) -> List<Symbol> {
-  var symbols = Set<Symbol>(), visited = Set<Id>(), pending: List<Id> = [root]
-  while pending.pop() is some(id) {
-    if not visited.add(id) { continue }
-    match terms.items[id] {
-      :identity => symbols.add(algebra.identity)
-      :input(input) => symbols.add(input + 1)
-      :combined(left, right) =>
-        pending.extend(if side is :front { [right, left] } else { [left, right] })
-    }
-  }
-
-  symbols.into_list()
-}
 
 type Renumbered { order: Set<Symbol> }
 

@@ -10,7 +10,7 @@ pub fn Trees.new(laws: Laws) -> Trees { Trees { terms: Terms(), laws, ids: Map()
 
 pub Trees is Algebra {
   fn leaf(edit self, symbol: Symbol) -> Id {
-    @id_of(if symbol == algebra.identity { :identity } else { :input(symbol - 1) })
+    @id_of(if algebra.input_of(symbol) is some(input) { :input(input) } else { :identity })
   }
 
   fn combine(edit self, left: Id, right: Id) -> Id {
