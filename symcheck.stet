@@ -8,6 +8,7 @@ import ./core/context
 import ./core/difference
 import ./core/laws
 import ./core/recording
+import ./core/report
 
 pub type Context = context.Context
 pub type Element = context.Element
@@ -19,6 +20,7 @@ pub type Outcome = comparison.Outcome
 pub type Difference = difference.Difference
 pub type Miscount = difference.Miscount
 pub type Reordering = difference.Reordering
+pub type Report = report.Report
 
 // Runs a routine once, on the symbols x0, x1 and so on, and returns what it did. If the routine
 // fails, so does this.
@@ -38,6 +40,38 @@ pub fn compare<E>(
   routine: readonly fn(edit Context, [Element]) -> List<Element> fails E,
 ) -> Comparison fails E {
   comparison.new(record(size, routine), record(size, intended), declared)
+}
+
+// Runs `compare` at each of the sizes, and returns a report whether or not the routine is right.
+pub fn examine<E>(
+  sizes: [Int],
+  declared: Laws,
+  intended: readonly fn(edit Context, [Element]) -> List<Element> fails E,
+  routine: readonly fn(edit Context, [Element]) -> List<Element> fails E,
+) -> Report fails E {
+  claim if succeeds {
+    every size in sizes {
+      any outcome in result.outcomes { outcome.size == size }
+    }
+  }
+
+  claim if succeeds {
+    every size: Int {
+      if result.covers(size) { sizes.has(size) }
+    }
+  }
+
+  report.gather(sizes, declared, size => compare(size, declared, intended, routine))
+}
+
+// The sizes from `first` to `last`, including both.
+pub fn sizes_from(first: Size, last: Size) -> List<Int> {
+  List.filled_by(max(last - first + 1, 0), offset => first + offset)
+}
+
+// The sizes 1, 2, 4 and so on, up to and including `limit`.
+pub fn powers_of_two(limit: Size) -> List<Int> {
+  List.filled_by(64 - u64(limit).leading_zeros(), exponent => 1 << exponent)
 }
 
 // One output, (x0 * x1) * x2 and so on. With no inputs, it's the identity.

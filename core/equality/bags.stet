@@ -42,6 +42,7 @@ fn Bags.branch(edit self, low: BagId, high: BagId) -> BagId {
   @pool.id_of(Bag { start: (start >> level) << level, level, contents: :halves(low, high) })
 }
 
+// allow(may-not-terminate): apart from swapping its operands, each call goes down a level.
 fn Bags.union(edit self, a: BagId, b: BagId) -> BagId {
   if a == b and @is_idempotent { return a }
   (wide, narrow) = (@pool.at(a), @pool.at(b))

@@ -63,6 +63,7 @@ Forms is Algebra {
   fn combine(edit self, left: FormId, right: FormId) -> FormId { @product(left, right) }
 }
 
+// allow(may-not-terminate): each call that this leads to has fewer symbols.
 fn Forms.product(edit self, left: FormId, right: FormId) -> FormId {
   if @products.get((left, right)) is some(known) { return known }
   form = Form {

@@ -1,0 +1,55 @@
+import symcheck { Context, Element, Laws }
+import ./routines
+
+const associative = Laws { associative: true }
+
+expect symcheck.sizes_from(2, 4) == [2, 3, 4] and symcheck.sizes_from(4, 2).is_empty()
+expect symcheck.powers_of_two(8) == [1, 2, 4, 8] and symcheck.powers_of_two(7) == [1, 2, 4]
+expect symcheck.powers_of_two(0).is_empty()
+
+fn blelloch(edit context: Context, xs: [Element]) -> List<Element> {
+  routines.blelloch(xs, context.identity(), (a, b) => context.combine(a, b))
+}
+
+test "a pass covers only the sizes that were run" {
+  declared = Laws { associative: true, identity: true }
+  report = symcheck.examine(symcheck.powers_of_two(64), declared, symcheck.exclusive_scan, blelloch)
+  expect report.passed() and report.first_failure is none
+  expect report.covers(32) and not report.covers(33) and not report.covers(128)
+  expect report.required_laws() == [declared]
+}
+
+test "running no sizes isn't a pass" {
+  report = symcheck.examine([], associative, symcheck.scan, symcheck.scan)
+  expect not report.passed() and report.required_laws().is_empty()
+}
+
+// It forgets the odd one out.
+fn pairwise(edit context: Context, xs: [Element]) -> List<Element> {
+  var level = copy xs
+  while level.size > 1 {
+    level = List.filled_by(level.size / 2, at => context.combine(level[2 * at], level[2 * at + 1]))
+  }
+
+  level
+}
+
+test "each size is run once, in order, and the smallest failure is kept" {
+  report = symcheck.examine([8, 6, 1, 3, 4, 6], associative, symcheck.fold, pairwise)
+  expect not report.passed() and report.required_laws().is_empty()
+  expect report.outcomes.map(outcome => (outcome.size, outcome.passed()))
+    == [(1, true), (3, false), (4, true), (6, false), (8, true)]
+  expect report.covers(4) and not report.covers(3)
+  expect (try report.first_failure).difference(0).missing.map(count => count.input) == [2]
+}
+
+test "the required laws are enough for all of the sizes together" {
+  report = symcheck.examine([1, 2, 3], Laws {}, symcheck.fold, (edit context, xs) => match xs {
+    [a, b] => [context.combine(b, a)]
+    else => [routines.tree_fold(xs, (a, b) => context.combine(a, b))]
+  })
+
+  expect report.outcomes.map(outcome => "{outcome.required_laws[0]}")
+    == ["no laws", "commutative", "associative"]
+  expect report.required_laws() == [Laws { associative: true, commutative: true }]
+}
