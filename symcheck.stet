@@ -64,6 +64,22 @@ pub fn examine<E>(
   report.gather(sizes, declared, size => compare(size, declared, intended, routine))
 }
 
+// Like `examine`, but fails with the report unless it's a pass. This is the one to call in a test.
+pub fn verify<E>(
+  sizes: [Int],
+  declared: Laws,
+  intended: readonly fn(edit Context, [Element]) -> List<Element> fails E,
+  routine: readonly fn(edit Context, [Element]) -> List<Element> fails E,
+) -> ignorable Report fails Report | E {
+  claim if succeeds {
+    sizes.size > 0 and every size in sizes { result.covers(size) }
+  }
+
+  results = examine(sizes, declared, intended, routine)
+  if not results.passed() { fail results }
+  results
+}
+
 // The sizes from `first` to `last`, including both.
 pub fn sizes_from(first: Size, last: Size) -> List<Int> {
   List.filled_by(max(last - first + 1, 0), offset => first + offset)

@@ -3,6 +3,7 @@ import ./difference { Difference }
 import ./equality/outputs
 import ./laws { Laws }
 import ./recording { Cost, Recording }
+import ./wording
 
 // What was established at one size.
 pub data Outcome {
@@ -29,6 +30,10 @@ pub type Comparison {
   pub readonly declared: Laws,
   pub readonly outcome: Outcome,
   pub readonly wrong_outputs: List<Size>,
+}
+
+pub Comparison is Shown {
+  fn text(self) -> Text { wording.of_comparison(self) }
 }
 
 pub fn new(take found: Recording, take intended: Recording, declared: Laws) -> Comparison {

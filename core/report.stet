@@ -1,6 +1,7 @@
 // The outcomes of one routine at several sizes.
 import ./comparison { Comparison, Outcome }
 import ./laws { Laws }
+import ./wording
 
 pub type Report {
   pub readonly declared: Laws,
@@ -10,6 +11,10 @@ pub type Report {
   pub readonly first_failure: Comparison?,
 }
   claim (@first_failure is none) == @outcomes.all(outcome => outcome.passed())
+
+pub Report is Shown {
+  fn text(self) -> Text { wording.of_report(self) }
+}
 
 // Compares once at each size, from the smallest up, and carries on past sizes that fail.
 pub fn gather<E>(sizes: [Int], declared: Laws, compare: fn(Size) -> Comparison fails E) -> Report

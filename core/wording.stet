@@ -1,0 +1,147 @@
+// Puts comparisons and reports into words. Long lists are cut short, and say by how much.
+import big { Nat }
+import ./comparison { Comparison }
+import ./difference { Difference, Miscount }
+import ./laws { Laws }
+import ./recording { Cost }
+import ./report { Report }
+
+const max_outputs_shown = 3
+const max_items_shown = 8
+const max_stretches_shown = 24  // That's room for the powers of two up to 16 million.
+
+pub fn of_report(results: Report) -> Text {
+  largest = results.outcomes.last() else return "FAILED: no sizes were run."
+  passed = results.outcomes.filter(outcome => outcome.passed()).map(outcome => Int(outcome.size))
+  failed =
+    results.outcomes.filter(outcome => not outcome.passed()).map(outcome => Int(outcome.size))
+
+  var lines = List<Text>()
+  if not failed.is_empty() { lines.push("FAILED at {numbered("size", failed)}.") }
+  if not passed.is_empty() {
+    lines.push("Passed at {numbered("size", passed)}. No other size is covered.")
+  }
+
+  lines.append(of_laws(results.declared, results.required_laws()))
+  lines.push(of_cost(largest.size, largest.cost))
+  if results.first_failure is some(failure) { lines.append(of_faults(failure)) }
+  lines.join("\n")
+}
+
+pub fn of_comparison(compared: Comparison) -> Text {
+  outcome = compared.outcome
+  var lines: List<Text> = [
+    "{if outcome.passed() { "Passed" } else { "FAILED" }} at size {outcome.size}.",
+  ]
+  lines.append(of_laws(compared.declared, outcome.required_laws))
+  lines.push(of_cost(outcome.size, outcome.cost))
+  lines.append(of_faults(compared))
+  lines.join("\n")
+}
+
+fn of_laws(declared: Laws, required: [Laws]) -> List<Text> {
+  ["Declared: {declared}", "Required: {alternatives(required)}"]
+}
+
+fn alternatives(required: [Laws]) -> Text {
+  if required.is_empty() { return "no set of laws is enough" }
+  required.map(needed => "{needed}").join(", or ")
+}
+
+fn of_cost(size: Size, cost: Cost) -> Text {
+  unused = if cost.unused_work > 0 { " ({cost.unused_work} unused)" } else { "" }
+  "Cost at size {size}: work {cost.work}{unused}, depth {cost.depth}"
+}
+
+fn of_faults(compared: Comparison) -> List<Text> {
+  outcome = compared.outcome
+  var lines = List<Text>()
+  if outcome.output_count != outcome.intended_output_count {
+    returned = outcome.output_count.with_noun("output", "outputs")
+    lines.push(
+      "At size {outcome.size}, it returns {returned} instead of {outcome.intended_output_count}."
+    )
+  }
+
+  for output in compared.wrong_outputs.first_items(max_outputs_shown) {
+    lines.push("At size {outcome.size}, output {output} is wrong:")
+    lines.push("  found       {compared.found.expression(output)}")
+    lines.push("  intended    {compared.intended.expression(output)}")
+    lines.append(of_difference(compared.difference(output), compared.declared))
+  }
+
+  if outcome.wrong_count > max_outputs_shown {
+    others = compared.wrong_outputs[max_outputs_shown..].map(output => Int(output))
+    lines.push("Also wrong at size {outcome.size}: {numbered("output", others)}.")
+  }
+
+  lines
+}
+
+// Leaves out what the declared laws always excuse, since it would hide the real fault.
+fn of_difference(found: Difference, declared: Laws) -> List<Text> {
+  ignores_order = declared.associative and declared.commutative
+  ignores_repeats = ignores_order and declared.idempotent
+  missing = found.missing.filter(count => count.found.is_zero() or not ignores_repeats)
+
+  var lines = List<Text>()
+  if not missing.is_empty() { lines.push("  missing     {listed(missing, of_miscount)}") }
+  if not found.repeated.is_empty() and not ignores_repeats {
+    lines.push("  repeated    {listed(found.repeated, of_miscount)}")
+  }
+
+  if not found.unexpected.is_empty() {
+    lines.push("  unexpected  {listed(found.unexpected, of_miscount)}")
+  }
+
+  if not found.reordered.is_empty() and not ignores_order {
+    lines.push(
+      "  reordered   {listed(found.reordered, swap => "x{swap.early} before x{swap.late}")}"
+    )
+  }
+
+  if found.has_moved_repeats and not ignores_order {
+    lines.push("  reordered   repeats of the same inputs")
+  }
+
+  if not found.required_laws.is_empty() {
+    lines.push("  requires    {alternatives(found.required_laws)}")
+  }
+
+  lines
+}
+
+fn of_miscount(count: Miscount) -> Text {
+  if count.found.add(count.intended) == Nat.from_u64(1) { return "x{count.input}" }
+  "x{count.input} (count {count.found}, not {count.intended})"
+}
+
+fn listed<T>(items: [T], text_of: fn(T) -> Text) -> Text {
+  shown = items.first_items(max_items_shown).map(text_of).join(", ")
+  if items.size > max_items_shown {
+    "{shown} and {items.size - max_items_shown} more"
+  } else {
+    shown
+  }
+}
+
+data Stretch { first: Int, last: Int }
+
+// Writes rising numbers as in "sizes 1-4, 8".
+fn numbered(noun: Str, numbers: [Int]) -> Text {
+  var stretches = List<Stretch>()
+  for number in numbers {
+    if edit stretches.last() is some(stretch) and stretch.last + 1 == number {
+      stretch.last = number
+    } else {
+      stretches.push(Stretch { first: number, last: number })
+    }
+  }
+
+  shown = stretches.first_items(max_stretches_shown)
+  others = numbers.size - shown.sum(stretch => stretch.last - stretch.first + 1)
+  text = shown
+    .map(Stretch { first, last } => if first == last { "{first}" } else { "{first}-{last}" })
+    .join(", ")
+  "{noun}{if numbers.size == 1 { "" } else { "s" }} {text}{if others > 0 { " and {others} more" } else { "" }}"
+}

@@ -1,0 +1,97 @@
+import symcheck { Context, Element, Laws, Report }
+import ./routines
+
+const associative = Laws { associative: true }
+
+fn kogge_stone(edit context: Context, xs: [Element]) -> List<Element> {
+  routines.kogge_stone(xs, (a, b) => context.combine(a, b))
+}
+
+fn backward(edit context: Context, xs: [Element]) -> List<Element> {
+  routines.kogge_stone(xs, (a, b) => context.combine(b, a))
+}
+
+test "a pass names its sizes" {
+  report = symcheck.verify([0, 1, 2, 3, 8, 16], associative, symcheck.scan, kogge_stone)
+  expect "{report}" == """
+    Passed at sizes 0-3, 8, 16. No other size is covered.
+    Declared: associative
+    Required: associative
+    Cost at size 16: work 49, depth 4
+    """
+}
+
+test "verify fails with the report, which explains the smallest failure" {
+  expect symcheck.verify([], associative, symcheck.scan, kogge_stone) fails Report { .. }
+  _ = symcheck.verify([1, 5, 6], associative, symcheck.scan, backward) catch report {
+    expect "{report}" == """
+      FAILED at sizes 5-6.
+      Passed at size 1. No other size is covered.
+      Declared: associative
+      Required: associative + commutative
+      Cost at size 6: work 11, depth 3
+      At size 5, output 1 is wrong:
+        found       x1 * x0
+        intended    x0 * x1
+        reordered   x1 before x0
+        requires    commutative
+      At size 5, output 2 is wrong:
+        found       (x2 * x1) * x0
+        intended    (x0 * x1) * x2
+        reordered   x2 before x1, x1 before x0
+        requires    associative + commutative
+      At size 5, output 3 is wrong:
+        found       (x3 * x2) * (x1 * x0)
+        intended    ((x0 * x1) * x2) * x3
+        reordered   x3 before x2, x2 before x1, x1 before x0
+        requires    associative + commutative
+      Also wrong at size 5: output 4.
+      """
+    return
+  }
+
+  expect false
+}
+
+fn spelled(declared: Laws, found: [Int], intended: [Int]) -> Text {
+  compared = symcheck.compare(
+    12,
+    declared,
+    (edit context, xs) => symcheck.fold(edit context, intended.map(input => xs[input])),
+    (edit context, xs) => symcheck.fold(edit context, found.map(input => xs[input])),
+  )
+
+  "{compared}"
+}
+
+test "what the laws excuse is left out" {
+  expect spelled(associative, [2, 0, 0, 3], [0, 1, 2]) == """
+    FAILED at size 12.
+    Declared: associative
+    Required: no set of laws is enough
+    Cost at size 12: work 3, depth 3
+    At size 12, output 0 is wrong:
+      found       ((x2 * x0) * x0) * x3
+      intended    (x0 * x1) * x2
+      missing     x1
+      repeated    x0 (count 2, not 1)
+      unexpected  x3
+      reordered   x2 before x0
+    """
+
+  like_max = Laws { associative: true, commutative: true, idempotent: true }
+  expect spelled(like_max, [2, 0, 0], [0, 1, 2, 2]).ends_with("* x2\n  missing     x1")
+}
+
+expect spelled(associative, [0], symcheck.sizes_from(0, 11)).ends_with("x7, x8 and 3 more")
+expect spelled(associative, [0, 1, 1, 0], [0, 1, 0, 1]).contains("repeats of the same inputs")
+expect spelled(associative, [0], [0]).starts_with("Passed at size 12.\n")
+
+expect "{symcheck.examine([], associative, symcheck.scan, backward)}"
+  == "FAILED: no sizes were run."
+
+test "a wrong number of outputs is reported, and a long list of sizes is cut short" {
+  text = "{symcheck.examine(List.filled_by(30, n => 2 * n + 2), associative, symcheck.scan, (edit _, xs) => [xs[0]])}"
+  expect text.starts_with("FAILED at sizes 2, 4, ") and text.contains(" 46, 48 and 6 more.\n")
+  expect text.ends_with("At size 2, it returns 1 output instead of 2.")
+}
