@@ -1,0 +1,47 @@
+#!/bin/sh
+# A program whose routine does anything but move and combine its elements mustn't build. It's a
+# project of its own, since code inside the package is allowed to compare elements.
+set -e
+package=$PWD
+project=$(mktemp -d)
+trap 'rm -rf "$project"' EXIT
+cd "$project"
+mkdir src
+head -n 1 "$package/package.stet" > package.stet
+echo 'fn main() {}' > src/main.stet
+stet add "$package" local/symcheck > /dev/null
+
+build_with() {
+  cat > src/main.stet <<END
+import local/symcheck
+
+fn main() {
+  var kept = List<symcheck.Element>()
+  kept.clear()
+  _ = symcheck.record(2, (edit context, xs) => {
+    $1
+    [context.combine(xs[0], xs[1])]
+  })
+}
+END
+  stet build --dev > log 2>&1
+}
+
+refused() {
+  if build_with "$2" || ! grep -q "error: $1:" log; then
+    echo "expected the error $1 for: $2"
+    cat log
+    exit 1
+  fi
+}
+
+build_with '_ = context.combine(xs[1], xs[0])' || { cat log; exit 1; }
+
+refused not-comparable 'if xs[0] == xs[1] { return [] }'
+refused not-comparable 'if xs[0] < xs[1] { return [] }'
+refused unmet-trait 'if Set.of(xs).size == 1 { return [] }'
+refused private-field 'if xs[0].id == 0 { return [] }'
+refused not-printable 'if "{xs[0]}" == "" { return [] }'
+refused private-field '_ = symcheck.Element { run_size: 2, id: 0 }'
+refused unmet-trait '_ = copy context'
+refused capture-edited 'kept.push(xs[0])'
