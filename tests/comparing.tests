@@ -1,5 +1,5 @@
 import symcheck { Context, Cost, Element, Laws }
-import ./routines
+import ../demo/routines
 
 const associative = Laws { associative: true }
 

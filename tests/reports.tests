@@ -1,5 +1,5 @@
 import symcheck { Context, Element, Laws }
-import ./routines
+import ../demo/routines
 
 const associative = Laws { associative: true }
 

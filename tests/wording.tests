@@ -1,5 +1,5 @@
 import symcheck { Context, Element, Laws, Report }
-import ./routines
+import ../demo/routines
 
 const associative = Laws { associative: true }
 

@@ -5,7 +5,6 @@ import ../terms { Id, Terms }
 import ./algebra { Algebra, Side, Symbol, first_seen }
 import ./pool { Pool }
 import ./spans { Span }
-import ./words
 
 const band_laws = Laws { associative: true, idempotent: true }
 
@@ -20,10 +19,9 @@ pub fn are_equal(terms: Terms, a: Id, b: Id) -> Bool {
   found = algebra.evaluate(edit renumbered, terms, [a, b])
   if spans.are_equal(found[0], found[1], band_laws) is some(answer) { return answer }
 
-  are_alike(words.classes(terms, [a, b])) or are_alike(classes(terms, [a, b]))
+  forms = classes(terms, [a, b])
+  forms[0] == forms[1]
 }
-
-fn are_alike(pair: [Size]) -> Bool { pair[0] == pair[1] }
 
 type Renumbered { order: Set<Symbol> }
 

@@ -58,21 +58,35 @@ fn search(
   pairs.retain(pair => pair.found != pair.intended)
   if not laws.associative { return pairs.map(pair => pair.output) }
 
+  terms = trees.terms
   var different = List<Size>()
-  pairs = settle_by_spans(trees.terms, pairs, laws, edit different)
+  pairs = settle_by_spans(terms, pairs, laws, edit different)
   if different.size >= enough or pairs.is_empty() { return different }
 
-  pairs = settle_by_classes(trees.terms, pairs, laws, edit different)
-  for pair in pairs {
+  // Bags decide the rest if the operation commutes, and words do if it only regroups.
+  if laws.commutative or not laws.idempotent {
+    classes = if laws.commutative {
+      bags.classes(terms, roots_of(pairs), laws.idempotent)
+    } else {
+      words.classes(terms, roots_of(pairs))
+    }
+
+    return different + split(pairs, classes).unlike.map(pair => pair.output)
+  }
+
+  // A band's pairs are compared one at a time, so first settle together all that can be. Terms with
+  // different sets of symbols are unequal, and those that spell the same word are equal.
+  by_set = split(pairs, bags.classes(terms, roots_of(pairs), is_idempotent: true))
+  different.append(by_set.unlike.map(pair => pair.output))
+  for pair in split(by_set.alike, words.classes(terms, roots_of(by_set.alike))).unlike {
     if different.size >= enough { break }
-    if not bands.are_equal(trees.terms, pair.found, pair.intended) { different.push(pair.output) }
+    if not bands.are_equal(terms, pair.found, pair.intended) { different.push(pair.output) }
   }
 
   different
 }
 
-// Each `settle` function adds the outputs that it finds different, and returns the pairs that it
-// can't decide.
+// Adds the outputs that their spans show to be different, and returns the pairs that are in doubt.
 fn settle_by_spans(
   terms: Terms,
   pairs: [Pair],
@@ -92,32 +106,22 @@ fn settle_by_spans(
   undecided
 }
 
-fn settle_by_classes(
-  terms: Terms,
-  pairs: [Pair],
-  laws: Laws,
-  edit different: List<Size>,
-) -> List<Pair> {
-  classes = if laws.commutative or laws.idempotent {
-    bags.classes(terms, roots_of(pairs), laws.idempotent)
-  } else {
-    words.classes(terms, roots_of(pairs))
-  }
+fn roots_of(pairs: [Pair]) -> List<Id> {
+  pairs.map(pair => pair.found) + pairs.map(pair => pair.intended)
+}
 
-  // In a band, equal terms have the same set of symbols, but that isn't enough to make them equal.
-  is_band = laws.idempotent and not laws.commutative
-  var undecided = List<Pair>()
+data Split { alike: List<Pair> = [], unlike: List<Pair> = [] }
+
+// `classes` has a number for each of `roots_of(pairs)`.
+fn split(pairs: [Pair], classes: [Size]) -> Split {
+  var sides = Split {}
   for at, pair in pairs {
-    if classes[at] != classes[pairs.size + at] {
-      different.push(pair.output)
-    } else if is_band {
-      undecided.push(pair)
+    if classes[at] == classes[pairs.size + at] {
+      sides.alike.push(pair)
+    } else {
+      sides.unlike.push(pair)
     }
   }
 
-  undecided
-}
-
-fn roots_of(pairs: [Pair]) -> List<Id> {
-  pairs.map(pair => pair.found) + pairs.map(pair => pair.intended)
+  sides
 }

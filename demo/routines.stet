@@ -46,7 +46,8 @@ pub fn blelloch<T: Copy + Owned>(items: [T], identity: T, combine: fn(T, T) -> T
   while stride > 1 {
     stride /= 2
     for at in 2 * stride - 1..sums.size by 2 * stride {
-      (sums[at - stride], sums[at]) = (sums[at], combine(sums[at], sums[at - stride]))
+      sums.swap(at - stride, at)
+      sums[at] = combine(sums[at - stride], sums[at])
     }
   }
 

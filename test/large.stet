@@ -1,0 +1,85 @@
+// Runs right and wrong routines at a size where anything quadratic would never finish. Between them
+// they reach each way of comparing terms. To time another size, pass it as the argument.
+import symcheck { Context, Element, Laws }
+import ../demo/routines
+
+const monoid = Laws { associative: true, identity: true }
+const like_sum = Laws { associative: true, commutative: true, identity: true }
+const band = Laws { associative: true, idempotent: true }
+
+data WrongVerdict { title: Text }
+
+fn run(
+  title: Str,
+  size: Size,
+  declared: Laws,
+  wrong_count: Size,
+  intended: readonly fn(edit Context, [Element]) -> List<Element>,
+  routine: readonly fn(edit Context, [Element]) -> List<Element>,
+) {
+  start = Clock.monotonic()
+  compared = symcheck.compare(size, declared, intended, routine)
+  words = "{compared}"
+  Console.print(
+    "{title}: {words.lines()[0]} Work {compared.outcome.cost.work}, in {Clock.monotonic() - start}"
+  )
+  if compared.outcome.wrong_count != wrong_count { fail WrongVerdict { title } }
+}
+
+fn blelloch(edit context: Context, xs: [Element]) -> List<Element> {
+  routines.blelloch(xs, context.identity(), (a, b) => context.combine(a, b))
+}
+
+fn strided(edit context: Context, xs: [Element]) -> List<Element> {
+  [routines.strided_fold(xs, (a, b) => context.combine(a, b))]
+}
+
+// The size is a power of two, so an odd multiplier makes this a permutation.
+fn scattered(xs: [Element]) -> List<Element> {
+  symcheck.route(xs, xs.size, at => at * 40_503 % xs.size)
+}
+
+fn main() {
+  n = if Env.args() is [size] { size.to_int() else panic("the size is a number") } else { 1 << 16 }
+  run("Blelloch", n, monoid, 0, symcheck.exclusive_scan, blelloch)
+  run(
+    "Kogge-Stone",
+    n,
+    monoid,
+    0,
+    symcheck.scan,
+    (edit context, xs) => routines.kogge_stone(xs, (a, b) => context.combine(a, b)),
+  )
+  run("strided sum", n, like_sum, 0, symcheck.fold, strided)
+  run("strided concatenation", n, monoid, 1, symcheck.fold, strided)
+  run("swapped operands", n, monoid, n - 2, symcheck.exclusive_scan, (edit context, xs) => {
+    routines.blelloch(xs, context.identity(), (a, b) => context.combine(b, a))
+  })
+
+  for declared in [monoid, like_sum, band] {
+    run(
+      "scattered scan, {declared}",
+      n,
+      Laws { ..declared, identity: true },
+      0,
+      (edit context, xs) => symcheck.exclusive_scan(edit context, scattered(xs)),
+      (edit context, xs) => blelloch(edit context, scattered(xs)),
+    )
+    run("scan that loses x5, {declared}", n, declared, n - 5, symcheck.scan, (edit context, xs) => {
+      symcheck.scan(edit context, symcheck.route(xs, n, at => if at == 5 { 4 } else { at }))
+    })
+  }
+
+  run("chunks that overlap by two", n, band, 0, symcheck.fold, (edit context, xs) => {
+    symcheck.fold(edit context, xs[..n / 2 + 2] + xs[n / 2..])
+  })
+
+  run(
+    "rotation",
+    n,
+    Laws {},
+    0,
+    (edit _, xs) => symcheck.route(xs, n, at => (at + 3) % n),
+    (edit _, xs) => routines.rotate_by_reversals(xs, 3),
+  )
+}
