@@ -5,8 +5,9 @@
 // tries are stored once, so two bags are equal exactly when their ids are. A scan's outputs share
 // nearly all of their tries, and so take log n space each.
 import big { Nat }
+import ../leaves
 import ../terms { Id, Terms }
-import ./algebra { Algebra, Symbol }
+import ./algebra { Algebra, Symbol, first_seen }
 import ./pool { Pool }
 
 type BagId = Size
@@ -67,4 +68,27 @@ fn Bags.union(edit self, a: BagId, b: BagId) -> BagId {
     }
     (:count(_), :halves(_, _)) => panic("a single symbol is never the wider bag")
   }
+}
+
+// Compares one pair by counting its symbols, which is much quicker than building its tries.
+pub fn are_equal(terms: Terms, a: Id, b: Id, is_idempotent: Bool) -> Bool {
+  symbols = first_seen(terms, a, :front).sorted()
+  if symbols != first_seen(terms, b, :front).sorted() { return false }
+  if is_idempotent { return true }
+
+  var counter = IdentityCounter {}
+  identities = algebra.evaluate(edit counter, terms, [a, b])
+  input_count = symbols[symbols.size - 1]
+  identities[0] == identities[1]
+    and leaves.appearances(terms, a, input_count) == leaves.appearances(terms, b, input_count)
+}
+
+type IdentityCounter {}
+
+IdentityCounter is Algebra {
+  fn leaf(edit self, symbol: Symbol) -> Nat {
+    Nat.from_u64(if symbol == algebra.identity { 1 } else { 0 })
+  }
+
+  fn combine(edit self, left: Nat, right: Nat) -> Nat { left.add(right) }
 }

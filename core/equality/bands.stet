@@ -5,6 +5,7 @@ import ../terms { Id, Terms }
 import ./algebra { Algebra, Side, Symbol, first_seen }
 import ./pool { Pool }
 import ./spans { Span }
+import ./words
 
 const band_laws = Laws { associative: true, idempotent: true }
 
@@ -19,6 +20,7 @@ pub fn are_equal(terms: Terms, a: Id, b: Id) -> Bool {
   found = algebra.evaluate(edit renumbered, terms, [a, b])
   if spans.are_equal(found[0], found[1], band_laws) is some(answer) { return answer }
 
+  if words.are_equal(terms, a, b) { return true }
   forms = classes(terms, [a, b])
   forms[0] == forms[1]
 }

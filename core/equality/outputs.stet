@@ -9,6 +9,9 @@ import ./spans { Spans }
 import ./trees { Trees }
 import ./words
 
+// Up to this many pairs are quicker to compare one at a time.
+const few_pairs = 4
+
 // An output that's still in doubt, and its two terms.
 data Pair { output: Size, found: Id, intended: Id }
 
@@ -19,14 +22,18 @@ pub fn unequal(found: Circuit, intended: Circuit, outputs: [Size], laws: Laws) -
 
 // Returns every set of laws under which all of `outputs` are equal.
 pub fn sufficient_laws(found: Circuit, intended: Circuit, outputs: [Size]) -> List<Laws> {
+  has_identity = reaches_identity(found, outputs) or reaches_identity(intended, outputs)
   var sufficient = List<Laws>(), suspects = List<Size>()
   for candidate in laws.all_sets() {
     // Adding a law never makes equal terms unequal.
     if not sufficient.any(fewer => candidate.includes(fewer)) {
+      // The same set without the identity law came earlier, and wasn't enough.
+      if candidate.identity and not has_identity { continue }
+
       // An output that ruled out one set often rules out the next, at a fraction of the cost.
       if not search(found, intended, suspects, candidate, enough: 1).is_empty() { continue }
       if search(found, intended, outputs, candidate, enough: 1).first() is some(output) {
-        suspects = [output]
+        if outputs.size > 1 { suspects = [output] }
         continue
       }
     }
@@ -35,6 +42,15 @@ pub fn sufficient_laws(found: Circuit, intended: Circuit, outputs: [Size]) -> Li
   }
 
   sufficient
+}
+
+fn reaches_identity(circuit: Circuit, outputs: [Size]) -> Bool {
+  is_reached = circuit.terms.reached_from(outputs.map(at => circuit.outputs[at]))
+  for id, term in circuit.terms.items {
+    if term is :identity and is_reached[id] { return true }
+  }
+
+  false
 }
 
 // Finds outputs that differ, by cheaper methods first. It may stop once it has found `enough`.
@@ -63,30 +79,46 @@ fn search(
   pairs = settle_by_spans(terms, pairs, laws, edit different)
   if different.size >= enough or pairs.is_empty() { return different }
 
-  // Bags decide the rest if the operation commutes, and words do if it only regroups.
-  if laws.commutative or not laws.idempotent {
-    classes = if laws.commutative {
-      bags.classes(terms, roots_of(pairs), laws.idempotent)
-    } else {
-      words.classes(terms, roots_of(pairs))
-    }
-
-    return different + split(pairs, classes).unlike.map(pair => pair.output)
-  }
-
-  // A band's pairs are compared one at a time, so first settle together all that can be. Terms with
-  // different sets of symbols are unequal, and those that spell the same word are equal.
-  by_set = split(pairs, bags.classes(terms, roots_of(pairs), is_idempotent: true))
-  different.append(by_set.unlike.map(pair => pair.output))
-  for pair in split(by_set.alike, words.classes(terms, roots_of(by_set.alike))).unlike {
+  if pairs.size > few_pairs { pairs = settle_together(terms, pairs, laws, edit different) }
+  for pair in pairs {
     if different.size >= enough { break }
-    if not bands.are_equal(terms, pair.found, pair.intended) { different.push(pair.output) }
+    if not are_equal(terms, pair, laws) { different.push(pair.output) }
   }
 
   different
 }
 
-// Adds the outputs that their spans show to be different, and returns the pairs that are in doubt.
+fn are_equal(terms: Terms, pair: Pair, laws: Laws) -> Bool {
+  if laws.commutative {
+    return bags.are_equal(terms, pair.found, pair.intended, laws.idempotent)
+  }
+
+  if laws.idempotent { return bands.are_equal(terms, pair.found, pair.intended) }
+  words.are_equal(terms, pair.found, pair.intended)
+}
+
+// Each `settle` function adds the outputs that it finds different, and returns the pairs that are
+// still in doubt. This one shares its work among the pairs, so that a scan isn't quadratic.
+fn settle_together(
+  terms: Terms,
+  pairs: [Pair],
+  laws: Laws,
+  edit different: List<Size>,
+) -> List<Pair> {
+  classes = if laws.commutative or laws.idempotent {
+    bags.classes(terms, roots_of(pairs), laws.idempotent)
+  } else {
+    words.classes(terms, roots_of(pairs))
+  }
+
+  Split { alike, unlike } = split(pairs, classes)
+  different.append(unlike.map(pair => pair.output))
+  if laws.commutative or not laws.idempotent { return [] }
+
+  // In a band, having the same symbols isn't enough to be equal, but spelling the same word is.
+  split(alike, words.classes(terms, roots_of(alike))).unlike
+}
+
 fn settle_by_spans(
   terms: Terms,
   pairs: [Pair],

@@ -9,7 +9,7 @@
 import big { Nat }
 import splitmix
 import ../terms { Id, Terms }
-import ./algebra { Algebra, Symbol }
+import ./algebra { Algebra, Symbol, first_seen }
 import ./pool { Pool }
 
 type Letter = Size
@@ -50,6 +50,13 @@ pub fn classes(terms: Terms, roots: [Id]) -> List<Size> {
 
   var distinct = Pool<List<Item>>.new()
   words.map(word => distinct.id_of(word))
+}
+
+pub fn are_equal(terms: Terms, a: Id, b: Id) -> Bool {
+  // Most words that differ show it here, which takes one pass instead of one for each round.
+  if first_seen(terms, a, :front) != first_seen(terms, b, :front) { return false }
+  found = classes(terms, [a, b])
+  found[0] == found[1]
 }
 
 // What a new letter stands for.

@@ -11,6 +11,14 @@ test "larger words are told apart as in the model" (picks: List<(u8, u8)>) {
   expect_as_model(model.picked_terms(each(1, 3), picks))
 }
 
+test "one pair is compared as in the model" (picks: List<(u8, u8)>) {
+  terms = model.picked_terms(1, picks)
+  forms = model.all_ids(terms).map(id => model.normal_form(terms, id, Laws { associative: true }))
+  for a in 0..forms.size {
+    for b in 0..a { expect are_equal(terms, a, b) == (forms[a] == forms[b]) }
+  }
+}
+
 type Input = Int where 0 <= it < 3
 
 test "a word is the same however it's grouped" (word: List<Input>, cuts: List<u8>) {
