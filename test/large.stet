@@ -39,6 +39,17 @@ fn scattered(xs: [Element]) -> List<Element> {
   symcheck.route(xs, xs.size, at => at * 40_503 % xs.size)
 }
 
+// A common mistake: Kogge and Stone's scan, run in place from the left, reads what it just wrote.
+fn racing_scan(edit context: Context, xs: [Element]) -> List<Element> {
+  var sums = copy xs, stride = 1
+  while stride < sums.size {
+    for at in stride..sums.size { sums[at] = context.combine(sums[at - stride], sums[at]) }
+    stride *= 2
+  }
+
+  sums
+}
+
 fn main() {
   n = if Env.args() is [size] { size.to_int() else panic("the size is a number") } else { 1 << 16 }
   run("Blelloch", n, monoid, 0, symcheck.exclusive_scan, blelloch)
@@ -50,6 +61,7 @@ fn main() {
     symcheck.scan,
     (edit context, xs) => routines.kogge_stone(xs, (a, b) => context.combine(a, b)),
   )
+  run("racing scan", n, like_sum, n - 2, symcheck.scan, racing_scan)
   run("strided sum", n, like_sum, 0, symcheck.fold, strided)
   run("strided concatenation", n, monoid, 1, symcheck.fold, strided)
   run("swapped operands", n, monoid, n - 2, symcheck.exclusive_scan, (edit context, xs) => {

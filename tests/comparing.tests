@@ -108,3 +108,37 @@ test "too few outputs or too many fail, whatever the laws" (declared: Laws) {
   expect not outcome.passed() and outcome.required_laws.is_empty()
   expect outcome.output_count == count and outcome.intended_output_count == 3
 }
+
+fn double_scan(edit context: Context, xs: [Element]) -> List<Element> {
+  symcheck.scan(edit context, symcheck.scan(edit context, xs))
+}
+
+test "a scan of a scan is judged, though no two of its outputs have the same counts" {
+  like_sum = Laws { associative: true, commutative: true }
+  outcome = symcheck.compare(600, like_sum, double_scan, (edit context, xs) => {
+    sums = routines.kogge_stone(xs, (a, b) => context.combine(b, a))
+    symcheck.scan(edit context, sums)
+  }).outcome
+
+  expect outcome.passed() and outcome.required_laws == [like_sum]
+}
+
+// These agree in their checksums, and in everything else that's kept in 64 bits.
+test "2^64 extra copies of an input aren't overlooked" {
+  declared = Laws { associative: true, commutative: each(false, true) }
+  size = each(1, 9)
+  compared = symcheck.compare(
+    size,
+    declared,
+    (edit _, xs) => copy xs,
+    (edit context, xs) => xs.map(x => {
+      var copies = x
+      for _ in 0..64 { copies = context.combine(copies, copies) }
+      context.combine(copies, x)
+    }),
+  )
+
+  expect compared.wrong_outputs.size == size
+  expect compared.outcome.required_laws == [Laws { idempotent: true }]
+  expect "{compared}".contains("repeated    x0 (count 18446744073709551617, not 1)")
+}

@@ -18,19 +18,31 @@ type Contents = count(Nat) | halves(BagId, BagId)
 
 type Bags {
   is_idempotent: Bool,
+  room: Size,
   pool: Pool<Bag> = Pool(),
   unions: Map<(BagId, BagId), BagId> = Map(),
 }
 
-// Returns a number for each root, which is the same exactly for those that are equal.
-pub fn classes(terms: Terms, roots: [Id], is_idempotent: Bool) -> List<Size> {
-  var bags = Bags { is_idempotent }
-  algebra.evaluate(edit bags, terms, roots)
+// Tries that share well take about log n entries for each term.
+const max_entries_per_term = 64
+
+// Returns a number for each root, which is the same exactly for those that are equal. It returns
+// none if the tries share so little that they'd take quadratic space, as in a scan of a scan.
+pub fn classes(terms: Terms, roots: [Id], is_idempotent: Bool) -> List<Size>? {
+  var bags = Bags { is_idempotent, room: max_entries_per_term * terms.items.size }
+  found = algebra.evaluate(edit bags, terms, roots)
+  if bags.is_full() { none } else { found }
 }
+
+fn Bags.is_full(self) -> Bool { @pool.size() + @unions.size > @room }
 
 Bags is Algebra {
   fn leaf(edit self, symbol: Symbol) -> BagId { @single(symbol, Nat.from_u64(1)) }
-  fn combine(edit self, left: BagId, right: BagId) -> BagId { @union(left, right) }
+
+  // Once it's full, its answers are thrown away.
+  fn combine(edit self, left: BagId, right: BagId) -> BagId {
+    if @is_full() { left } else { @union(left, right) }
+  }
 }
 
 fn Bags.single(edit self, symbol: Symbol, take count: Nat) -> BagId {

@@ -3,7 +3,11 @@ import ./model
 
 fn expect_as_model(terms: Terms, idempotent: Bool) {
   laws = Laws { associative: true, commutative: true, idempotent }
-  model.expect_classes(terms, laws, classes(terms, model.all_ids(terms), idempotent))
+  model.expect_classes(
+    terms,
+    laws,
+    classes(terms, model.all_ids(terms), idempotent) else panic("small tries fit"),
+  )
 }
 
 test "all small bags are told apart as in the model" {
@@ -19,7 +23,7 @@ test "a bag is the same in whatever order it's filled" (inputs: List<u8>, idempo
   var forward = 256, sorted = 256
   for input in inputs { forward = terms.add(:combined(forward, input)) }
   for input in inputs.sorted() { sorted = terms.add(:combined(input, sorted)) }
-  found = classes(terms, [forward, sorted], idempotent)
+  found = try classes(terms, [forward, sorted], idempotent)
   expect found[0] == found[1]
 }
 
@@ -27,7 +31,7 @@ test "counts that differ by 2^64 are told apart" {
   var terms = model.picked_terms(1, []), doubled = 0
   for _ in 0..64 { doubled = terms.add(:combined(doubled, doubled)) }
   roots = [0, terms.add(:combined(doubled, 0)), terms.add(:combined(0, doubled))]
-  found = classes(terms, roots, is_idempotent: false)
+  found = try classes(terms, roots, is_idempotent: false)
   expect found[0] != found[1] and found[1] == found[2]
 }
 
@@ -40,4 +44,15 @@ test "one pair is compared as in the model" (picks: List<(u8, u8)>, idempotent: 
       expect are_equal(terms, a, b, idempotent) == (forms[a] == forms[b])
     }
   }
+}
+
+test "it gives up on tries that share nothing" {
+  var terms = model.picked_terms(1000, []), sum = 0, sum_of_sums = 0
+  for input in 1..1000 {
+    sum = terms.add(:combined(sum, input))
+    sum_of_sums = terms.add(:combined(sum_of_sums, sum))
+  }
+
+  expect classes(terms, [sum], is_idempotent: false) is not none
+  expect classes(terms, [sum_of_sums], is_idempotent: false) is none
 }

@@ -106,7 +106,7 @@ fn settle_together(
   edit different: List<Size>,
 ) -> List<Pair> {
   classes = if laws.commutative or laws.idempotent {
-    bags.classes(terms, roots_of(pairs), laws.idempotent)
+    bags.classes(terms, roots_of(pairs), laws.idempotent) else return pairs
   } else {
     words.classes(terms, roots_of(pairs))
   }

@@ -1,10 +1,20 @@
 // A shortcut for associative operations. Most outputs are meant to be a range of the inputs, such
 // as x3 to x17, and that can be recognized in constant time for each combination.
+import splitmix
 import ../laws { Laws }
 import ./algebra { Algebra, Symbol }
 
 // A term's outermost symbols, and its smallest and largest.
-pub data Span { first: Symbol, last: Symbol, low: Symbol, high: Symbol, is_unbroken: Bool }
+pub data Span {
+  first: Symbol,
+  last: Symbol,
+  low: Symbol,
+  high: Symbol,
+  is_unbroken: Bool,
+
+  // Terms whose checksums differ have different counts. Equal checksums prove nothing.
+  checksum: u64,
+}
 
 pub data Spans { laws: Laws }
 
@@ -14,7 +24,8 @@ pub Spans is Algebra {
 }
 
 pub fn single(symbol: Symbol) -> Span {
-  Span { first: symbol, last: symbol, low: symbol, high: symbol, is_unbroken: true }
+  checksum = splitmix.mix(u64(symbol) + 1)
+  Span { first: symbol, last: symbol, low: symbol, high: symbol, is_unbroken: true, checksum }
 }
 
 pub fn joined(left: Span, right: Span, laws: Laws) -> Span {
@@ -24,6 +35,7 @@ pub fn joined(left: Span, right: Span, laws: Laws) -> Span {
     low: min(left.low, right.low),
     high: max(left.high, right.high),
     is_unbroken: left.is_unbroken and right.is_unbroken and follows(left, right, laws),
+    checksum: left.checksum +% right.checksum,
   }
 }
 
@@ -49,6 +61,7 @@ fn Span.is_range(self, laws: Laws) -> Bool {
 pub fn are_equal(a: Span, b: Span, laws: Laws) -> Bool? {
   if a.low != b.low or a.high != b.high { return false }
   if not laws.commutative and (a.first != b.first or a.last != b.last) { return false }
+  if not laws.idempotent and a.checksum != b.checksum { return false }
   if a.is_range(laws) and b.is_range(laws) { return true }
 
   // With regrouping alone, every term that equals a range is recognized as one.
