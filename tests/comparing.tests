@@ -142,3 +142,17 @@ test "2^64 extra copies of an input aren't overlooked" {
   expect compared.outcome.required_laws == [Laws { idempotent: true }]
   expect "{compared}".contains("repeated    x0 (count 18446744073709551617, not 1)")
 }
+
+test "a fault that hides from the checksum is found in a scan of a scan" {
+  like_sum = Laws { associative: true, commutative: true }
+  compared = symcheck.compare(600, like_sum, double_scan, (edit context, xs) => {
+    var sums =
+      symcheck.scan(edit context, routines.kogge_stone(xs, (a, b) => context.combine(b, a)))
+    var copies = xs[0]
+    for _ in 0..64 { copies = context.combine(copies, copies) }
+    sums[500] = context.combine(sums[500], copies)
+    sums
+  })
+
+  expect compared.wrong_outputs == [500]
+}
