@@ -64,19 +64,26 @@ pub fn examine<E>(
   report.gather(sizes, declared, size => compare(size, declared, intended, routine))
 }
 
-// Like `examine`, but fails with the report unless it's a pass. This is the one to call in a test.
+// A test that fails prints only the start of a failure's fields, so the report's words come first.
+pub data NotVerified { words: Text, report: Report }
+
+pub NotVerified is Shown {
+  fn text(self) -> Text { @words }
+}
+
+// Like `examine`, but fails unless the report is a pass. This is the one to call in a test.
 pub fn verify<E>(
   sizes: [Int],
   declared: Laws,
   intended: readonly fn(edit Context, [Element]) -> List<Element> fails E,
   routine: readonly fn(edit Context, [Element]) -> List<Element> fails E,
-) -> ignorable Report fails Report | E {
+) -> ignorable Report fails NotVerified | E {
   claim if succeeds {
     sizes.size > 0 and every size in sizes { result.covers(size) }
   }
 
   results = examine(sizes, declared, intended, routine)
-  if not results.passed() { fail results }
+  if not results.passed() { fail NotVerified { words: "{results}", report: results } }
   results
 }
 

@@ -1,4 +1,4 @@
-import symcheck { Context, Element, Laws, Report }
+import symcheck { Context, Element, Laws, NotVerified }
 import ../demo/routines
 
 const associative = Laws { associative: true }
@@ -22,9 +22,10 @@ test "a pass names its sizes" {
 }
 
 test "verify fails with the report, which explains the smallest failure" {
-  expect symcheck.verify([], associative, symcheck.scan, kogge_stone) fails Report { .. }
-  _ = symcheck.verify([1, 5, 6], associative, symcheck.scan, backward) catch report {
-    expect "{report}" == """
+  expect symcheck.verify([], associative, symcheck.scan, kogge_stone) fails NotVerified { .. }
+  _ = symcheck.verify([1, 5, 6], associative, symcheck.scan, backward) catch failure {
+    expect failure.report.covers(1)
+    expect "{failure}" == """
       FAILED at sizes 5-6.
       Passed at size 1. No other size is covered.
       Declared: associative
