@@ -17,3 +17,17 @@
 4. The work counts every combination that my routine made, and the depth is their longest chain.
 5. A pass speaks only for the sizes that were run. Running no sizes isn't a pass.
 6. A routine can't look inside an element, compare two, or make one up.
+
+## Other rules
+- Sizes are run once each, smallest first, and a size that fails doesn't stop the rest.
+- Returning too many outputs or too few fails under any laws. The outputs that both routines have
+  are still compared.
+- Without the identity law, the identity is one more symbol. It never counts as an input, but
+  combining it counts as work.
+- An input is missing if it appears fewer times than intended, unexpected if it shouldn't appear,
+  and repeated if it appears more times than intended otherwise.
+- Reordering is reported by first appearances, among the inputs that both expressions have.
+- A report's words explain the first three wrong outputs of the smallest size that failed, and leave
+  out what the declared laws always excuse. `Comparison.difference` leaves nothing out.
+- An element belongs to its run. One that's carried to another run of the same size, inside a
+  failure or by a check within a check, may be taken for one of that run's own.
