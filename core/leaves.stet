@@ -100,8 +100,6 @@ proof fn one_weight_changes(terms: Terms, before: [Nat], after: [Nat], id: Int, 
   last = before.size - 1
   if id < last {
     one_weight_changes(terms, before[..last], after[..last], id, input)
-  } else {
-    prove before[..last] == after[..last]
   }
 }
 
