@@ -39,6 +39,8 @@ pub fn compare<E>(
   intended: readonly fn(edit Context, [Element]) -> List<Element> fails E,
   routine: readonly fn(edit Context, [Element]) -> List<Element> fails E,
 ) -> Comparison fails E {
+  claim if succeeds { result.outcome.size == size }
+
   comparison.new(record(size, routine), record(size, intended), declared)
 }
 
@@ -49,6 +51,8 @@ pub fn examine<E>(
   intended: readonly fn(edit Context, [Element]) -> List<Element> fails E,
   routine: readonly fn(edit Context, [Element]) -> List<Element> fails E,
 ) -> Report fails E {
+  require sizes.all(size => size >= 0)
+
   claim if succeeds {
     every size in sizes {
       any outcome in result.outcomes { outcome.size == size }
@@ -61,7 +65,17 @@ pub fn examine<E>(
     }
   }
 
-  report.gather(sizes, declared, size => compare(size, declared, intended, routine))
+  var rising = sizes.sorted()
+  rising.dedup()
+  var results = report.empty(declared)
+  for at, size in rising {
+    invariant results.outcomes.size == at
+    invariant every done in 0..at { results.outcomes[done].size == rising[done] }
+
+    report.add(edit results, compare(size, declared, intended, routine))
+  }
+
+  results
 }
 
 // A test that fails prints only the start of a failure's fields, so the report's words come first.

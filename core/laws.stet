@@ -34,6 +34,8 @@ pub Laws is Shown {
 
 // All 16 sets of laws. Each comes after all of its subsets.
 pub fn all_sets() -> List<Laws> {
+  claim every laws: Laws { result.has(laws) }
+
   List.filled_by(16, bits => Laws {
     associative: bits % 2 == 1,
     commutative: bits / 2 % 2 == 1,

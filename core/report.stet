@@ -16,21 +16,20 @@ pub Report is Shown {
   fn text(self) -> Text { wording.of_report(self) }
 }
 
-// Compares once at each size, from the smallest up, and carries on past sizes that fail.
-pub fn gather<E>(sizes: [Int], declared: Laws, compare: fn(Size) -> Comparison fails E) -> Report
-    fails E {
-  require sizes.all(size => size >= 0)
+// These two aren't methods, so that the package's users can't call them.
+pub fn empty(declared: Laws) -> Report {
+  claim result.outcomes.is_empty()
 
-  var rising = sizes.sorted()
-  rising.dedup()
-  var outcomes = List<Outcome>(), first_failure: Comparison? = none
-  for size in rising {
-    compared = compare(size)
-    outcomes.push(compared.outcome)
-    if first_failure is none and not compared.outcome.passed() { first_failure = compared }
+  Report { declared, outcomes: [], first_failure: none }
+}
+
+pub fn add(edit results: Report, take compared: Comparison) {
+  claim results.outcomes == old results.outcomes + [(old compared).outcome]
+
+  results.outcomes.push(compared.outcome)
+  if results.first_failure is none and not compared.outcome.passed() {
+    results.first_failure = compared
   }
-
-  Report { declared, outcomes, first_failure }
 }
 
 // Whether at least one size was run, and all that were run passed. It says nothing of other sizes.
@@ -42,6 +41,8 @@ pub fn Report.passed(self) -> Bool {
 
 // Whether this very size was run, and passed.
 pub fn Report.covers(self, size: Int) -> Bool {
+  claim result == any outcome in @outcomes { outcome.size == size and outcome.passed() }
+
   @outcomes.any(outcome => outcome.size == size and outcome.passed())
 }
 
@@ -61,10 +62,17 @@ pub fn Report.required_laws(self) -> List<Laws> {
     }
   }
 
-  laws.minimal(laws.all_sets().filter(candidate => @is_right_under(candidate)))
+  sufficient = laws.all_sets().filter(candidate => @is_right_under(candidate))
+  prove every candidate: Laws { sufficient.has(candidate) == @is_right_under(candidate) }
+  laws.minimal(sufficient)
 }
 
 fn Report.is_right_under(self, candidate: Laws) -> Bool {
+  claim result
+    == (@outcomes.size > 0 and every outcome in @outcomes {
+      any needed in outcome.required_laws { candidate.includes(needed) }
+    })
+
   not @outcomes.is_empty()
     and @outcomes.all(outcome => outcome.required_laws.any(needed => candidate.includes(needed)))
 }

@@ -32,13 +32,15 @@ test "there are 1, 6 and 159 different words on one, two and three symbols" {
 }
 
 fn spelled(edit terms: Terms, word: Str) -> Id {
-  var id = Int(word[0] - 'a')
-  for letter in word.bytes[1..] { id = terms.add(:combined(id, Int(letter - 'a'))) }
+  var id = Int(word[0])
+  for letter in word.bytes[1..] { id = terms.add(:combined(id, Int(letter))) }
   id
 }
 
 fn words_are_equal(a: Str, b: Str) -> Bool {
-  var terms = model.picked_terms(4, [])
+  require not a.is_empty(), not b.is_empty()
+
+  var terms = model.picked_terms(256, [])
   (first, second) = (spelled(edit terms, a), spelled(edit terms, b))
   are_equal(terms, first, second)
 }
