@@ -54,6 +54,26 @@ test "verify fails with the report, which explains the smallest failure" {
   expect false
 }
 
+test "the README's strided fold is explained before its expressions are shown" {
+  sizes = symcheck.sizes_from(1, 64)
+  report = symcheck.examine(sizes, associative, symcheck.fold, (edit context, xs) => {
+    [routines.strided_fold(xs, (a, b) => context.combine(a, b))]
+  })
+
+  expect "{report}" == """
+    FAILED at sizes 3-64.
+    Passed at sizes 1-2. No other size is covered.
+    Declared: associative
+    Required: associative + commutative
+    Cost at size 64: work 63, depth 6
+    At size 3, output 0 is wrong:
+      reordered   x2 before x1
+      requires    associative + commutative
+      found       (x0 * x2) * x1
+      intended    (x0 * x1) * x2
+    """
+}
+
 fn spelled(declared: Laws, found: [Int], intended: [Int]) -> Text {
   compared = symcheck.compare(
     12,
