@@ -17,6 +17,7 @@
 4. The work counts every combination that my routine made, and the depth is their longest chain.
 5. A pass speaks only for the sizes that were run. Running no sizes isn't a pass.
 6. A routine can't look inside an element, compare two, or make one up.
+7. A failure's report says what's wrong with an output before it shows that output's expressions.
 
 ## Other rules
 - Sizes are run once each, smallest first, and a size that fails doesn't stop the rest.

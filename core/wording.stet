@@ -65,9 +65,11 @@ fn of_faults(compared: Comparison) -> List<Text> {
 
   for output in compared.wrong_outputs.first_items(max_outputs_shown) {
     lines.push("At size {outcome.size}, output {output} is wrong:")
+
+    // A test that fails prints only the start of these words, so what's wrong comes first.
+    lines.append(of_difference(compared.difference(output), compared.declared))
     lines.push("  found       {compared.found.expression(output)}")
     lines.push("  intended    {compared.intended.expression(output)}")
-    lines.append(of_difference(compared.difference(output), compared.declared))
   }
 
   if outcome.wrong_count > max_outputs_shown {

@@ -32,20 +32,20 @@ test "verify fails with the report, which explains the smallest failure" {
       Required: associative + commutative
       Cost at size 6: work 11, depth 3
       At size 5, output 1 is wrong:
-        found       x1 * x0
-        intended    x0 * x1
         reordered   x1 before x0
         requires    commutative
+        found       x1 * x0
+        intended    x0 * x1
       At size 5, output 2 is wrong:
-        found       (x2 * x1) * x0
-        intended    (x0 * x1) * x2
         reordered   x2 before x1, x1 before x0
         requires    associative + commutative
+        found       (x2 * x1) * x0
+        intended    (x0 * x1) * x2
       At size 5, output 3 is wrong:
-        found       (x3 * x2) * (x1 * x0)
-        intended    ((x0 * x1) * x2) * x3
         reordered   x3 before x2, x2 before x1, x1 before x0
         requires    associative + commutative
+        found       (x3 * x2) * (x1 * x0)
+        intended    ((x0 * x1) * x2) * x3
       Also wrong at size 5: output 4.
       """
     return
@@ -92,19 +92,19 @@ test "what the laws excuse is left out" {
     Required: no set of laws is enough
     Cost at size 12: work 3, depth 3
     At size 12, output 0 is wrong:
-      found       ((x2 * x0) * x0) * x3
-      intended    (x0 * x1) * x2
       missing     x1
       repeated    x0 (count 2, not 1)
       unexpected  x3
       reordered   x2 before x0
+      found       ((x2 * x0) * x0) * x3
+      intended    (x0 * x1) * x2
     """
 
   like_max = Laws { associative: true, commutative: true, idempotent: true }
-  expect spelled(like_max, [2, 0, 0], [0, 1, 2, 2]).ends_with("* x2\n  missing     x1")
+  expect spelled(like_max, [2, 0, 0], [0, 1, 2, 2]).contains("wrong:\n  missing     x1\n  found ")
 }
 
-expect spelled(associative, [0], symcheck.sizes_from(0, 11)).ends_with("x7, x8 and 3 more")
+expect spelled(associative, [0], symcheck.sizes_from(0, 11)).contains("x7, x8 and 3 more\n  found ")
 expect spelled(associative, [0, 1, 1, 0], [0, 1, 0, 1]).contains("repeats of the same inputs")
 expect spelled(associative, [0], [0]).starts_with("Passed at size 12.\n")
 
