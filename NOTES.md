@@ -18,6 +18,8 @@
 5. A pass speaks only for the sizes that were run. Running no sizes isn't a pass.
 6. A routine can't look inside an element, compare two, or make one up.
 7. A failure's report says what's wrong with an output before it shows that output's expressions.
+8. A shortened expression never looks complete, and never misstates the order or grouping of the
+   symbols that it shows. Its length is bounded by the symbol limit.
 
 ## Other rules
 - Sizes are run once each, smallest first, and a size that fails doesn't stop the rest.

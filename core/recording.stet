@@ -85,8 +85,8 @@ pub fn Recording.depth(self, output: Size) -> Size {
   @depths[@circuit.outputs[output]]
 }
 
-// Writes an output just as it was grouped, as in "(x0 * x1) * e". After `max_leaves` symbols, each
-// operand that's left is written as "...".
+// Writes an output just as it was grouped, as in "(x0 * x1) * e". A longer one than `max_leaves`
+// symbols shows just that many, and "..." stands for one or more operands that are left out.
 pub fn Recording.expression(self, output: Size, max_leaves: Size = 16) -> Text {
   require output < @output_count()
 

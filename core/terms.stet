@@ -64,35 +64,45 @@ pub fn Terms.reached_from(self, roots: [Id]) -> List<Bool> {
   is_reached
 }
 
-type Piece = operand(Id) | literal(Text)
+// `join` combines what's been written, from the leaf at `first` on, with a right operand.
+type Piece = operand(Id) | join(Join) | literal(Text)
+data Join { first: Size, right: Id }
 
-// Writes a term as "(x0 * x1) * e". After `max_leaves` leaves, each operand that's left is "...".
+// A leaf and the text up to the next one. The brackets that open before it are only counted, since
+// how many it needs isn't known until the leaves after it have been written or left out.
+data WrittenLeaf { brackets: Size = 0, text: Text }
+
+// Writes a term as "(x0 * x1) * e". After `max_leaves` leaves, each operand that's left is "...",
+// and "(a * ...) * ..." is just "a * ...", so that the length doesn't grow with the term's depth.
 pub fn Terms.write(self, root: Id, max_leaves: Size) -> Text {
-  var text = "", leaves = 0, pending: List<Piece> = [:operand(root)]
+  if max_leaves == 0 { return "..." }
+
+  var leaves = List<WrittenLeaf>(), pending: List<Piece> = [:operand(root)]
   while pending.pop() is some(piece) {
     match piece {
-      :literal(literal) => text.add(literal)
-      :operand(_) if leaves == max_leaves => text.add("...")
+      :literal(literal) => leaves[leaves.size - 1].text.add(literal)
       :operand(id) => match @items[id] {
-        :identity => {
-          text.add("e")
-          leaves += 1
-        }
-        :input(input) => {
-          text.add("x{input}")
-          leaves += 1
-        }
+        :identity => leaves.push(WrittenLeaf { text: "e" })
+        :input(input) => leaves.push(WrittenLeaf { text: "x{input}" })
         :combined(left, right) => {
-          if id != root {
-            text.add("(")
-            pending.push(:literal(")"))
-          }
-
-          pending.extend([:operand(right), :literal(" * "), :operand(left)])
+          pending.extend([:join(Join { first: leaves.size, right }), :operand(left)])
         }
+      }
+      :join(Join { first, right }) => {
+        is_left_out = leaves.size == max_leaves
+        while is_left_out and pending.last() is some(:join(_)) { _ = pending.pop() }
+
+        is_outermost = first == 0 and pending.is_empty()
+        if not is_outermost {
+          leaves[first].brackets += 1
+          pending.push(:literal(")"))
+        }
+
+        pending.push(if is_left_out { :literal("...") } else { :operand(right) })
+        pending.push(:literal(" * "))
       }
     }
   }
 
-  text
+  leaves.map(leaf => "(".repeat(leaf.brackets) + leaf.text).join("")
 }

@@ -25,3 +25,19 @@ test "an input that's doubled 200 times is shown 16 times, and counted exactly" 
   expect recording.expression(0) == "(({four} * {four}) * ({four} * {four})) * ..."
   expect recording.appearances(0) == [Nat.from_u64(1).shl(200)]
 }
+
+// Each symbol opens two groups that end past the limit, which takes the most room.
+test "a zigzag marks each group that goes on" {
+  recording = symcheck.record(100, (edit context, xs) => {
+    var zigzag = xs[99]
+    for at in reverse 0..99 {
+      zigzag = context.combine(xs[at], zigzag)
+      for _ in 0..5 { zigzag = context.combine(zigzag, xs[99]) }
+    }
+
+    [zigzag]
+  })
+
+  expect recording.expression(0, max_leaves: 3) == "(x0 * ((x1 * (x2 * ...)) * ...)) * ..."
+  expect recording.expression(0).replace("x", "x99999").size <= 400
+}

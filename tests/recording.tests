@@ -13,7 +13,7 @@ test "a recording shows how each output was grouped" {
   expect recording.expression(0) == "x1"
   expect recording.expression(1) == "(x2 * x0) * e"
   expect recording.expression(2) == "(x2 * x0) * (x2 * x0)"
-  expect recording.expression(2, max_leaves: 1) == "(x2 * ...) * ..."
+  expect recording.expression(2, max_leaves: 1) == "x2 * ..."
   expect recording.cost == Cost { work: 3, unused_work: 0, depth: 2 }
   expect recording.depth(0) == 0 and recording.depth(1) == 2
 }
