@@ -68,8 +68,13 @@ fn of_faults(compared: Comparison) -> List<Text> {
 
     // A test that fails prints only the start of these words, so what's wrong comes first.
     lines.append(of_difference(compared.difference(output), compared.declared))
-    lines.push("  found       {compared.found.expression(output)}")
-    lines.push("  intended    {compared.intended.expression(output)}")
+    found = compared.found.expression(output)
+    intended = compared.intended.expression(output)
+    lines.push("  found       {found}")
+    lines.push("  intended    {intended}")
+    if found == intended {
+      lines.push("  note        they differ only in the part left out")
+    }
   }
 
   if outcome.wrong_count > max_outputs_shown {

@@ -26,5 +26,10 @@ test "what's wrong comes before the expressions" (found: Shape, intended: Shape,
   fault_count = labels.count(label => fault_labels.has(label))
   expect fault_count > 0
   expect labels[..fault_count] == fault_labels.filter(label => labels.has(label))
-  expect labels[fault_count..] == ["found", "intended"]
+  if compared.found.expression(0) == compared.intended.expression(0) {
+    expect labels[fault_count..] == ["found", "intended", "note"]
+    expect compared.found.expression(0).contains("...")
+  } else {
+    expect labels[fault_count..] == ["found", "intended"]
+  }
 }

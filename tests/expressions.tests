@@ -1,5 +1,5 @@
 import big { Nat }
-import symcheck
+import symcheck { Laws }
 
 const fold_of_16 = "(".repeat(14)
   + "x0 * x1) * x2) * x3) * x4) * x5) * x6) * x7) * x8) * x9) * x10) * x11) * x12) * x13) * x14)"
@@ -40,4 +40,23 @@ test "a zigzag marks each group that goes on" {
 
   expect recording.expression(0, max_leaves: 3) == "(x0 * ((x1 * (x2 * ...)) * ...)) * ..."
   expect recording.expression(0).replace("x", "x99999").size <= 400
+}
+
+test "a report says so if the expressions differ only in the part left out" {
+  report = symcheck.examine([64], Laws {}, symcheck.fold, (edit context, xs) => {
+    pair = context.combine(xs[40], xs[41])
+    symcheck.fold(edit context, xs[..40] + [pair] + xs[42..])
+  })
+
+  expect "{report}" == """
+    FAILED at size 64.
+    Declared: no laws
+    Required: associative
+    Cost at size 64: work 63, depth 62
+    At size 64, output 0 is wrong:
+      requires    associative
+      found       ({fold_of_16}) * ...
+      intended    ({fold_of_16}) * ...
+      note        they differ only in the part left out
+    """
 }
