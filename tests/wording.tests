@@ -1,3 +1,4 @@
+import big { Nat }
 import symcheck { Context, Element, Laws, NotVerified }
 import ../demo/routines
 
@@ -115,4 +116,18 @@ test "a wrong number of outputs is reported, and a long list of sizes is cut sho
   text = "{symcheck.examine(List.filled_by(30, n => 2 * n + 2), associative, symcheck.scan, (edit _, xs) => [xs[0]])}"
   expect text.starts_with("FAILED at sizes 2, 4, ") and text.contains(" 46, 48 and 6 more.\n")
   expect text.ends_with("At size 2, it returns 1 output instead of 2.")
+}
+
+test "a report stays short when the counts grow with the size" {
+  report = symcheck.examine([2000], associative, symcheck.fold, (edit context, xs) => {
+    var sum = xs[0]
+    for x in xs[1..] { sum = context.combine(sum, context.combine(sum, x)) }
+    [sum]
+  })
+
+  expect "{report}".size < 1500
+  expect "{report}".contains("\n  repeated    x0 (count 5740653476... of 602 digits, not 1), x1 (")
+
+  repeated = (try report.first_failure).difference(0).repeated
+  expect repeated[0].found == Nat.from_u64(1).shl(1999)
 }
