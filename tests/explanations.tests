@@ -33,3 +33,10 @@ test "what's wrong comes before the expressions" (found: Shape, intended: Shape,
     expect labels[fault_count..] == ["found", "intended"]
   }
 }
+
+// That's room for two expressions, the counts of three inputs, and the other lines.
+test "a report is short, however much the routine does" (found: Shape, intended: Shape) {
+  words = "{compare_shapes(found, intended, Laws {})}"
+  expect words.size < 2000
+  expect words.words().all(word => word.size <= 100)
+}
