@@ -1,6 +1,9 @@
 # Notes
 
 ## Open questions
+- **May a report's words shorten a huge count?** A report has to stay short at any size, but an exact
+  count can gain a digit with every few inputs. Here the words shorten one of more than 80 digits,
+  and say so. The counting is still exact, and `appearances` and `difference` give every digit.
 - **Which laws can be declared?** The spec says "such as regrouping or reordering". There are four:
   associative, commutative, idempotent and a two-sided identity. The last two are there because
   exclusive scans and overlapping windows can't be judged without them. There's one operation, so
@@ -17,7 +20,8 @@
 4. The work counts every combination that my routine made, and the depth is their longest chain.
 5. A pass speaks only for the sizes that were run. Running no sizes isn't a pass.
 6. A routine can't look inside an element, compare two, or make one up.
-7. A failure's report says what's wrong with an output before it shows that output's expressions.
+7. A failure's report stays short at any size, and says what's wrong with an output before it shows
+   that output's expressions.
 8. A shortened expression never looks complete, and never misstates the order or grouping of the
    symbols that it shows. Its length is bounded by the symbol limit.
 

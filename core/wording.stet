@@ -9,6 +9,8 @@ import ./report { Report }
 const max_outputs_shown = 3
 const max_items_shown = 8
 const max_stretches_shown = 24  // That's room for the powers of two up to 16 million.
+const max_count_digits = 80     // That's room for 2^256.
+const leading_digits_shown = 10
 
 pub fn of_report(results: Report) -> Text {
   largest = results.outcomes.last() else return "FAILED: no sizes were run."
@@ -120,7 +122,14 @@ fn of_difference(found: Difference, declared: Laws) -> List<Text> {
 
 fn of_miscount(count: Miscount) -> Text {
   if count.found.add(count.intended) == Nat.from_u64(1) { return "x{count.input}" }
-  "x{count.input} (count {count.found}, not {count.intended})"
+  "x{count.input} (count {of_count(count.found)}, not {of_count(count.intended)})"
+}
+
+// A routine that doubles a value at each step has counts whose length grows with the size.
+fn of_count(count: Nat) -> Text {
+  digits = count.decimal()
+  if digits.size <= max_count_digits { return digits }
+  "{digits.first_bytes(leading_digits_shown)}... of {digits.size} digits"
 }
 
 fn listed<T>(items: [T], text_of: fn(T) -> Text) -> Text {

@@ -131,3 +131,22 @@ test "a report stays short when the counts grow with the size" {
   repeated = (try report.first_failure).difference(0).repeated
   expect repeated[0].found == Nat.from_u64(1).shl(1999)
 }
+
+fn doubled(edit context: Context, xs: [Element], times: Size) -> List<Element> {
+  var sum = xs[0]
+  for _ in 0..times { sum = context.combine(sum, sum) }
+  [sum]
+}
+
+test "a count is written in full up to 80 digits" {
+  times = each(200, 265)
+  compared = symcheck.compare(
+    1,
+    associative,
+    (edit context, xs) => doubled(edit context, xs, 266),
+    (edit context, xs) => doubled(edit context, xs, times),
+  )
+
+  whole = Nat.from_u64(1).shl(times)
+  expect "{compared}".contains("missing     x0 (count {whole}, not 1185710993... of 81 digits)\n")
+}
