@@ -1,9 +1,9 @@
 # Notes
 
 ## Open questions
-- **May a report's words shorten a huge count?** A report has to stay short at any size, but an exact
-  count can gain a digit with every few inputs. Here the words shorten one of more than 80 digits,
-  and say so. The counting is still exact, and `appearances` and `difference` give every digit.
+- **May a report's words shorten a huge count?** A report has to stay short at any size, but a count
+  can gain a digit with every few inputs. Here the words shorten one of more than 80 digits, and say
+  so. The counting is still exact, and `appearances` and `difference` give every digit.
 - **Which laws can be declared?** The spec says "such as regrouping or reordering". There are four:
   associative, commutative, idempotent and a two-sided identity. The last two are there because
   exclusive scans and overlapping windows can't be judged without them. There's one operation, so

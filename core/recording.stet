@@ -85,8 +85,8 @@ pub fn Recording.depth(self, output: Size) -> Size {
   @depths[@circuit.outputs[output]]
 }
 
-// Writes an output just as it was grouped, as in "(x0 * x1) * e". A longer one than `max_leaves`
-// symbols shows just that many, and "..." stands for one or more operands that are left out.
+// Writes an output just as it was grouped, as in "(x0 * x1) * e". If it has more than `max_leaves`
+// symbols, it shows only that many, and each "..." stands for one or more operands.
 pub fn Recording.expression(self, output: Size, max_leaves: Size = 16) -> Text {
   require output < @output_count()
 

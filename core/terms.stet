@@ -64,45 +64,59 @@ pub fn Terms.reached_from(self, roots: [Id]) -> List<Bool> {
   is_reached
 }
 
-// `join` combines what's been written, from the leaf at `first` on, with a right operand.
-type Piece = operand(Id) | join(Join) | literal(Text)
-data Join { first: Size, right: Id }
-
-// A leaf and the text up to the next one. The brackets that open before it are only counted, since
-// how many it needs isn't known until the leaves after it have been written or left out.
-data WrittenLeaf { brackets: Size = 0, text: Text }
+// `join` combines the text from `start` on with a right operand.
+type Piece = operand(Id) | join(Join) | close
+data Join { start: Size, right: Id }
 
 // Writes a term as "(x0 * x1) * e". After `max_leaves` leaves, each operand that's left is "...",
 // and "(a * ...) * ..." is just "a * ...", so that the length doesn't grow with the term's depth.
 pub fn Terms.write(self, root: Id, max_leaves: Size) -> Text {
-  if max_leaves == 0 { return "..." }
-
-  var leaves = List<WrittenLeaf>(), pending: List<Piece> = [:operand(root)]
+  // Opening brackets go in last, since how many a leaf needs depends on what's left out after it.
+  var text = "", openings = List<Size>(), leaves = 0, pending: List<Piece> = [:operand(root)]
   while pending.pop() is some(piece) {
     match piece {
-      :literal(literal) => leaves[leaves.size - 1].text.add(literal)
+      :close => text.add(")")
+      :operand(_) if leaves == max_leaves => text.add("...")
       :operand(id) => match @items[id] {
-        :identity => leaves.push(WrittenLeaf { text: "e" })
-        :input(input) => leaves.push(WrittenLeaf { text: "x{input}" })
+        :identity => {
+          text.add("e")
+          leaves += 1
+        }
+        :input(input) => {
+          text.add("x{input}")
+          leaves += 1
+        }
         :combined(left, right) => {
-          pending.extend([:join(Join { first: leaves.size, right }), :operand(left)])
+          pending.extend([:join(Join { start: text.size, right }), :operand(left)])
         }
       }
-      :join(Join { first, right }) => {
-        is_left_out = leaves.size == max_leaves
-        while is_left_out and pending.last() is some(:join(_)) { _ = pending.pop() }
+      :join(Join { start, right }) => {
+        while leaves == max_leaves and pending.last() is some(:join(_)) { _ = pending.pop() }
 
-        is_outermost = first == 0 and pending.is_empty()
+        is_outermost = start == 0 and pending.is_empty()
         if not is_outermost {
-          leaves[first].brackets += 1
-          pending.push(:literal(")"))
+          openings.push(start)
+          pending.push(:close)
         }
 
-        pending.push(if is_left_out { :literal("...") } else { :operand(right) })
-        pending.push(:literal(" * "))
+        text.add(" * ")
+        pending.push(:operand(right))
       }
     }
   }
 
-  leaves.map(leaf => "(".repeat(leaf.brackets) + leaf.text).join("")
+  with_openings(text, openings)
+}
+
+// Puts a "(" at each of the positions.
+fn with_openings(text: Str, positions: [Size]) -> Text {
+  var opened = "", done = 0
+  for position in positions.sorted() {
+    opened.add(text[done..position])
+    opened.add("(")
+    done = position
+  }
+
+  opened.add(text[done..])
+  opened
 }
