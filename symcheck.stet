@@ -6,6 +6,7 @@ pub module
 import ./core/comparison
 import ./core/context
 import ./core/difference
+import ./core/expressions { grouped_from_left, grouped_from_right }
 import ./core/laws
 import ./core/recording
 import ./core/report
@@ -21,6 +22,9 @@ pub type Difference = difference.Difference
 pub type Miscount = difference.Miscount
 pub type Reordering = difference.Reordering
 pub type Report = report.Report
+
+// Only claims can use this.
+pub type Expression = expressions.Expression
 
 // Runs a routine once, on the symbols x0, x1 and so on, and returns what it did. If the routine
 // fails, so does this.
@@ -113,13 +117,43 @@ pub fn powers_of_two(limit: Size) -> List<Int> {
 
 // One output, (x0 * x1) * x2 and so on. With no inputs, it's the identity.
 pub fn fold(edit operation: Context, inputs: [Element]) -> List<Element> {
+  spec operands = inputs.map(input => (old operation).expression_of(input))
+  spec are_own = inputs.all(input => (old operation).has(input))
+
+  claim operation.extends(old operation)
+  claim result.size == 1
+  claim if are_own {
+    operation.has(result[0]) and operation.expression_of(result[0]) == grouped_from_left(operands)
+  }
+
   [scan(edit operation, inputs).last() else operation.identity()]
 }
 
 // An output for each input: x0, x0 * x1, (x0 * x1) * x2 and so on.
 pub fn scan(edit operation: Context, inputs: [Element]) -> List<Element> {
+  spec operands = inputs.map(input => (old operation).expression_of(input))
+  spec are_own = inputs.all(input => (old operation).has(input))
+
+  claim operation.extends(old operation)
+  claim result.size == inputs.size
+  claim if are_own {
+    every at, output in result {
+      operation.has(output)
+        and operation.expression_of(output) == grouped_from_left(operands[..=at])
+    }
+  }
+
   var outputs = copy inputs
   for at in 1..outputs.size {
+    invariant operation.extends(old operation) and outputs.size == inputs.size
+    invariant every later in at..outputs.size { outputs[later] == inputs[later] }
+    invariant if are_own {
+      every done in 0..min(at, outputs.size) {
+        operation.has(outputs[done])
+          and operation.expression_of(outputs[done]) == grouped_from_left(operands[..=done])
+      }
+    }
+
     outputs[at] = operation.combine(outputs[at - 1], outputs[at])
   }
 
@@ -128,6 +162,17 @@ pub fn scan(edit operation: Context, inputs: [Element]) -> List<Element> {
 
 // An output for each input, which leaves that input out: e, x0, x0 * x1 and so on.
 pub fn exclusive_scan(edit operation: Context, inputs: [Element]) -> List<Element> {
+  spec operands = inputs.map(input => (old operation).expression_of(input))
+  spec are_own = inputs.all(input => (old operation).has(input))
+
+  claim operation.extends(old operation)
+  claim result.size == inputs.size
+  claim if are_own {
+    every at, output in result {
+      operation.has(output) and operation.expression_of(output) == grouped_from_left(operands[..at])
+    }
+  }
+
   if inputs.is_empty() { return [] }
   var outputs = scan(edit operation, inputs[..inputs.size - 1])
   outputs.insert(0, operation.identity())
@@ -136,8 +181,29 @@ pub fn exclusive_scan(edit operation: Context, inputs: [Element]) -> List<Elemen
 
 // A scan from the right. Of three inputs, it makes x0 * (x1 * x2), x1 * x2 and x2.
 pub fn suffix_scan(edit operation: Context, inputs: [Element]) -> List<Element> {
+  spec operands = inputs.map(input => (old operation).expression_of(input))
+  spec are_own = inputs.all(input => (old operation).has(input))
+
+  claim operation.extends(old operation)
+  claim result.size == inputs.size
+  claim if are_own {
+    every at, output in result {
+      operation.has(output)
+        and operation.expression_of(output) == grouped_from_right(operands[at..])
+    }
+  }
+
   var outputs = copy inputs
   for at in reverse 1..outputs.size {
+    invariant operation.extends(old operation) and outputs.size == inputs.size
+    invariant every earlier in 0..at - 1 { outputs[earlier] == inputs[earlier] }
+    invariant if are_own {
+      every done in max(at - 1, 0)..outputs.size {
+        operation.has(outputs[done])
+          and operation.expression_of(outputs[done]) == grouped_from_right(operands[done..])
+      }
+    }
+
     outputs[at - 1] = operation.combine(outputs[at - 1], outputs[at])
   }
 
@@ -146,5 +212,8 @@ pub fn suffix_scan(edit operation: Context, inputs: [Element]) -> List<Element> 
 
 // Moves elements without combining them: each output is the input that `source` names for it.
 pub fn route(inputs: [Element], output_count: Size, source: fn(Int) -> Int) -> List<Element> {
+  claim result.size == output_count
+  claim every at, output in result { inputs.get(source(at)) == output }
+
   List.filled_by(output_count, output => inputs[source(output)])
 }

@@ -1,4 +1,5 @@
 // What a routine is given: symbols that it can't look into, and a context that combines them.
+import ./expressions { Expression }
 import ./terms { Id, Terms }
 
 // A symbolic value. Its fields are private, and it has no line for Equal, Shown or a format, so all
@@ -8,15 +9,42 @@ pub type Element { run_size: Size, id: Id }
 // The operation that a routine combines elements with. It's unique, since what was done with a copy
 // would go unrecorded.
 pub unique type Context { size: Size, terms: Terms }
+  claim @terms.items.get(@size) is some(:identity)
+
+// Whether `combine` accepts an element.
+pub spec fn Context.has(self, element: Element) -> Bool {
+  element.run_size == @size and element.id < @terms.items.size
+}
+
+// What an element stands for.
+pub spec fn Context.expression_of(self, element: Element) -> Expression {
+  @terms.expression_of(element.id)
+}
+
+// Whether all of an earlier context's elements still stand for what they did.
+pub spec fn Context.extends(self, earlier: Context) -> Bool {
+  every element: Element {
+    if earlier.has(element) {
+      @has(element) and @expression_of(element) == earlier.expression_of(element)
+    }
+  }
+}
 
 // Returns the element that changes nothing, if the identity law is declared. If it isn't, this is
 // just one more symbol. Asking for it isn't work, but combining it is.
-pub fn Context.identity(self) -> Element { Element { run_size: @size, id: @size } }
+pub fn Context.identity(self) -> Element {
+  claim @has(result) and @expression_of(result) is :identity
+
+  Element { run_size: @size, id: @size }
+}
 
 // Returns left * right, and records the combination.
 pub fn Context.combine(edit self, left: Element, right: Element) -> Element {
   claim @terms.items == old @terms.items + [:combined(left.id, right.id)]
   claim result.id == old @terms.items.size
+  claim @has(result) and @extends(old self)
+  claim @expression_of(result)
+    == :times((old self).expression_of(left), (old self).expression_of(right))
 
   Element { run_size: @size, id: @terms.add(:combined(@id_of(left), @id_of(right))) }
 }

@@ -1,6 +1,7 @@
 // A store of expressions that share their parts. Doubling a term 100 times takes 100 entries,
 // though the expression has 2^100 leaves, so code that reads the store mustn't write expressions
 // out.
+import ./expressions { Expression }
 
 // A position in a Terms.
 pub type Id = Size
@@ -19,9 +20,21 @@ pub fn Terms.add(edit self, term: Term) -> Id {
   require if term is :combined(left, right) { left < @items.size and right < @items.size }
 
   claim @items == old @items + [term] and result == old @items.size
+  claim every id in 0..result { @expression_of(id) == (old self).expression_of(id) }
 
   @items.push(term)
   @items.size - 1
+}
+
+// What a term stands for.
+pub spec fn Terms.expression_of(self, id: Int) -> Expression {
+  decreases id
+
+  match @items.get(id) {
+    some(:combined(left, right)) => :times(@expression_of(left), @expression_of(right))
+    some(:input(input)) => :input(input)
+    some(:identity) | none => :identity
+  }
 }
 
 // The length of the longest chain of combinations that ends in a term.

@@ -16,6 +16,27 @@ expect expressions(symcheck.record(0, symcheck.scan)).is_empty()
 expect expressions(symcheck.record(0, symcheck.exclusive_scan)).is_empty()
 expect expressions(symcheck.record(0, symcheck.suffix_scan)).is_empty()
 
+test "the intended routines group just as plain text does, at each small size" {
+  size = each(3..=16)
+  var from_left: List<Text> = ["x0", "x0 * x1"]
+  var from_right: List<Text> = ["x{size - 2} * x{size - 1}", "x{size - 1}"]
+  for at in 2..size {
+    from_left.push("({from_left[at - 1]}) * x{at}")
+    from_right.insert(0, "x{size - 1 - at} * ({from_right[0]})")
+  }
+
+  expect expressions(symcheck.record(size, symcheck.fold)) == from_left[size - 1..]
+  expect expressions(symcheck.record(size, symcheck.scan)) == from_left
+  expect expressions(symcheck.record(size, symcheck.suffix_scan)) == from_right
+  exclusive = expressions(symcheck.record(size, symcheck.exclusive_scan))
+  expect exclusive[0] == "e" and exclusive[1..] == from_left[..size - 1]
+}
+
+test "a route may repeat inputs and leave them out" {
+  routed = symcheck.record(5, (edit _, xs) => symcheck.route(xs, 3, at => [4, 0, 4][at]))
+  expect expressions(routed) == ["x4", "x0", "x4"]
+}
+
 test "a tree of sums needs regrouping, and passes only if that's declared" (declared: Laws) {
   outcome = symcheck.compare(100, declared, symcheck.fold, (edit context, xs) => [
     routines.tree_fold(xs, (a, b) => context.combine(a, b)),

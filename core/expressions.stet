@@ -1,0 +1,19 @@
+// Expressions as if they were written out in full. Only claims and proofs use these.
+
+pub spec type Expression = identity | input(Int) | times(Expression, Expression)
+
+// (a * b) * c and so on. With no operands, it's the identity.
+pub spec fn grouped_from_left(operands: [Expression]) -> Expression {
+  last = operands.last() else return :identity
+  if operands.size == 1 {
+    last
+  } else {
+    :times(grouped_from_left(operands[..operands.size - 1]), last)
+  }
+}
+
+// a * (b * c) and so on.
+pub spec fn grouped_from_right(operands: [Expression]) -> Expression {
+  first = operands.first() else return :identity
+  if operands.size == 1 { first } else { :times(first, grouped_from_right(operands[1..])) }
+}
