@@ -32,6 +32,10 @@ pub fn record<E>(
   size: Size,
   routine: readonly fn(edit Context, [Element]) -> List<Element> fails E,
 ) -> Recording fails E {
+  claim if succeeds {
+    result.size == size and result.expressions() == context.outputs_of(size, routine)
+  }
+
   recording.new(size, context.run(size, routine))
 }
 
@@ -43,9 +47,28 @@ pub fn compare<E>(
   intended: readonly fn(edit Context, [Element]) -> List<Element> fails E,
   routine: readonly fn(edit Context, [Element]) -> List<Element> fails E,
 ) -> Comparison fails E {
-  claim if succeeds { result.outcome.size == size }
+  claim if succeeds { result.outcome.size == size and result.declared == declared }
+  claim if succeeds { is_outcome_of(result.outcome, intended, routine) }
+  claim if succeeds {
+    result.found.expressions() == context.outputs_of(size, routine)
+  }
+
+  claim if succeeds {
+    result.intended.expressions() == context.outputs_of(size, intended)
+  }
 
   comparison.new(record(size, routine), record(size, intended), declared)
+}
+
+// Whether an outcome is about what these two routines return at its size.
+spec fn is_outcome_of<E>(
+  outcome: Outcome,
+  intended: readonly fn(edit Context, [Element]) -> List<Element> fails E,
+  routine: readonly fn(edit Context, [Element]) -> List<Element> fails E,
+) -> Bool {
+  found = context.outputs_of(outcome.size, routine) catch _ { return false }
+  wanted = context.outputs_of(outcome.size, intended) catch _ { return false }
+  outcome.output_count == found.size and outcome.intended_output_count == wanted.size
 }
 
 // Runs `compare` at each of the sizes, and returns a report whether or not the routine is right.
@@ -69,12 +92,19 @@ pub fn examine<E>(
     }
   }
 
+  claim if succeeds { result.declared == declared }
+  claim if succeeds {
+    every outcome in result.outcomes { is_outcome_of(outcome, intended, routine) }
+  }
+
   var rising = sizes.sorted()
   rising.dedup()
   var results = report.empty(declared)
   for at, size in rising {
     invariant results.outcomes.size == at
     invariant every done in 0..at { results.outcomes[done].size == rising[done] }
+    invariant results.declared == declared
+    invariant every outcome in results.outcomes { is_outcome_of(outcome, intended, routine) }
 
     report.add(edit results, compare(size, declared, intended, routine))
   }

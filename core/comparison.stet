@@ -38,6 +38,10 @@ pub Comparison is Shown {
 
 pub fn new(take found: Recording, take intended: Recording, declared: Laws) -> Comparison {
   claim result.outcome.size == (old found).size and result.outcome.cost == (old found).cost
+  claim identical(result.found, old found) and identical(result.intended, old intended)
+  claim result.declared == declared
+  claim result.outcome.output_count == (old found).expressions().size
+  claim result.outcome.intended_output_count == (old intended).expressions().size
   claim result.outcome.passed()
     == (result.found.output_count() == result.intended.output_count()
       and result.wrong_outputs.is_empty())

@@ -60,18 +60,85 @@ fn Context.id_of(self, element: Element) -> Id {
 // Every term that a routine made, and those that it returned.
 pub data Circuit { terms: Terms, outputs: List<Id> }
 
+pub spec fn Circuit.expressions(self) -> [Expression] {
+  @outputs.map(id => @terms.expression_of(id))
+}
+
+// The expressions that a routine returns, when it's given the symbols x0, x1 and so on.
+pub spec fn outputs_of<E>(
+  size: Size,
+  routine: readonly fn(edit Context, [Element]) -> List<Element> fails E,
+) -> [Expression] fails E {
+  Finished { context, returned } = run_to_end(size, routine)
+  returned.map(element => context.expression_of(element))
+}
+
 // The routine is `readonly`, so that it can't keep an element for a later run, where the same id
 // would stand for another term.
 pub fn run<E>(
   size: Size,
   routine: readonly fn(edit Context, [Element]) -> List<Element> fails E,
 ) -> Circuit fails E {
-  var terms = Terms()
-  inputs = List.filled_by(size, input => Element { run_size: size, id: terms.add(:input(input)) })
-  _ = terms.add(:identity)
+  claim if succeeds { result.expressions() == outputs_of(size, routine) }
 
-  var context = Context { size, terms }
-  returned = routine(edit context, inputs)
+  Finished { context, returned } = run_to_end(size, routine)
   outputs = returned.map(element => context.id_of(element))
   Circuit { terms: take context.terms, outputs }
+}
+
+data Finished { context: Context, returned: List<Element> }
+
+fn run_to_end<E>(
+  size: Size,
+  routine: readonly fn(edit Context, [Element]) -> List<Element> fails E,
+) -> Finished fails E {
+  // The routine is called once, with nothing recorded yet, and input i is the symbol xi.
+  claim call_routine.calls.size == 1 except [routine]
+  claim before call_routine(context, inputs, _) {
+    inputs.size == size
+      and context.terms.items.all(term => term is not :combined(_, _))
+      and every input, element in inputs {
+        context.has(element) and context.expression_of(element) == :input(input)
+      }
+  } except [routine]
+
+  // Its outputs and its record are kept just as it left them.
+  claim if succeeds {
+    any call_routine(context, _, _) returned elements {
+      result.returned == elements and result.context.terms == context.terms
+    }
+  } except [routine]
+
+  var context = fresh(size)
+  returned = call_routine(edit context, symbols(size), routine)
+  Finished { context, returned }
+}
+
+// A claim can't name a closure's calls, but it can name this function's.
+fn call_routine<E>(
+  edit context: Context,
+  inputs: [Element],
+  routine: readonly fn(edit Context, [Element]) -> List<Element> fails E,
+) -> List<Element> fails E {
+  routine(edit context, inputs)
+}
+
+// The inputs are the first terms, and the identity follows them.
+fn fresh(size: Size) -> Context {
+  claim result.size == size and result.terms.items.size == size + 1
+  claim every input in 0..size { result.terms.items[input] == :input(input) }
+
+  var terms = Terms()
+  for input in 0..size { _ = terms.add(:input(input)) }
+  _ = terms.add(:identity)
+  Context { size, terms }
+}
+
+fn symbols(size: Size) -> List<Element> {
+  claim result.size == size
+  claim every input, element in result {
+    fresh(size).has(element) and fresh(size).expression_of(element) == :input(input)
+  }
+
+  List.filled_by(size, input => Element { run_size: size, id: input })
 }

@@ -1,6 +1,7 @@
 // What one routine did at one size.
 import big { Nat }
 import ./context { Circuit }
+import ./expressions { Expression }
 import ./leaves
 
 // A routine's cost, if each combination takes one step.
@@ -22,6 +23,7 @@ pub type Recording {
 pub fn new(size: Size, take circuit: Circuit) -> Recording {
   spec terms = (old circuit).terms
 
+  claim result.size == size and result.circuit == old circuit
   claim result.cost.work == terms.items.count(term => term is :combined(_, _))
   claim every id in 0..terms.items.size { terms.depth_of(id) <= result.cost.depth }
   claim result.cost.depth == 0
@@ -47,6 +49,8 @@ fn unused_work(circuit: Circuit) -> Size {
 
   unused
 }
+
+pub spec fn Recording.expressions(self) -> [Expression] { @circuit.expressions() }
 
 pub fn Recording.output_count(self) -> Size { @circuit.outputs.size }
 

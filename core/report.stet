@@ -18,13 +18,14 @@ pub Report is Shown {
 
 // These two aren't methods, so that the package's users can't call them.
 pub fn empty(declared: Laws) -> Report {
-  claim result.outcomes.is_empty()
+  claim result.outcomes.is_empty() and result.declared == declared
 
   Report { declared, outcomes: [], first_failure: none }
 }
 
 pub fn add(edit results: Report, take compared: Comparison) {
   claim results.outcomes == old results.outcomes + [(old compared).outcome]
+  claim results.declared == old results.declared
 
   results.outcomes.push(compared.outcome)
   if results.first_failure is none and not compared.outcome.passed() {
