@@ -1,4 +1,5 @@
 // Gives terms a meaning. Each way of comparing terms is an Algebra whose values tell them apart.
+import ../expressions { Expression }
 import ../terms { Id, Terms }
 
 // A leaf of a term. The identity is 0, and the inputs follow it in order.
@@ -10,17 +11,55 @@ pub fn input_of(symbol: Symbol) -> Int? {
   if symbol == identity { none } else { symbol - 1 }
 }
 
+pub spec fn leaf_of(symbol: Int) -> Expression {
+  if symbol == identity { :identity } else { :input(symbol - 1) }
+}
+
 pub trait Algebra {
   type Value: Copy + Owned
+
+  // What a value says about an expression. Once that's true, it stays true.
+  spec describes(self, value: Self.Value, expression: Expression) -> Bool
+
   leaf(edit self, symbol: Symbol) -> Self.Value
+    claim @describes(result, leaf_of(symbol))
+    claim extends(self, old self)
+
   combine(edit self, left: Self.Value, right: Self.Value) -> Self.Value
+    claim every a: Expression {
+      every b: Expression {
+        if (old self).describes(left, a) and (old self).describes(right, b) {
+          @describes(result, :times(a, b))
+        }
+      }
+    }
+    claim extends(self, old self)
+}
+
+pub spec fn extends<A: Algebra>(later: A, earlier: A) -> Bool {
+  every value: A.Value {
+    every expression: Expression {
+      if earlier.describes(value, expression) { later.describes(value, expression) }
+    }
+  }
 }
 
 // Returns the value of each root. Each term that the roots are made of is evaluated once.
 pub fn evaluate<A: Algebra>(edit algebra: A, terms: Terms, roots: [Id]) -> List<A.Value> {
+  claim result.size == roots.size
+  claim every at, root in roots { algebra.describes(result[at], terms.expression_of(root)) }
+  claim extends(algebra, old algebra)
+
   is_needed = terms.reached_from(roots)
   var values = List<A.Value>(), places = List.filled(terms.items.size, -1)
   for id, term in terms.items {
+    invariant places.size == terms.items.size and extends(algebra, old algebra)
+    invariant every done, place in places {
+      place == -1
+        or (0 <= place < values.size
+          and algebra.describes(values[place], terms.expression_of(done)))
+    }
+
     if not is_needed[id] { continue }
     places[id] = values.size
     values.push(match term {

@@ -5,6 +5,7 @@
 // tries are stored once, so two bags are equal exactly when their ids are. A scan's outputs share
 // nearly all of their tries, and so take log n space each.
 import big { Nat }
+import ../expressions { Expression }
 import ../leaves
 import ../terms { Id, Terms }
 import ./algebra { Algebra, Symbol, first_seen }
@@ -37,6 +38,9 @@ pub fn classes(terms: Terms, roots: [Id], is_idempotent: Bool) -> List<Size>? {
 fn Bags.is_full(self) -> Bool { @pool.size() + @unions.size > @room }
 
 Bags is Algebra {
+  // Nothing is claimed of these values yet.
+  spec fn describes(self, _value: BagId, _expression: Expression) -> Bool { true }
+
   fn leaf(edit self, symbol: Symbol) -> BagId { @single(symbol, Nat.from_u64(1)) }
 
   // Once it's full, its answers are thrown away.
@@ -98,6 +102,9 @@ pub fn are_equal(terms: Terms, a: Id, b: Id, is_idempotent: Bool) -> Bool {
 type IdentityCounter {}
 
 IdentityCounter is Algebra {
+  // Nothing is claimed of these values yet.
+  spec fn describes(self, _value: Nat, _expression: Expression) -> Bool { true }
+
   fn leaf(edit self, symbol: Symbol) -> Nat {
     Nat.from_u64(if symbol == algebra.identity { 1 } else { 0 })
   }

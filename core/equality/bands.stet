@@ -1,5 +1,6 @@
 // Equality for an operation that's associative and idempotent but not commutative, which algebra
 // calls a band. Deleting doubled parts isn't enough here, since abc * b * abc equals abc.
+import ../expressions { Expression }
 import ../laws { Laws }
 import ../terms { Id, Terms }
 import ./algebra { Algebra, Side, Symbol, first_seen }
@@ -28,6 +29,9 @@ pub fn are_equal(terms: Terms, a: Id, b: Id) -> Bool {
 type Renumbered { order: Set<Symbol> }
 
 Renumbered is Algebra {
+  // Nothing is claimed of these values yet.
+  spec fn describes(self, _value: Span, _expression: Expression) -> Bool { true }
+
   fn leaf(edit self, symbol: Symbol) -> Span {
     spans.single(@order.position(symbol) else panic("the order lists all of the symbols"))
   }
@@ -55,6 +59,9 @@ fn classes(terms: Terms, roots: [Id]) -> List<Size> {
 }
 
 Forms is Algebra {
+  // Nothing is claimed of these values yet.
+  spec fn describes(self, _value: FormId, _expression: Expression) -> Bool { true }
+
   fn leaf(edit self, symbol: Symbol) -> FormId {
     edge = Edge { symbol, before: none }
     @pool.id_of(Form { front: edge, back: edge })

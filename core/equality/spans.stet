@@ -1,6 +1,7 @@
 // A shortcut for associative operations. Most outputs are meant to be a range of the inputs, such
 // as x3 to x17, and that can be recognized in constant time for each combination.
 import splitmix
+import ../expressions { Expression }
 import ../laws { Laws }
 import ./algebra { Algebra, Symbol }
 
@@ -19,6 +20,9 @@ pub data Span {
 pub data Spans { laws: Laws }
 
 pub Spans is Algebra {
+  // Nothing is claimed of these values yet.
+  spec fn describes(self, _value: Span, _expression: Expression) -> Bool { true }
+
   fn leaf(edit self, symbol: Symbol) -> Span { single(symbol) }
   fn combine(edit self, left: Span, right: Span) -> Span { joined(left, right, @laws) }
 }

@@ -8,6 +8,7 @@
 // they can be compared directly.
 import big { Nat }
 import splitmix
+import ../expressions { Expression }
 import ../terms { Id, Terms }
 import ./algebra { Algebra, Symbol, first_seen }
 import ./pool { Pool }
@@ -29,6 +30,9 @@ fn Grammar.add(edit self, body: [Item]) -> RuleId {
 }
 
 Grammar is Algebra {
+  // Nothing is claimed of these values yet.
+  spec fn describes(self, _value: Item, _expression: Expression) -> Bool { true }
+
   fn leaf(edit self, symbol: Symbol) -> Item {
     @first_unused = max(@first_unused, symbol + 1)
     :letter(symbol)
