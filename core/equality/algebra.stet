@@ -11,8 +11,25 @@ pub fn input_of(symbol: Symbol) -> Int? {
   if symbol == identity { none } else { symbol - 1 }
 }
 
+// No real input or symbol is negative. Those stand for themselves, so that proofs needn't rule them
+// out.
 pub spec fn leaf_of(symbol: Int) -> Expression {
-  if symbol == identity { :identity } else { :input(symbol - 1) }
+  if symbol == identity {
+    :identity
+  } else {
+    :input(if symbol < 0 { symbol } else { symbol - 1 })
+  }
+}
+
+// An expression's symbols, from left to right.
+pub spec fn spelling(expression: Expression) -> [Int] {
+  claim result.size > 0
+
+  match expression {
+    :identity => [identity]
+    :input(input) => [if input < 0 { input } else { input + 1 }]
+    :times(left, right) => spelling(left) + spelling(right)
+  }
 }
 
 pub trait Algebra {
