@@ -13,7 +13,7 @@ pub spec fn alike(laws: Laws, u: [Int], v: [Int]) -> Bool {
   if u.is_empty() or v.is_empty() { u == v } else { equal(laws, product(u), product(v)) }
 }
 
-spec fn product(word: [Int]) -> Expression {
+pub spec fn product(word: [Int]) -> Expression {
   last = word.last() else return :identity
   if word.size == 1 { leaf_of(last) } else { :times(product(word[..word.size - 1]), leaf_of(last)) }
 }
@@ -76,7 +76,7 @@ proof fn products_join(laws: Laws, u: [Int], v: [Int]) {
   }
 }
 
-proof fn product_spells(word: [Int]) {
+pub proof fn product_spells(word: [Int]) {
   require word.size > 0
   decreases word.size
 
