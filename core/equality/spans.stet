@@ -1,9 +1,14 @@
 // A shortcut for associative operations. Most outputs are meant to be a range of the inputs, such
 // as x3 to x17, and that can be recognized in constant time for each combination.
+part proofs/spans
+
 import splitmix
 import ../expressions { Expression }
 import ../laws { Laws }
-import ./algebra { Algebra, Symbol }
+import ./algebra { Algebra, Symbol, spelling }
+import ./proofs/absorption { same }
+import ./proofs/spellings { alike, word_laws }
+import ./rewriting { equal }
 
 // A term's outermost symbols, and its smallest and largest.
 pub data Span {
@@ -17,22 +22,53 @@ pub data Span {
   checksum: u64,
 }
 
+pub spec fn Span.sums_up(self, laws: Laws, word: [Int]) -> Bool {
+  word.first() == @first
+    and word.last() == @last
+    and word.has(@low)
+    and word.has(@high)
+    and word.all(symbol => @low <= symbol <= @high)
+    and @checksum == word.sum(scrambled) % (1 << 64)
+    and match (laws.commutative, laws.idempotent) {
+      (false, false) => @is_unbroken == every at in 1..word.size { word[at] == word[at - 1] + 1 }
+      (false, true) => if @is_unbroken { never_skips(word) }
+      (true, false) => if @is_unbroken { is_permutation(word, range_list(@low, @high + 1)) }
+      (true, true) => if @is_unbroken {
+        every symbol in @low..@high + 1 { word.has(symbol) }
+      }
+    }
+}
+
 pub data Spans { laws: Laws }
 
 pub Spans is Algebra {
-  // Nothing is claimed of these values yet.
-  spec fn describes(self, _value: Span, _expression: Expression) -> Bool { true }
+  spec fn describes(self, span: Span, expression: Expression) -> Bool {
+    span.sums_up(@laws, spelling(expression))
+  }
 
   fn leaf(edit self, symbol: Symbol) -> Span { single(symbol) }
   fn combine(edit self, left: Span, right: Span) -> Span { joined(left, right, @laws) }
 }
 
 pub fn single(symbol: Symbol) -> Span {
+  claim every laws: Laws { result.sums_up(laws, [symbol]) }
+
+  proof unfold scrambled(symbol)
   checksum = splitmix.mix(u64(symbol) + 1)
   Span { first: symbol, last: symbol, low: symbol, high: symbol, is_unbroken: true, checksum }
 }
 
 pub fn joined(left: Span, right: Span, laws: Laws) -> Span {
+  claim every a: Expression {
+    every b: Expression {
+      if left.sums_up(laws, spelling(a)) and right.sums_up(laws, spelling(b)) {
+        result.sums_up(laws, spelling(:times(a, b)))
+      }
+    }
+  } by {
+    sums_up_both(laws, left, right, result, spelling(a), spelling(b))
+  }
+
   Span {
     first: left.first,
     last: right.last,
@@ -63,6 +99,24 @@ fn Span.is_range(self, laws: Laws) -> Bool {
 
 // Says whether two terms are equal, or returns none if their spans can't tell.
 pub fn are_equal(a: Span, b: Span, laws: Laws) -> Bool? {
+  claim every x: Expression {
+    every y: Expression {
+      if result is some(answer) and a.sums_up(laws, spelling(x)) and b.sums_up(laws, spelling(y)) {
+        answer == equal(word_laws(laws), x, y)
+      }
+    }
+  } by {
+    spellings.decide_equality(word_laws(laws), x, y)
+    alike_words_share(laws, a, b, spelling(x), spelling(y))
+    if a.is_range(laws) and b.is_range(laws) and a.low == b.low and a.high == b.high {
+      is_its_range(laws, a, spelling(x))
+      is_its_range(laws, b, spelling(y))
+      range = range_list(a.low, a.high + 1)
+      spellings.reflexive(word_laws(laws), range)
+      spellings.stand_in(word_laws(laws), range, range, spelling(x), spelling(y))
+    }
+  }
+
   if a.low != b.low or a.high != b.high { return false }
   if not laws.commutative and (a.first != b.first or a.last != b.last) { return false }
   if not laws.idempotent and a.checksum != b.checksum { return false }

@@ -4,6 +4,11 @@ import ../../laws { Laws }
 import ../algebra { leaf_of, spelling }
 import ../rewriting { Rewrite, equal }
 
+// The laws that words are compared under. Trees has dealt with the identity law by then.
+pub spec fn word_laws(declared: Laws) -> Laws {
+  Laws { ..declared, associative: true, identity: false }
+}
+
 // Whether the laws turn one word into the other.
 pub spec fn alike(laws: Laws, u: [Int], v: [Int]) -> Bool {
   opaque
