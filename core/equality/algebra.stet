@@ -2,7 +2,9 @@
 part proofs/algebra
 
 import ../expressions { Expression }
+import ../laws { Laws }
 import ../terms { Id, Terms }
+import ./rewriting { equal }
 
 // A leaf of a term. The identity is 0, and the inputs follow it in order.
 pub type Symbol = Size
@@ -89,6 +91,15 @@ pub fn evaluate<A: Algebra>(edit algebra: A, terms: Terms, roots: [Id]) -> List<
   }
 
   roots.map(root => values[places[root]])
+}
+
+// Whether two roots have the same number exactly when they're equal.
+pub spec fn are_classes(laws: Laws, terms: Terms, roots: [Id], numbers: [Size]) -> Bool {
+  numbers.size == roots.size and every i, a in roots {
+    every j, b in roots {
+      (numbers[i] == numbers[j]) == equal(laws, terms.expression_of(a), terms.expression_of(b))
+    }
+  }
 }
 
 pub type Side = front | back

@@ -4,12 +4,17 @@
 // A bag is a binary trie on the symbols' bits. Its shape depends only on its contents, and equal
 // tries are stored once, so two bags are equal exactly when their ids are. A scan's outputs share
 // nearly all of their tries, and so take log n space each.
+part proofs/bags
+
 import big { Nat }
 import ../expressions { Expression }
+import ../laws { Laws }
 import ../leaves
 import ../terms { Id, Terms }
-import ./algebra { Algebra, Symbol, first_seen }
+import ./algebra { Algebra, Symbol, first_seen, spelling }
 import ./pool { Pool }
+import ./proofs/spellings
+import ./rewriting { equal }
 
 type BagId = Size
 
@@ -23,6 +28,14 @@ type Bags {
   pool: Pool<Bag> = Pool(),
   unions: Map<(BagId, BagId), BagId> = Map(),
 }
+  claim are_tries(@pool.items(), @is_idempotent)
+  claim every pair, union in @unions {
+    is_union(@pool.items(), @is_idempotent, pair.0, pair.1, union)
+  }
+
+pub spec fn laws_of(is_idempotent: Bool) -> Laws {
+  Laws { associative: true, commutative: true, idempotent: is_idempotent }
+}
 
 // Tries that share well take about log n entries for each term.
 const max_entries_per_term = 64
@@ -30,16 +43,29 @@ const max_entries_per_term = 64
 // Returns a number for each root, which is the same exactly for those that are equal. It returns
 // none if the tries share so little that they'd take quadratic space, as in a scan of a scan.
 pub fn classes(terms: Terms, roots: [Id], is_idempotent: Bool) -> List<Size>? {
+  claim if result is some(numbers) {
+    algebra.are_classes(laws_of(is_idempotent), terms, roots, numbers)
+  }
+
   var bags = Bags { is_idempotent, room: max_entries_per_term * terms.items.size }
   found = algebra.evaluate(edit bags, terms, roots)
+  prove bags.is_idempotent == is_idempotent
+  prove if not bags.is_full() {
+    algebra.are_classes(laws_of(is_idempotent), terms, roots, found)
+  } by {
+    tell_apart(bags, terms, roots, found)
+  }
+
   if bags.is_full() { none } else { found }
 }
 
 fn Bags.is_full(self) -> Bool { @pool.size() + @unions.size > @room }
 
 Bags is Algebra {
-  // Nothing is claimed of these values yet.
-  spec fn describes(self, _value: BagId, _expression: Expression) -> Bool { true }
+  spec fn describes(self, id: BagId, expression: Expression) -> Bool {
+    @pool.items().size + @unions.size > @room
+      or holds(@pool.items(), @is_idempotent, id, spelling(expression))
+  }
 
   fn leaf(edit self, symbol: Symbol) -> BagId { @single(symbol, Nat.from_u64(1)) }
 
@@ -50,17 +76,56 @@ Bags is Algebra {
 }
 
 fn Bags.single(edit self, symbol: Symbol, take count: Nat) -> BagId {
-  @pool.id_of(Bag { start: symbol, level: 0, contents: :count(count) })
+  proved require count.value() >= 1 and (count.value() == 1 or not @is_idempotent)
+
+  claim @follows(old self)
+  claim @pool.items().get(result) == Bag { start: symbol, level: 0, contents: :count(old count) }
+
+  @id_of(Bag { start: symbol, level: 0, contents: :count(count) })
+}
+
+fn Bags.id_of(edit self, bag: Bag) -> BagId {
+  proved require is_trie(@pool.items(), @is_idempotent, bag)
+
+  claim @follows(old self) and @pool.items().get(result) == bag
+
+  spec before = @pool.items()
+  id = @pool.id_of(bag)
+  proof stay_as_they_were(before, @pool.items(), @is_idempotent)
+  id
 }
 
 fn Bags.branch(edit self, low: BagId, high: BagId) -> BagId {
+  proved require are_apart(@pool.items(), low, high)
+
+  claim @follows(old self) and is_union(@pool.items(), @is_idempotent, low, high, result)
+
   start = @pool.at(low).start
   level = 64 - u64(start ^ @pool.at(high).start).leading_zeros()
-  @pool.id_of(Bag { start: (start >> level) << level, level, contents: :halves(low, high) })
+  bag = Bag { start: (start >> level) << level, level, contents: :halves(low, high) }
+  proof branches(@pool.items()[low], @pool.items()[high], bag)
+  @id_of(bag)
+}
+
+// Branches to what has taken the place of a bag's two halves.
+fn Bags.rejoin(edit self, whole: ProofOnly<Bag>, low: BagId, high: BagId) -> BagId {
+  proved require low < @pool.items().size and high < @pool.items().size
+  proved require has_halves(whole, @pool.items()[low], @pool.items()[high])
+
+  claim @follows(old self) and is_union(@pool.items(), @is_idempotent, low, high, result)
+  claim is_inside(@pool.items()[result], whole)
+
+  proof halves_are_inside(whole, @pool.items()[low], @pool.items()[high])
+  @branch(low, high)
 }
 
 // allow(may-not-terminate): apart from swapping its operands, each call goes down a level.
 fn Bags.union(edit self, a: BagId, b: BagId) -> BagId {
+  claim @follows(old self)
+  claim if a < (old self).pool.items().size and b < (old self).pool.items().size {
+    is_union(@pool.items(), @is_idempotent, a, b, result)
+  }
+
   if a == b and @is_idempotent { return a }
   (wide, narrow) = (@pool.at(a), @pool.at(b))
   if wide.level < narrow.level { return @union(b, a) }
@@ -68,19 +133,26 @@ fn Bags.union(edit self, a: BagId, b: BagId) -> BagId {
     return if wide.start < narrow.start { @branch(a, b) } else { @branch(b, a) }
   }
 
+  proof is_in_one_half(wide, narrow)
+  prove is_trie(@pool.items()[..a], @is_idempotent, wide)
+    and is_trie(@pool.items()[..b], @is_idempotent, narrow)
+  proof if wide.contents is :count(first) and narrow.contents is :count(second) {
+    first.equals_by_value(second)
+  }
+
   match (wide.contents, narrow.contents) {
     (:count(first), :count(second)) => @single(wide.start, first.add(second))
     (:halves(low, high), :halves(other_low, other_high)) if wide.level == narrow.level => {
       // Only this case goes down both sides. Strided routines meet the same pair many times.
       if @unions.get((a, b)) is some(known) { return known }
-      union = @branch(@union(low, other_low), @union(high, other_high))
+      union = @rejoin(proof_only(wide), @union(low, other_low), @union(high, other_high))
       @unions[(a, b)] = union
       union
     }
     (:halves(low, high), _) => if narrow.start < wide.start + (1 << (wide.level - 1)) {
-      @branch(@union(low, b), high)
+      @rejoin(proof_only(wide), @union(low, b), high)
     } else {
-      @branch(low, @union(high, b))
+      @rejoin(proof_only(wide), low, @union(high, b))
     }
     (:count(_), :halves(_, _)) => panic("a single symbol is never the wider bag")
   }
@@ -88,22 +160,45 @@ fn Bags.union(edit self, a: BagId, b: BagId) -> BagId {
 
 // Compares one pair by counting its symbols, which is much quicker than building its tries.
 pub fn are_equal(terms: Terms, a: Id, b: Id, is_idempotent: Bool) -> Bool {
+  claim result == equal(laws_of(is_idempotent), terms.expression_of(a), terms.expression_of(b))
+
+  spec (u, v) = (spelling(terms.expression_of(a)), spelling(terms.expression_of(b)))
+  proof spellings.decide_equality(
+    laws_of(is_idempotent),
+    terms.expression_of(a),
+    terms.expression_of(b),
+  )
+  proof spellings.order_is_free(laws_of(is_idempotent), u, v)
   symbols = first_seen(terms, a, :front).sorted()
-  if symbols != first_seen(terms, b, :front).sorted() { return false }
+  others = first_seen(terms, b, :front).sorted()
+  proof are_the_symbols(terms.expression_of(a), symbols)
+  proof are_the_symbols(terms.expression_of(b), others)
+  proof if spellings.have_same_symbols(u, v) {
+    same_members_sorted(symbols, others, (x, y) => x < y)
+  }
+
+  prove (symbols == others) == spellings.have_same_symbols(u, v)
+  if symbols != others { return false }
   if is_idempotent { return true }
 
   var counter = IdentityCounter {}
   identities = algebra.evaluate(edit counter, terms, [a, b])
   input_count = symbols[symbols.size - 1]
-  identities[0] == identities[1]
-    and leaves.appearances(terms, a, input_count) == leaves.appearances(terms, b, input_count)
+  proof identities[0].equals_by_value(identities[1])
+  if identities[0] != identities[1] { return false }
+
+  counts = leaves.appearances(terms, a, input_count)
+  other_counts = leaves.appearances(terms, b, input_count)
+  proof counts_decide(terms, a, b, counts, other_counts)
+  counts == other_counts
 }
 
 type IdentityCounter {}
 
 IdentityCounter is Algebra {
-  // Nothing is claimed of these values yet.
-  spec fn describes(self, _value: Nat, _expression: Expression) -> Bool { true }
+  spec fn describes(self, count: Nat, expression: Expression) -> Bool {
+    count.value() == spelling(expression).count_of(algebra.identity)
+  }
 
   fn leaf(edit self, symbol: Symbol) -> Nat {
     Nat.from_u64(if symbol == algebra.identity { 1 } else { 0 })
