@@ -47,6 +47,8 @@ pub trait Algebra {
     claim extends(self, old self)
 
   combine(edit self, left: Self.Value, right: Self.Value) -> Self.Value
+    proved require any a: Expression { @describes(left, a) }
+    proved require any b: Expression { @describes(right, b) }
     claim every a: Expression {
       every b: Expression {
         if (old self).describes(left, a) and (old self).describes(right, b) {

@@ -1,10 +1,15 @@
 // Equality for an operation that's associative and idempotent but not commutative, which algebra
 // calls a band. Deleting doubled parts isn't enough here, since abc * b * abc equals abc.
+part proofs/bands
+
 import ../expressions { Expression }
 import ../laws { Laws }
 import ../terms { Id, Terms }
-import ./algebra { Algebra, Side, Symbol, first_seen }
+import ./algebra { Algebra, Side, Symbol, first_seen, spelling }
 import ./pool { Pool }
+import ./proofs/absorption { before_first, in_turn, leads, same }
+import ./proofs/spellings { has_all, have_same_symbols }
+import ./rewriting { equal }
 import ./spans { Span }
 import ./words
 
@@ -52,53 +57,122 @@ fn Form.edge(self, side: Side) -> Edge {
 }
 
 type Forms { pool: Pool<Form> = Pool(), products: Map<(FormId, FormId), FormId> = Map() }
+  claim are_forms(@pool.items())
+  claim every pair, product in @products { is_product(@pool.items(), pair.0, pair.1, product) }
 
 fn classes(terms: Terms, roots: [Id]) -> List<Size> {
+  claim algebra.are_classes(band_laws, terms, roots, result)
+
   var forms = Forms {}
-  algebra.evaluate(edit forms, terms, roots)
+  found = algebra.evaluate(edit forms, terms, roots)
+  proof tell_apart(forms, terms, roots, found)
+  found
 }
 
 Forms is Algebra {
-  // Nothing is claimed of these values yet.
-  spec fn describes(self, _value: FormId, _expression: Expression) -> Bool { true }
+  spec fn describes(self, id: FormId, expression: Expression) -> Bool {
+    id < @pool.items().size and same(word_of(@pool.items(), id), spelling(expression))
+  }
 
   fn leaf(edit self, symbol: Symbol) -> FormId {
     edge = Edge { symbol, before: none }
-    @pool.id_of(Form { front: edge, back: edge })
+    proof spellings.merge_parts(band_laws, [symbol])
+    @id_of(Form { front: edge, back: edge })
   }
 
-  fn combine(edit self, left: FormId, right: FormId) -> FormId { @product(left, right) }
+  fn combine(edit self, left: FormId, right: FormId) -> FormId {
+    spec (u, v) = (word_of(@pool.items(), left), word_of(@pool.items(), right))
+    product = @product(left, right)
+    proof stands_for_product(word_of(@pool.items(), product), u, v)
+    product
+  }
+}
+
+fn Forms.id_of(edit self, form: Form) -> FormId {
+  proved require is_form(@pool.items(), form)
+
+  spec before = (old self).pool.items()
+  claim keeps(before, @pool.items()) and result < @pool.items().size
+  claim word_of(@pool.items(), result)
+    == up_to(before, :front, form.front) + up_to(before, :back, form.back)
+
+  id = @pool.id_of(form)
+  proof stay_as_they_were(before, @pool.items())
+  id
 }
 
 // allow(may-not-terminate): each call that this leads to has fewer symbols.
 fn Forms.product(edit self, left: FormId, right: FormId) -> FormId {
+  proved require left < @pool.items().size and right < @pool.items().size
+
+  claim keeps((old self).pool.items(), @pool.items())
+  claim is_product(@pool.items(), left, right, result)
+
   if @products.get((left, right)) is some(known) { return known }
   form = Form {
     front: @edge_of_product(left, right, :front),
     back: @edge_of_product(right, left, :back),
   }
 
-  product = @pool.id_of(form)
+  spec (u, v) = (word_of(@pool.items(), left), word_of(@pool.items(), right))
+  proof absorption.is_its_ends(
+    u + v,
+    up_to(@pool.items(), :front, form.front),
+    up_to(@pool.items(), :back, form.back),
+  )
+  product = @id_of(form)
   @products[(left, right)] = product
   product
 }
 
 // `near` is the operand that's read first from this side.
 fn Forms.edge_of_product(edit self, near: FormId, far: FormId, side: Side) -> Edge {
-  seen = Set.of(@edges(near, side).map(edge => edge.symbol))
-  last_new = @edges(far, side).first_where(edge => not seen.has(edge.symbol))
-    else return @pool.at(near).edge(side)
+  spec forms = (old self).pool.items()
+  spec u = word_of(forms, near)
+  spec v = word_of(forms, far)
 
-  between = last_new.before else return Edge { symbol: last_new.symbol, before: near }
+  claim keeps(forms, @pool.items()) and is_edge_of(@pool.items(), side, result, in_turn(side, u, v))
+
+  seen = Set.of(@edges(near, side).map(edge => edge.symbol))
+  prove every symbol in u { seen.has(symbol) }
+  prove every symbol in seen { u.has(symbol) }
+  far_edges = @edges(far, side)
+  last_new = far_edges.first_where(edge => not seen.has(edge.symbol)) else {
+    proof keeps_its_edge(forms, side, near, v)
+    return @pool.at(near).edge(side)
+  }
+
+  prove every symbol in v { u.has(symbol) or up_to(forms, side, last_new).has(symbol) }
+  between = last_new.before else {
+    proof spellings.reflexive(band_laws, u)
+    proof takes_new_edge(forms, side, u, v, last_new, near)
+    return Edge { symbol: last_new.symbol, before: near }
+  }
+
   before = if side is :front { @product(near, between) } else { @product(between, near) }
+  proof takes_new_edge(@pool.items(), side, u, v, last_new, before)
   Edge { symbol: last_new.symbol, before }
 }
 
 // An edge for each of a word's symbols, starting with the last to appear.
 fn Forms.edges(self, form: FormId, side: Side) -> List<Edge> {
+  spec forms = @pool.items()
+  spec word = word_of(forms, form)
+
+  claim form < forms.size and are_edges(forms, side, result, word)
+  claim every symbol in word { result.any(edge => edge.symbol == symbol) }
+
   var edges = List<Edge>(), rest: FormId? = form
+  proof spellings.merge_parts(band_laws, word)
   while rest is some(id) {
+    invariant form < forms.size or rest == form
+    invariant are_edges(forms, side, edges, word) and leads(side, word_before(forms, rest), word)
+    invariant every symbol in word {
+      word_before(forms, rest).has(symbol) or edges.any(each => each.symbol == symbol)
+    }
+
     edge = @pool.at(id).edge(side)
+    proof edge_leads(forms, side, id, word)
     edges.push(edge)
     rest = edge.before
   }
