@@ -9,7 +9,7 @@ import ./algebra { Algebra, Side, Symbol, first_seen, spelling }
 import ./pool { Pool }
 import ./proofs/absorption { before_first, in_turn, leads, same }
 import ./proofs/spellings { has_all, have_same_symbols }
-import ./rewriting { equal }
+import ./rewriting { Rewrite, equal }
 import ./spans { Span }
 import ./words
 
@@ -17,6 +17,13 @@ const band_laws = Laws { associative: true, idempotent: true }
 
 // The general method can take time cubic in the number of symbols, so cheaper ones go first.
 pub fn are_equal(terms: Terms, a: Id, b: Id) -> Bool {
+  spec x = terms.expression_of(a)
+  spec y = terms.expression_of(b)
+
+  claim result == equal(band_laws, x, y)
+
+  proof absorption.same_order(:front, x, y)
+  proof absorption.same_order(:back, x, y)
   order = first_seen(terms, a, :front)
   if order != first_seen(terms, b, :front) { return false }
   if first_seen(terms, a, :back) != first_seen(terms, b, :back) { return false }
@@ -24,8 +31,17 @@ pub fn are_equal(terms: Terms, a: Id, b: Id) -> Bool {
   // Renumbering makes a range out of a window that wraps around, or any other order of the inputs.
   var renumbered = Renumbered { order: Set.of(order) }
   found = algebra.evaluate(edit renumbered, terms, [a, b])
+  proof {
+    algebra.reads_all(:front, x)
+    algebra.reads_all(:front, y)
+    algebra.notes_all([], spelling(x))
+    algebra.notes_all([], spelling(y))
+    renumbering_is_harmless(renumbered.order, x, y)
+  }
+
   if spans.are_equal(found[0], found[1], band_laws) is some(answer) { return answer }
 
+  proof rewriting.more_laws_keep_equality(Laws { associative: true }, band_laws, x, y)
   if words.are_equal(terms, a, b) { return true }
   forms = classes(terms, [a, b])
   forms[0] == forms[1]
@@ -34,8 +50,9 @@ pub fn are_equal(terms: Terms, a: Id, b: Id) -> Bool {
 type Renumbered { order: Set<Symbol> }
 
 Renumbered is Algebra {
-  // Nothing is claimed of these values yet.
-  spec fn describes(self, _value: Span, _expression: Expression) -> Bool { true }
+  spec fn describes(self, span: Span, expression: Expression) -> Bool {
+    span.sums_up(band_laws, spelling(renamed(@order, :to_position, expression)))
+  }
 
   fn leaf(edit self, symbol: Symbol) -> Span {
     spans.single(@order.position(symbol) else panic("the order lists all of the symbols"))

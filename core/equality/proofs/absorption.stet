@@ -1,6 +1,7 @@
 // The theorem of Green and Rees, for an operation that's associative and idempotent.
+import ../../expressions { Expression }
 import ../../laws { Laws }
-import ../algebra { Side, spelling }
+import ../algebra { Side, noted, reading, spelling }
 import ../rewriting { Rewrite, equal }
 import ./spellings { alike, has_all, have_same_symbols }
 
@@ -225,5 +226,55 @@ proof fn keeps_before_first(side: Side, rewrite: Rewrite, symbol: Int) {
       near_end,
       before_first(side, far_end, symbol),
     )
+  }
+}
+
+// Equal expressions have the same order of first appearances, from either side.
+pub proof fn same_order(side: Side, a: Expression, b: Expression) {
+  spec is_same_order = noted([], reading(side, a)) == noted([], reading(side, b))
+  claim if equal(band_laws, a, b) { is_same_order }
+
+  prove every rewrite: Rewrite {
+    if rewrite.shows(band_laws, a, b) { is_same_order }
+  } by {
+    keeps_order(side, rewrite, [])
+  }
+
+  unfold equal(band_laws, a, b)
+}
+
+proof fn keeps_order(side: Side, rewrite: Rewrite, seen: [Int]) {
+  require rewrite.is_allowed(band_laws)
+
+  spec (start, end) = (reading(side, rewrite.start()), reading(side, rewrite.end()))
+  claim noted(seen, start) == noted(seen, end)
+
+  if rewrite is :regroup(_, _, _) { prove start == end }
+  if rewrite is :merge(_) {
+    algebra.notes_in_turn(seen, end, end)
+    algebra.notes_all(seen, end)
+    algebra.notes_all(noted(seen, end), end)
+  }
+
+  if rewrite is :backward(other) { keeps_order(side, other, seen) }
+  if rewrite is :in_turn(first, second) {
+    keeps_order(side, first, seen)
+    keeps_order(side, second, seen)
+  }
+
+  if rewrite is :in_operands(left, right) {
+    (near, far) = if side is :front { (left, right) } else { (right, left) }
+    keeps_order(
+      side,
+      left,
+      if side is :front { seen } else { noted(seen, reading(side, near.start())) },
+    )
+    keeps_order(
+      side,
+      right,
+      if side is :back { seen } else { noted(seen, reading(side, near.start())) },
+    )
+    algebra.notes_in_turn(seen, reading(side, near.start()), reading(side, far.start()))
+    algebra.notes_in_turn(seen, reading(side, near.end()), reading(side, far.end()))
   }
 }

@@ -270,3 +270,91 @@ proof fn is_before_edge(forms: [Form], side: Side, id: FormId, symbol: Int) {
   absorption.before_first_of_both(side, up_to(forms, side, edge), beyond(forms, side, id), symbol)
   absorption.before_first_of_both(side, before, [edge.symbol], symbol)
 }
+
+type Renaming = to_position | to_symbol
+
+spec fn renamed(order: Set<Symbol>, renaming: Renaming, expression: Expression) -> Expression {
+  if expression is :times(a, b) {
+    return :times(renamed(order, renaming, a), renamed(order, renaming, b))
+  }
+
+  name = spelling(expression)[0]
+  algebra.leaf_of(match renaming {
+    :to_position if 0 <= name <= Size.largest() => order.position(Size(name)) else 0
+    :to_symbol if 0 <= name < order.size => order.key_at(name)
+    else => 0
+  })
+}
+
+proof fn renumbering_is_harmless(order: Set<Symbol>, a: Expression, b: Expression) {
+  require every symbol in spelling(a) { order.has(symbol) }
+  require every symbol in spelling(b) { order.has(symbol) }
+
+  spec (x, y) = (renamed(order, :to_position, a), renamed(order, :to_position, b))
+  claim equal(band_laws, a, b) == equal(band_laws, x, y)
+
+  renaming_keeps_equality(order, :to_position, a, b)
+  renaming_keeps_equality(order, :to_symbol, x, y)
+  is_renamed_back(order, a)
+  is_renamed_back(order, b)
+}
+
+proof fn is_renamed_back(order: Set<Symbol>, expression: Expression) {
+  require every symbol in spelling(expression) { order.has(symbol) }
+
+  claim renamed(order, :to_symbol, renamed(order, :to_position, expression)) == expression
+
+  if expression is :times(a, b) {
+    is_renamed_back(order, a)
+    is_renamed_back(order, b)
+  }
+}
+
+proof fn renaming_keeps_equality(
+  order: Set<Symbol>,
+  renaming: Renaming,
+  a: Expression,
+  b: Expression,
+) {
+  spec are_still_equal = equal(band_laws, renamed(order, renaming, a), renamed(order, renaming, b))
+  claim if equal(band_laws, a, b) { are_still_equal }
+
+  prove every rewrite: Rewrite {
+    if rewrite.shows(band_laws, a, b) { are_still_equal }
+  } by {
+    can_be_renamed(order, renaming, rewrite)
+  }
+
+  unfold equal(band_laws, a, b)
+}
+
+proof fn can_be_renamed(order: Set<Symbol>, renaming: Renaming, rewrite: Rewrite) {
+  require rewrite.is_allowed(band_laws)
+
+  spec start = renamed(order, renaming, rewrite.start())
+  spec end = renamed(order, renaming, rewrite.end())
+  claim equal(band_laws, start, end)
+
+  rewriting.reflexive(band_laws, start)
+  if rewrite is :regroup(_, _, _) and start is :times(:times(a, b), c) {
+    rewriting.is_shown(band_laws, :regroup(a, b, c))
+  }
+
+  if rewrite is :merge(_) { rewriting.is_shown(band_laws, :merge(end)) }
+  if rewrite is :backward(other) {
+    can_be_renamed(order, renaming, other)
+    rewriting.symmetric(band_laws, end, start)
+  }
+
+  if rewrite is :in_turn(first, second) {
+    can_be_renamed(order, renaming, first)
+    can_be_renamed(order, renaming, second)
+    rewriting.transitive(band_laws, start, renamed(order, renaming, first.end()), end)
+  }
+
+  if rewrite is :in_operands(left, right) and start is :times(a, b) and end is :times(c, d) {
+    can_be_renamed(order, renaming, left)
+    can_be_renamed(order, renaming, right)
+    rewriting.equal_operands(band_laws, a, b, c, d)
+  }
+}
