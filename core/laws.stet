@@ -35,6 +35,9 @@ pub Laws is Shown {
 // All 16 sets of laws. Each comes after all of its subsets.
 pub fn all_sets() -> List<Laws> {
   claim every laws: Laws { result.has(laws) }
+  claim every at, laws in result {
+    every later in result[at + 1..] { not laws.includes(later) }
+  }
 
   List.filled_by(16, bits => Laws {
     associative: bits % 2 == 1,

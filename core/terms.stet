@@ -65,9 +65,19 @@ pub fn Terms.depths(self) -> List<Size> {
 
 // Says of each term whether it's one of the roots or a part of one.
 pub fn Terms.reached_from(self, roots: [Id]) -> List<Bool> {
+  claim @has_operands_of(result) and every root in roots { result.get(root) == true }
+
   var is_reached = List.filled(@items.size, false)
   for root in roots { is_reached[root] = true }
   for id, term in reverse @items {
+    invariant is_reached.size == @items.size
+      and every root in roots { is_reached.get(root) == true }
+    invariant every done in id..@items.size {
+      if is_reached[done] and @items[done] is :combined(left, right) {
+        is_reached[left] and is_reached[right]
+      }
+    }
+
     if is_reached[id] and term is :combined(left, right) {
       is_reached[left] = true
       is_reached[right] = true
@@ -75,6 +85,13 @@ pub fn Terms.reached_from(self, roots: [Id]) -> List<Bool> {
   }
 
   is_reached
+}
+
+// Whether a set of terms has the operands of each of its members.
+pub spec fn Terms.has_operands_of(self, is_member: [Bool]) -> Bool {
+  is_member.size == @items.size and every id, term in @items {
+    if is_member[id] and term is :combined(left, right) { is_member[left] and is_member[right] }
+  }
 }
 
 // `join` combines the text from `start` on with a right operand.

@@ -1,10 +1,15 @@
 // Decides which outputs of two circuits are equal under any set of laws, and which sets are enough.
+part proofs/outputs
+
 import ../context { Circuit }
 import ../laws { Laws }
 import ../terms { Id, Terms }
 import ./algebra
 import ./bags
 import ./bands
+import ./proofs/identities
+import ./proofs/spellings { word_laws }
+import ./rewriting { equal }
 import ./spans { Spans }
 import ./trees { Trees }
 import ./words
@@ -15,20 +20,58 @@ const few_pairs = 4
 // An output that's still in doubt, and its two terms.
 data Pair { output: Size, found: Id, intended: Id }
 
+// Whether the laws make an output equal to the intended one.
+pub spec fn is_right(found: Circuit, intended: Circuit, laws: Laws, output: Int) -> Bool {
+  found.expressions().get(output) is some(a)
+    and intended.expressions().get(output) is some(b)
+    and equal(laws, a, b)
+}
+
+pub spec fn are_right(found: Circuit, intended: Circuit, laws: Laws, outputs: [Size]) -> Bool {
+  every output in outputs { is_right(found, intended, laws, output) }
+}
+
 // Returns those of `outputs` that differ under the laws, in rising order.
 pub fn unequal(found: Circuit, intended: Circuit, outputs: [Size], laws: Laws) -> List<Size> {
-  search(found, intended, outputs, laws, enough: outputs.size).sorted()
+  claim is_permutation(
+    result,
+    outputs.filter(output => not is_right(found, intended, laws, output)),
+  )
+  claim result.is_sorted()
+
+  search(found, intended, outputs, laws, enough: Size.largest()).sorted()
 }
 
 // Returns every set of laws under which all of `outputs` are equal.
 pub fn sufficient_laws(found: Circuit, intended: Circuit, outputs: [Size]) -> List<Laws> {
+  claim every candidate: Laws {
+    result.has(candidate) == are_right(found, intended, candidate, outputs)
+  }
+
   has_identity = reaches_identity(found, outputs) or reaches_identity(intended, outputs)
   var sufficient = List<Laws>(), suspects = List<Size>()
-  for candidate in laws.all_sets() {
+  candidates = laws.all_sets()
+  for at, candidate in candidates {
+    invariant every suspect in suspects { outputs.has(suspect) }
+    invariant every enough in sufficient { are_right(found, intended, enough, outputs) }
+    invariant every tried in candidates[..at] {
+      sufficient.has(tried) or not are_right(found, intended, tried, outputs)
+    }
+
+    prove every fewer in sufficient {
+      if candidate.includes(fewer) { are_right(found, intended, candidate, outputs) }
+    } by {
+      stay_right(found, intended, fewer, candidate, outputs)
+    }
+
     // Adding a law never makes equal terms unequal.
     if not sufficient.any(fewer => candidate.includes(fewer)) {
       // The same set without the identity law came earlier, and wasn't enough.
-      if candidate.identity and not has_identity { continue }
+      if candidate.identity and not has_identity {
+        prove candidates[..at].has(Laws { ..candidate, identity: false })
+        proof need_no_identity(found, intended, candidate, outputs)
+        continue
+      }
 
       // An output that ruled out one set often rules out the next, at a fraction of the cost.
       if not search(found, intended, suspects, candidate, enough: 1).is_empty() { continue }
@@ -45,11 +88,14 @@ pub fn sufficient_laws(found: Circuit, intended: Circuit, outputs: [Size]) -> Li
 }
 
 fn reaches_identity(circuit: Circuit, outputs: [Size]) -> Bool {
+  claim result or has_no_identity(circuit, outputs)
+
   is_reached = circuit.terms.reached_from(outputs.map(at => circuit.outputs[at]))
   for id, term in circuit.terms.items {
     if term is :identity and is_reached[id] { return true }
   }
 
+  prove has_no_identity(circuit, outputs) by { reach_no_identity(circuit, outputs, is_reached) }
   false
 }
 
@@ -61,6 +107,11 @@ fn search(
   laws: Laws,
   enough: Size,
 ) -> List<Size> {
+  spec wrong = outputs.filter(output => not is_right(found, intended, laws, output))
+
+  claim every output in result { wrong.has(output) }
+  claim result.size >= enough or is_permutation(result, wrong)
+
   var trees = Trees(laws)
   found_ids = algebra.evaluate(edit trees, found.terms, outputs.map(at => found.outputs[at]))
   intended_ids =
@@ -71,6 +122,12 @@ fn search(
     intended: intended_ids[at],
   })
 
+  prove trees.laws == laws
+  prove every at, pair in pairs {
+    pair.output == outputs[at] and stands_for(found, intended, trees, pair)
+  }
+
+  proof trees_decide(found, intended, trees, outputs, pairs)
   pairs.retain(pair => pair.found != pair.intended)
   if not laws.associative { return pairs.map(pair => pair.output) }
 
@@ -80,8 +137,11 @@ fn search(
   if different.size >= enough or pairs.is_empty() { return different }
 
   if pairs.size > few_pairs { pairs = settle_together(terms, pairs, laws, edit different) }
-  for pair in pairs {
+  for at, pair in pairs {
+    invariant is_permutation(different + wrong_among(terms, laws, pairs[at..]), wrong)
+
     if different.size >= enough { break }
+    prove pairs[at..] == [pair] + pairs[at + 1..]
     if not are_equal(terms, pair, laws) { different.push(pair.output) }
   }
 
@@ -89,6 +149,8 @@ fn search(
 }
 
 fn are_equal(terms: Terms, pair: Pair, laws: Laws) -> Bool {
+  claim result == pair.matches(terms, word_laws(laws))
+
   if laws.commutative {
     return bags.are_equal(terms, pair.found, pair.intended, laws.idempotent)
   }
@@ -105,18 +167,33 @@ fn settle_together(
   laws: Laws,
   edit different: List<Size>,
 ) -> List<Pair> {
+  claim is_permutation(
+    different + wrong_among(terms, laws, result),
+    old different + wrong_among(terms, laws, pairs),
+  )
+
   classes = if laws.commutative or laws.idempotent {
     bags.classes(terms, roots_of(pairs), laws.idempotent) else return pairs
   } else {
     words.classes(terms, roots_of(pairs))
   }
 
-  Split { alike, unlike } = split(pairs, classes)
+  // Bags ignore the order, even if the laws don't.
+  spec compared_by = Laws { ..word_laws(laws), commutative: laws.commutative or laws.idempotent }
+  Split { alike, unlike } = split(pairs, classes, proof_only(terms), proof_only(compared_by))
+  proof unlike_are_wrong(terms, laws, compared_by, pairs)
   different.append(unlike.map(pair => pair.output))
   if laws.commutative or not laws.idempotent { return [] }
 
   // In a band, having the same symbols isn't enough to be equal, but spelling the same word is.
-  split(alike, words.classes(terms, roots_of(alike))).unlike
+  spec regrouping = Laws { associative: true }
+  proof alike_are_right(terms, laws, regrouping, alike)
+  split(
+    alike,
+    words.classes(terms, roots_of(alike)),
+    proof_only(terms),
+    proof_only(regrouping),
+  ).unlike
 }
 
 fn settle_by_spans(
@@ -125,9 +202,24 @@ fn settle_by_spans(
   laws: Laws,
   edit different: List<Size>,
 ) -> List<Pair> {
+  claim is_permutation(
+    different + wrong_among(terms, laws, result),
+    old different + wrong_among(terms, laws, pairs),
+  )
+
   var summarizer = Spans { laws }, undecided = List<Pair>()
   found = algebra.evaluate(edit summarizer, terms, roots_of(pairs))
   for at, pair in pairs {
+    invariant is_permutation(
+      different + wrong_among(terms, laws, undecided),
+      old different + wrong_among(terms, laws, pairs[..at]),
+    )
+
+    prove found[at].sums_up(laws, algebra.spelling(terms.expression_of(pair.found)))
+    prove found[pairs.size + at].sums_up(laws, algebra.spelling(terms.expression_of(pair.intended)))
+    prove pairs[..at + 1] == pairs[..at] + [pair]
+    proof one_more(terms, laws, pairs[..at], pair)
+    proof one_more(terms, laws, undecided, pair)
     match spans.are_equal(found[at], found[pairs.size + at], laws) {
       some(true) => {}
       some(false) => different.push(pair.output)
@@ -139,15 +231,27 @@ fn settle_by_spans(
 }
 
 fn roots_of(pairs: [Pair]) -> List<Id> {
+  claim are_roots_of(pairs, result)
+
   pairs.map(pair => pair.found) + pairs.map(pair => pair.intended)
 }
 
 data Split { alike: List<Pair> = [], unlike: List<Pair> = [] }
 
 // `classes` has a number for each of `roots_of(pairs)`.
-fn split(pairs: [Pair], classes: [Size]) -> Split {
+fn split(pairs: [Pair], classes: [Size], terms: ProofOnly<Terms>, laws: ProofOnly<Laws>) -> Split {
+  proved require classes.size == 2 * pairs.size and every at, pair in pairs {
+    (classes[at] == classes[pairs.size + at]) == pair.matches(terms, laws)
+  }
+
+  claim result.alike == pairs.filter(pair => pair.matches(terms, laws))
+  claim result.unlike == pairs.filter(pair => not pair.matches(terms, laws))
+
   var sides = Split {}
   for at, pair in pairs {
+    invariant sides.alike == pairs[..at].filter(each => each.matches(terms, laws))
+    invariant sides.unlike == pairs[..at].filter(each => not each.matches(terms, laws))
+
     if classes[at] == classes[pairs.size + at] {
       sides.alike.push(pair)
     } else {

@@ -100,3 +100,23 @@ proof fn stays_allowed(fewer: Laws, more: Laws, rewrite: Rewrite) {
 
   claim rewrite.is_allowed(more)
 }
+
+// Equal expressions can stand in for each other in a comparison.
+pub proof fn stand_in(
+  laws: Laws,
+  a: Expression,
+  b: Expression,
+  for_a: Expression,
+  for_b: Expression,
+) {
+  require equal(laws, for_a, a), equal(laws, for_b, b)
+
+  claim equal(laws, a, b) == equal(laws, for_a, for_b)
+
+  symmetric(laws, for_a, a)
+  symmetric(laws, for_b, b)
+  transitive(laws, for_a, a, b)
+  transitive(laws, for_a, b, for_b)
+  transitive(laws, a, for_a, for_b)
+  transitive(laws, a, for_b, b)
+}

@@ -27,6 +27,8 @@ proof fn combines(laws: Laws, left: Expression, right: Expression) {
   }
 }
 
+pub proof fn keep_reduced(trees: Trees) { claim are_reduced(trees.terms, trees.laws) }
+
 // Without associativity, two reduced terms are never equal.
 pub proof fn are_distinct(terms: Terms, laws: Laws, a: Id, b: Id) {
   require are_reduced(terms, laws), not laws.associative, a < terms.items.size, b < terms.items.size

@@ -1,0 +1,204 @@
+part of outputs
+
+spec fn Pair.matches(self, terms: Terms, laws: Laws) -> Bool {
+  equal(laws, terms.expression_of(@found), terms.expression_of(@intended))
+}
+
+spec fn wrong_among(terms: Terms, laws: Laws, pairs: [Pair]) -> [Size] {
+  pairs.filter(pair => not pair.matches(terms, word_laws(laws))).map(pair => pair.output)
+}
+
+proof fn one_more(terms: Terms, laws: Laws, pairs: [Pair], pair: Pair) {
+  spec earlier = wrong_among(terms, laws, pairs)
+  claim wrong_among(terms, laws, pairs + [pair])
+    == if pair.matches(terms, word_laws(laws)) { earlier } else { earlier + [pair.output] }
+}
+
+spec fn are_roots_of(pairs: [Pair], roots: [Id]) -> Bool {
+  roots.size == 2 * pairs.size and every at, pair in pairs {
+    roots[at] == pair.found and roots[pairs.size + at] == pair.intended
+  }
+}
+
+spec fn stands_for(found: Circuit, intended: Circuit, reduced: Trees, pair: Pair) -> Bool {
+  found.expressions().get(pair.output) is some(a)
+    and intended.expressions().get(pair.output) is some(b)
+    and reduced.describes(pair.found, a)
+    and reduced.describes(pair.intended, b)
+}
+
+// The outputs that are wrong are among the pairs whose trees differ.
+proof fn trees_decide(
+  found: Circuit,
+  intended: Circuit,
+  reduced: Trees,
+  outputs: [Size],
+  pairs: [Pair],
+) {
+  require pairs.size == outputs.size
+  require every at, pair in pairs {
+    pair.output == outputs[at] and stands_for(found, intended, reduced, pair)
+  }
+
+  decreases pairs.size
+
+  spec laws = reduced.laws
+  spec left = pairs.filter(pair => pair.found != pair.intended)
+  claim outputs.filter(output => not is_right(found, intended, laws, output))
+    == if laws.associative {
+      wrong_among(reduced.terms, laws, left)
+    } else {
+      left.map(pair => pair.output)
+    }
+
+  if pairs.last() is some(pair) {
+    trees_decide(found, intended, reduced, outputs[..pairs.size - 1], pairs[..pairs.size - 1])
+    tree_decides(found, intended, reduced, pair)
+    prove pairs == pairs[..pairs.size - 1] + [pair]
+      and outputs == outputs[..pairs.size - 1] + [pair.output]
+  }
+}
+
+proof fn tree_decides(found: Circuit, intended: Circuit, reduced: Trees, pair: Pair) {
+  require stands_for(found, intended, reduced, pair)
+
+  spec (terms, laws) = (reduced.terms, reduced.laws)
+  claim is_right(found, intended, laws, pair.output)
+    == (pair.found == pair.intended or (laws.associative and pair.matches(terms, word_laws(laws))))
+
+  (a, b) = (found.expressions()[pair.output], intended.expressions()[pair.output])
+  (x, y) = (terms.expression_of(pair.found), terms.expression_of(pair.intended))
+  trees.keep_reduced(reduced)
+  rewriting.stand_in(laws, a, b, x, y)
+  rewriting.reflexive(laws, x)
+  trees.need_no_identity(terms, laws, pair.found, pair.intended)
+  if not laws.associative { trees.are_distinct(terms, laws, pair.found, pair.intended) }
+}
+
+// Pairs that differ under more laws differ under these too.
+proof fn unlike_are_wrong(terms: Terms, laws: Laws, more: Laws, pairs: [Pair]) {
+  require more.includes(word_laws(laws))
+  decreases pairs.size
+
+  spec alike = pairs.filter(pair => pair.matches(terms, more))
+  spec unlike = pairs.filter(pair => not pair.matches(terms, more))
+  claim is_permutation(
+    unlike.map(pair => pair.output) + wrong_among(terms, laws, alike),
+    wrong_among(terms, laws, pairs),
+  )
+  claim if more == word_laws(laws) { wrong_among(terms, laws, alike).is_empty() }
+
+  if pairs.last() is some(pair) {
+    unlike_are_wrong(terms, laws, more, pairs[..pairs.size - 1])
+    rewriting.more_laws_keep_equality(
+      word_laws(laws),
+      more,
+      terms.expression_of(pair.found),
+      terms.expression_of(pair.intended),
+    )
+    prove pairs == pairs[..pairs.size - 1] + [pair]
+    rest = pairs[..pairs.size - 1]
+    (rest_alike, rest_unlike) = (
+      rest.filter(each => each.matches(terms, more)),
+      rest.filter(each => not each.matches(terms, more)),
+    )
+    one_more(terms, laws, rest, pair)
+    one_more(terms, laws, rest_alike, pair)
+    if pair.matches(terms, more) {
+      prove alike == rest_alike + [pair] and unlike == rest_unlike
+    } else {
+      prove alike == rest_alike
+        and unlike.map(each => each.output) == rest_unlike.map(each => each.output) + [pair.output]
+    }
+  }
+}
+
+// Pairs that are equal under fewer laws are equal under these too.
+proof fn alike_are_right(terms: Terms, laws: Laws, fewer: Laws, pairs: [Pair]) {
+  require word_laws(laws).includes(fewer)
+  decreases pairs.size
+
+  claim wrong_among(terms, laws, pairs.filter(pair => not pair.matches(terms, fewer)))
+    == wrong_among(terms, laws, pairs)
+
+  if pairs.last() is some(pair) {
+    alike_are_right(terms, laws, fewer, pairs[..pairs.size - 1])
+    rewriting.more_laws_keep_equality(
+      fewer,
+      word_laws(laws),
+      terms.expression_of(pair.found),
+      terms.expression_of(pair.intended),
+    )
+    prove pairs == pairs[..pairs.size - 1] + [pair]
+  }
+}
+
+pub proof fn stay_right(
+  found: Circuit,
+  intended: Circuit,
+  fewer: Laws,
+  more: Laws,
+  outputs: [Size],
+) {
+  require more.includes(fewer), are_right(found, intended, fewer, outputs)
+
+  claim are_right(found, intended, more, outputs)
+
+  prove every output in outputs { is_right(found, intended, more, output) } by {
+    rewriting.more_laws_keep_equality(
+      fewer,
+      more,
+      found.expressions()[output],
+      intended.expressions()[output],
+    )
+  }
+}
+
+spec fn has_no_identity(circuit: Circuit, outputs: [Size]) -> Bool {
+  every output in outputs {
+    circuit.expressions().get(output) is some(a) and identities.stripped(a) == a
+  }
+}
+
+proof fn need_no_identity(found: Circuit, intended: Circuit, laws: Laws, outputs: [Size]) {
+  require has_no_identity(found, outputs), has_no_identity(intended, outputs)
+
+  spec others = Laws { ..laws, identity: false }
+  claim if are_right(found, intended, laws, outputs) { are_right(found, intended, others, outputs) }
+
+  prove every output in outputs {
+    is_right(found, intended, laws, output) == is_right(found, intended, others, output)
+  } by {
+    identities.are_not_needed(laws, found.expressions()[output], intended.expressions()[output])
+  }
+}
+
+proof fn reach_no_identity(circuit: Circuit, outputs: [Size], is_reached: [Bool]) {
+  require circuit.terms.has_operands_of(is_reached)
+  require every id, term in circuit.terms.items { not (term is :identity and is_reached[id]) }
+  require every output in outputs {
+    circuit.outputs.get(output) is some(root) and is_reached.get(root) == true
+  }
+
+  claim has_no_identity(circuit, outputs)
+
+  prove every output in outputs {
+    identities.stripped(circuit.expressions()[output]) == circuit.expressions()[output]
+  } by {
+    is_stripped(circuit.terms, is_reached, circuit.outputs[output])
+  }
+}
+
+proof fn is_stripped(terms: Terms, is_reached: [Bool], root: Id) {
+  require terms.has_operands_of(is_reached), is_reached.get(root) == true
+  require every id, term in terms.items { not (term is :identity and is_reached[id]) }
+  decreases root
+
+  spec expression = terms.expression_of(root)
+  claim identities.stripped(expression) == expression and expression is not :identity
+
+  if terms.items[root] is :combined(left, right) {
+    is_stripped(terms, is_reached, left)
+    is_stripped(terms, is_reached, right)
+  }
+}
