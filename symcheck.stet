@@ -3,9 +3,12 @@
 
 pub module
 
+part proofs/symcheck
+
 import ./core/comparison
 import ./core/context
 import ./core/difference
+import ./core/equality/rewriting { all_equal }
 import ./core/expressions { grouped_from_left, grouped_from_right }
 import ./core/laws
 import ./core/recording
@@ -48,7 +51,7 @@ pub fn compare<E>(
   routine: readonly fn(edit Context, [Element]) -> List<Element> fails E,
 ) -> Comparison fails E {
   claim if succeeds { result.outcome.size == size and result.declared == declared }
-  claim if succeeds { is_outcome_of(result.outcome, intended, routine) }
+  claim if succeeds { is_outcome_of(result.outcome, declared, intended, routine) }
   claim if succeeds {
     result.found.expressions() == context.outputs_of(size, routine)
   }
@@ -60,15 +63,33 @@ pub fn compare<E>(
   comparison.new(record(size, routine), record(size, intended), declared)
 }
 
-// Whether an outcome is about what these two routines return at its size.
+// Whether an outcome is the true one for what these two routines return at its size.
 spec fn is_outcome_of<E>(
   outcome: Outcome,
+  declared: Laws,
   intended: readonly fn(edit Context, [Element]) -> List<Element> fails E,
   routine: readonly fn(edit Context, [Element]) -> List<Element> fails E,
 ) -> Bool {
+  opaque
+
   found = context.outputs_of(outcome.size, routine) catch _ { return false }
   wanted = context.outputs_of(outcome.size, intended) catch _ { return false }
-  outcome.output_count == found.size and outcome.intended_output_count == wanted.size
+  outcome.judges(declared, found, wanted)
+}
+
+// Whether the laws make each of the routine's outputs equal to the intended one, at this size.
+spec fn is_right_at<E>(
+  size: Int,
+  under: Laws,
+  intended: readonly fn(edit Context, [Element]) -> List<Element> fails E,
+  routine: readonly fn(edit Context, [Element]) -> List<Element> fails E,
+) -> Bool {
+  opaque
+
+  count = Size.of(size) else return false
+  found = context.outputs_of(count, routine) catch _ { return false }
+  wanted = context.outputs_of(count, intended) catch _ { return false }
+  all_equal(under, found, wanted)
 }
 
 // Runs `compare` at each of the sizes, and returns a report whether or not the routine is right.
@@ -94,7 +115,28 @@ pub fn examine<E>(
 
   claim if succeeds { result.declared == declared }
   claim if succeeds {
-    every outcome in result.outcomes { is_outcome_of(outcome, intended, routine) }
+    every outcome in result.outcomes { is_outcome_of(outcome, declared, intended, routine) }
+  }
+
+  // A size is covered exactly when it was given, and the routine is right there.
+  claim if succeeds {
+    every size: Int {
+      result.covers(size) == (sizes.has(size) and is_right_at(size, declared, intended, routine))
+    }
+  }
+
+  claim if succeeds {
+    result.passed()
+      == (sizes.size > 0 and every size in sizes { is_right_at(size, declared, intended, routine) })
+  }
+
+  // `required_laws` returns the smallest of these sets.
+  claim if succeeds {
+    every candidate: Laws {
+      result.says_is_enough(candidate)
+        == (sizes.size > 0
+          and every size in sizes { is_right_at(size, candidate, intended, routine) })
+    }
   }
 
   var rising = sizes.sorted()
@@ -104,11 +146,14 @@ pub fn examine<E>(
     invariant results.outcomes.size == at
     invariant every done in 0..at { results.outcomes[done].size == rising[done] }
     invariant results.declared == declared
-    invariant every outcome in results.outcomes { is_outcome_of(outcome, intended, routine) }
+    invariant every outcome in results.outcomes {
+      is_outcome_of(outcome, declared, intended, routine)
+    }
 
     report.add(edit results, compare(size, declared, intended, routine))
   }
 
+  proof speaks_for(results, sizes, intended, routine)
   results
 }
 
@@ -129,6 +174,12 @@ pub fn verify<E>(
   claim if succeeds {
     sizes.size > 0 and every size in sizes { result.covers(size) }
   }
+
+  // It neither lets a wrong routine through, nor refuses a right one.
+  spec is_right = sizes.size > 0
+    and every size in sizes { is_right_at(size, declared, intended, routine) }
+  claim if succeeds { is_right }
+  claim if fails NotVerified(_) { not is_right }
 
   results = examine(sizes, declared, intended, routine)
   if not results.passed() { fail NotVerified { words: "{results}", report: results } }

@@ -1,6 +1,8 @@
 // Compares what a routine did at one size with what was intended.
 import ./difference { Difference }
 import ./equality/outputs
+import ./equality/rewriting { all_equal, are_required, equal }
+import ./expressions { Expression }
 import ./laws { Laws }
 import ./recording { Cost, Recording }
 import ./wording
@@ -24,6 +26,26 @@ pub fn Outcome.passed(self) -> Bool {
   @output_count == @intended_output_count and @wrong_count == 0
 }
 
+// Whether an outcome's verdict and required laws are the true ones for these outputs.
+pub spec fn Outcome.judges(
+  self,
+  declared: Laws,
+  found: [Expression],
+  intended: [Expression],
+) -> Bool {
+  @output_count == found.size
+    and @intended_output_count == intended.size
+    and @wrong_count == wrong_among(declared, found, intended).size
+    and @passed() == all_equal(declared, found, intended)
+    and are_required(@required_laws, found, intended)
+}
+
+spec fn wrong_among(declared: Laws, found: [Expression], intended: [Expression]) -> [Int] {
+  range_list(0, min(found.size, intended.size)).filter(
+    at => found.get(at) is some(a) and intended.get(at) is some(b) and not equal(declared, a, b)
+  )
+}
+
 pub type Comparison {
   pub readonly found: Recording,
   pub readonly intended: Recording,
@@ -31,6 +53,10 @@ pub type Comparison {
   pub readonly outcome: Outcome,
   pub readonly wrong_outputs: List<Size>,
 }
+  claim @outcome.judges(@declared, @found.expressions(), @intended.expressions())
+  claim @outcome.passed()
+    == (@found.output_count() == @intended.output_count() and @wrong_outputs.is_empty())
+  claim @wrong_outputs == wrong_among(@declared, @found.expressions(), @intended.expressions())
 
 pub Comparison is Shown {
   fn text(self) -> Text { wording.of_comparison(self) }
@@ -40,21 +66,36 @@ pub fn new(take found: Recording, take intended: Recording, declared: Laws) -> C
   claim result.outcome.size == (old found).size and result.outcome.cost == (old found).cost
   claim identical(result.found, old found) and identical(result.intended, old intended)
   claim result.declared == declared
-  claim result.outcome.output_count == (old found).expressions().size
-  claim result.outcome.intended_output_count == (old intended).expressions().size
-  claim result.outcome.passed()
-    == (result.found.output_count() == result.intended.output_count()
-      and result.wrong_outputs.is_empty())
 
   shared: List<Size> =
     List.filled_by(min(found.output_count(), intended.output_count()), output => output)
   wrong_outputs = outputs.unequal(found.circuit, intended.circuit, shared, declared)
+  spec (made, wanted) = (found.expressions(), intended.expressions())
+  spec expected =
+    shared.filter(output => not outputs.is_right(found.circuit, intended.circuit, declared, output))
+  prove wrong_outputs == expected by {
+    permutation_sorted(wrong_outputs, expected, (a, b) => a < b)
+  }
+
+  prove shared == range_list(0, min(made.size, wanted.size))
+  prove expected == wrong_among(declared, made, wanted)
+  prove every candidate: Laws {
+    all_equal(candidate, made, wanted)
+      == (made.size == wanted.size
+        and outputs.are_right(found.circuit, intended.circuit, candidate, shared))
+  } by {
+    prove every at in 0..shared.size { shared[at] == at }
+  }
+
+  proof rewriting.more_laws_keep_all_equal(made, wanted)
+
   required_laws = if found.output_count() == intended.output_count() {
     laws.minimal(outputs.sufficient_laws(found.circuit, intended.circuit, shared))
   } else {
     List<Laws>()
   }
 
+  prove are_required(required_laws, made, wanted)
   outcome = Outcome {
     size: found.size,
     cost: found.cost,

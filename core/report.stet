@@ -50,29 +50,33 @@ pub fn Report.covers(self, size: Int) -> Bool {
 // The smallest sets of laws under which the routine is right at every size that was run. Any one of
 // them is enough. The list is empty if no laws would do, or if no size was run.
 pub fn Report.required_laws(self) -> List<Laws> {
-  claim every needed in result { @is_right_under(needed) }
+  claim every needed in result { @says_is_enough(needed) }
   claim every candidate: Laws {
-    if @is_right_under(candidate) {
+    if @says_is_enough(candidate) {
       any needed in result { candidate.includes(needed) }
     }
   }
 
   claim every needed in result {
     every fewer: Laws {
-      if needed.includes(fewer) and fewer != needed { not @is_right_under(fewer) }
+      if needed.includes(fewer) and fewer != needed { not @says_is_enough(fewer) }
     }
   }
 
   sufficient = laws.all_sets().filter(candidate => @is_right_under(candidate))
-  prove every candidate: Laws { sufficient.has(candidate) == @is_right_under(candidate) }
+  prove every candidate: Laws { sufficient.has(candidate) == @says_is_enough(candidate) }
   laws.minimal(sufficient)
 }
 
+// Whether some size was run, and these laws include a set that each size requires.
+pub spec fn Report.says_is_enough(self, candidate: Laws) -> Bool {
+  @outcomes.size > 0 and every outcome in @outcomes {
+    any needed in outcome.required_laws { candidate.includes(needed) }
+  }
+}
+
 fn Report.is_right_under(self, candidate: Laws) -> Bool {
-  claim result
-    == (@outcomes.size > 0 and every outcome in @outcomes {
-      any needed in outcome.required_laws { candidate.includes(needed) }
-    })
+  claim result == @says_is_enough(candidate)
 
   not @outcomes.is_empty()
     and @outcomes.all(outcome => outcome.required_laws.any(needed => candidate.includes(needed)))

@@ -67,6 +67,23 @@ pub spec fn equal(laws: Laws, a: Expression, b: Expression) -> Bool {
   any rewrite: Rewrite { rewrite.shows(laws, a, b) }
 }
 
+// Whether a routine has as many outputs as intended, and each is equal to the intended one.
+pub spec fn all_equal(laws: Laws, found: [Expression], intended: [Expression]) -> Bool {
+  found.size == intended.size and every at, output in found { equal(laws, output, intended[at]) }
+}
+
+// Whether `sets` has all of the smallest sets of laws that make the outputs equal, and no others.
+pub spec fn are_required(sets: [Laws], found: [Expression], intended: [Expression]) -> Bool {
+  (every laws: Laws {
+    all_equal(laws, found, intended) == any needed in sets { laws.includes(needed) }
+  })
+    and every needed in sets {
+      every fewer: Laws {
+        if needed.includes(fewer) and fewer != needed { not all_equal(fewer, found, intended) }
+      }
+    }
+}
+
 // An expression's value, for a real operation and real inputs.
 pub spec fn value_of<T: Equal + Copy>(
   expression: Expression,

@@ -120,3 +120,17 @@ pub proof fn stand_in(
   transitive(laws, a, for_a, for_b)
   transitive(laws, a, for_b, b)
 }
+
+pub proof fn more_laws_keep_all_equal(found: [Expression], intended: [Expression]) {
+  claim every fewer: Laws {
+    every more: Laws {
+      if more.includes(fewer) and all_equal(fewer, found, intended) {
+        all_equal(more, found, intended)
+      }
+    }
+  } by {
+    prove every at, output in found { equal(more, output, intended[at]) } by {
+      more_laws_keep_equality(fewer, more, output, intended[at])
+    }
+  }
+}

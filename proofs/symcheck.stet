@@ -1,0 +1,62 @@
+part of symcheck
+
+// What a report says of the routine, given that each of its outcomes is the true one.
+proof fn speaks_for<E>(
+  results: Report,
+  sizes: [Int],
+  intended: readonly fn(edit Context, [Element]) -> List<Element> fails E,
+  routine: readonly fn(edit Context, [Element]) -> List<Element> fails E,
+) {
+  spec declared = results.declared
+
+  require every outcome in results.outcomes {
+    sizes.has(outcome.size) and is_outcome_of(outcome, declared, intended, routine)
+  }
+
+  require every size in sizes {
+    any outcome in results.outcomes { outcome.size == size }
+  }
+
+  claim every outcome in results.outcomes {
+    outcome.passed() == is_right_at(outcome.size, declared, intended, routine)
+  } by {
+    tells_truth(outcome, declared, declared, intended, routine)
+  }
+
+  claim every candidate: Laws {
+    results.says_is_enough(candidate)
+      == (sizes.size > 0
+        and every size in sizes { is_right_at(size, candidate, intended, routine) })
+  } by {
+    prove every outcome in results.outcomes {
+      is_right_at(outcome.size, candidate, intended, routine)
+        == any needed in outcome.required_laws { candidate.includes(needed) }
+    } by {
+      tells_truth(outcome, declared, candidate, intended, routine)
+    }
+
+    prove if sizes.size > 0 {
+      any outcome in results.outcomes { outcome.size == sizes[0] }
+    }
+
+    prove if results.outcomes.size > 0 { sizes.has(results.outcomes[0].size) }
+  }
+}
+
+proof fn tells_truth<E>(
+  outcome: Outcome,
+  declared: Laws,
+  candidate: Laws,
+  intended: readonly fn(edit Context, [Element]) -> List<Element> fails E,
+  routine: readonly fn(edit Context, [Element]) -> List<Element> fails E,
+) {
+  require is_outcome_of(outcome, declared, intended, routine)
+
+  claim is_right_at(outcome.size, declared, intended, routine) == outcome.passed()
+  claim is_right_at(outcome.size, candidate, intended, routine)
+    == any needed in outcome.required_laws { candidate.includes(needed) }
+
+  unfold is_outcome_of(outcome, declared, intended, routine)
+  unfold is_right_at(outcome.size, declared, intended, routine)
+  unfold is_right_at(outcome.size, candidate, intended, routine)
+}
