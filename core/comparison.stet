@@ -113,5 +113,7 @@ pub fn new(take found: Recording, take intended: Recording, declared: Laws) -> C
 pub fn Comparison.difference(self, output: Size) -> Difference {
   require output < @found.output_count(), output < @intended.output_count()
 
+  claim result.explains(@found, @intended, output)
+
   difference.of(@found, @intended, output)
 }

@@ -2,6 +2,8 @@
 import big { Nat }
 import ./equality/algebra
 import ./equality/outputs
+import ./equality/proofs/identities
+import ./equality/rewriting { are_required }
 import ./laws { Laws }
 import ./recording { Recording }
 
@@ -26,11 +28,66 @@ pub data Difference {
   required_laws: List<Laws>,
 }
 
+// Whether this is how an output differs from the intended one.
+pub spec fn Difference.explains(self, found: Recording, intended: Recording, output: Size) -> Bool {
+  (has, wants, size) = (found.inputs_of(output), intended.inputs_of(output), found.size)
+  is_otherwise_clean = @missing.is_empty()
+    and @repeated.is_empty()
+    and @unexpected.is_empty()
+    and @reordered.is_empty()
+  lists(@missing, size, has, wants, (count, wanted) => count < wanted)
+    and lists(@repeated, size, has, wants, (count, wanted) => count > wanted > 0)
+    and lists(@unexpected, size, has, wants, (count, wanted) => count > wanted == 0)
+    and @has_moved_repeats == (is_otherwise_clean and has != wants)
+    and found.expressions().get(output) is some(a)
+    and intended.expressions().get(output) is some(b)
+    and are_required(@required_laws, [a], [b])
+}
+
+// Whether a list has just the inputs whose counts are of one kind, in order, with those counts.
+spec fn lists(
+  miscounts: [Miscount],
+  size: Size,
+  found: [Int],
+  intended: [Int],
+  is_of_kind: fn(Int, Int) -> Bool,
+) -> Bool {
+  are_in_order(miscounts)
+    and (every count in miscounts {
+      count.found.value() == found.count_of(count.input)
+        and count.intended.value() == intended.count_of(count.input)
+        and is_of_kind(count.found.value(), count.intended.value())
+    })
+    and every input in 0..size {
+      if is_of_kind(found.count_of(input), intended.count_of(input)) {
+        any count in miscounts { count.input == input }
+      }
+    }
+}
+
+spec fn are_in_order(miscounts: [Miscount]) -> Bool {
+  every at, count in miscounts {
+    every earlier in 0..at { miscounts[earlier].input < count.input }
+  }
+}
+
 pub fn of(found: Recording, intended: Recording, output: Size) -> Difference {
+  claim result.explains(found, intended, output)
+
   miscounts = miscounts_of(found.appearances(output), intended.appearances(output))
   reordered = reorderings(first_appearances(found, output), first_appearances(intended, output))
   sufficient = outputs.sufficient_laws(found.circuit, intended.circuit, [output])
   has_same_order = sufficient.has(Laws { associative: true, identity: true })
+  spec (has, wants) = (found.inputs_of(output), intended.inputs_of(output))
+  spec (a, b) = (found.expressions()[output], intended.expressions()[output])
+  prove every candidate: Laws {
+    sufficient.has(candidate) == rewriting.all_equal(candidate, [a], [b])
+  }
+
+  proof rewriting.more_laws_keep_all_equal([a], [b])
+  proof identities.leave_only_the_inputs(a, b)
+  prove has_same_order == (has == wants)
+  prove lists(miscounts, found.size, has, wants, (count, wanted) => count != wanted)
   Difference {
     missing: miscounts.filter(count => count.found.compare(count.intended) < 0),
     repeated: miscounts.filter(
@@ -45,6 +102,17 @@ pub fn of(found: Recording, intended: Recording, output: Size) -> Difference {
 
 fn miscounts_of(found: [Nat], intended: [Nat]) -> List<Miscount> {
   require found.size == intended.size
+
+  claim are_in_order(result)
+  claim every count in result {
+    found.get(count.input) == count.found
+      and intended.get(count.input) == count.intended
+      and count.found.value() != count.intended.value()
+  }
+
+  claim every input in 0..found.size {
+    found[input].value() == intended[input].value() or any count in result { count.input == input }
+  }
 
   var miscounts = List<Miscount>()
   for input, count in found {

@@ -17,3 +17,12 @@ pub spec fn grouped_from_right(operands: [Expression]) -> Expression {
   first = operands.first() else return :identity
   if operands.size == 1 { first } else { :times(first, grouped_from_right(operands[1..])) }
 }
+
+// An expression's inputs from left to right, with any repeats, and without identities.
+pub spec fn inputs_in(expression: Expression) -> [Int] {
+  match expression {
+    :identity => []
+    :input(input) => [input]
+    :times(left, right) => inputs_in(left) + inputs_in(right)
+  }
+}

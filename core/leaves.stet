@@ -1,5 +1,6 @@
 // Which inputs a term is made of: how many times each, and in what order.
 import big { Nat }
+import ./expressions { inputs_in }
 import ./terms { Id, Terms }
 
 // The inputs in a term, from left to right, as if it were written out in full.
@@ -11,6 +12,10 @@ pub spec fn inputs_of(terms: Terms, id: Int) -> [Int] {
     some(:input(input)) => [input]
     some(:identity) | none => []
   }
+}
+
+pub proof fn are_the_expressions(terms: Terms, id: Id) {
+  claim inputs_of(terms, id) == inputs_in(terms.expression_of(id))
 }
 
 pub spec fn times_in(terms: Terms, id: Int, input: Int) -> Int {

@@ -1,7 +1,7 @@
 // What one routine did at one size.
 import big { Nat }
 import ./context { Circuit }
-import ./expressions { Expression }
+import ./expressions { Expression, inputs_in }
 import ./leaves
 
 // A routine's cost, if each combination takes one step.
@@ -77,7 +77,11 @@ pub fn Recording.order(self, output: Size, limit: Size = Size.max_items()) -> Li
   leaves.in_order(@circuit.terms, @is_blank, @circuit.outputs[output], limit)
 }
 
-spec fn Recording.inputs_of(self, output: Int) -> [Int] {
+pub spec fn Recording.inputs_of(self, output: Int) -> [Int] {
+  claim if @expressions().get(output) is some(expression) { result == inputs_in(expression) } by {
+    leaves.are_the_expressions(@circuit.terms, @circuit.outputs[output])
+  }
+
   root = @circuit.outputs.get(output) else return []
   leaves.inputs_of(@circuit.terms, root)
 }

@@ -1,7 +1,9 @@
 // The identity law can only be needed where an identity is combined with something.
-import ../../expressions { Expression }
+import ../../expressions { Expression, inputs_in }
 import ../../laws { Laws }
+import ../algebra { spelling }
 import ../rewriting { Rewrite, equal }
+import ./spellings
 
 // What's left once every identity that's combined is taken out.
 pub spec fn stripped(expression: Expression) -> Expression {
@@ -63,5 +65,49 @@ proof fn can_be_stripped(laws: Laws, rewrite: Rewrite) {
       stripped(left.end()),
       stripped(right.end()),
     )
+  }
+}
+
+const monoid = Laws { associative: true, identity: true }
+
+// With regrouping and an identity, all that matters is the list of inputs.
+pub proof fn leave_only_the_inputs(a: Expression, b: Expression) {
+  claim equal(monoid, a, b) == (inputs_in(a) == inputs_in(b))
+
+  prove every rewrite: Rewrite {
+    if rewrite.shows(monoid, a, b) { inputs_in(a) == inputs_in(b) }
+  } by {
+    keeps_inputs(rewrite)
+  }
+
+  unfold equal(monoid, a, b)
+  is_its_inputs(a)
+  is_its_inputs(b)
+  rewriting.stand_in(monoid, stripped(a), stripped(b), a, b)
+  spellings.decide_equality(monoid, stripped(a), stripped(b))
+  spellings.reflexive(monoid, spelling(stripped(a)))
+}
+
+proof fn keeps_inputs(rewrite: Rewrite) {
+  require rewrite.is_allowed(monoid)
+
+  claim inputs_in(rewrite.start()) == inputs_in(rewrite.end())
+}
+
+proof fn is_its_inputs(expression: Expression) {
+  spec rest = stripped(expression)
+  claim equal(monoid, expression, rest)
+  claim (rest is :identity) == inputs_in(expression).is_empty()
+  claim rest is :identity
+    or spelling(rest) == inputs_in(expression).flat_map(input => spelling(:input(input)))
+
+  rewriting.reflexive(monoid, expression)
+  if expression is :times(a, b) {
+    is_its_inputs(a)
+    is_its_inputs(b)
+    rewriting.equal_operands(monoid, a, b, stripped(a), stripped(b))
+    rewriting.is_shown(monoid, :drop_left_identity(stripped(b)))
+    rewriting.is_shown(monoid, :drop_right_identity(stripped(a)))
+    rewriting.transitive(monoid, expression, :times(stripped(a), stripped(b)), rest)
   }
 }
