@@ -1,11 +1,15 @@
 // How one output differs from the intended one, whether or not the declared laws excuse it.
+part proofs/difference
+
 import big { Nat }
-import ./equality/algebra
+import ./equality/algebra { noted }
 import ./equality/outputs
 import ./equality/proofs/identities
 import ./equality/rewriting { are_required }
+import ./expressions { inputs_in }
 import ./laws { Laws }
 import ./recording { Recording }
+import ./terms { Id, Terms }
 
 // An input that doesn't appear as many times as it should.
 pub data Miscount { input: Int, found: Nat, intended: Nat }
@@ -38,6 +42,7 @@ pub spec fn Difference.explains(self, found: Recording, intended: Recording, out
   lists(@missing, size, has, wants, (count, wanted) => count < wanted)
     and lists(@repeated, size, has, wants, (count, wanted) => count > wanted > 0)
     and lists(@unexpected, size, has, wants, (count, wanted) => count > wanted == 0)
+    and are_the_reorderings(@reordered, has, wants)
     and @has_moved_repeats == (is_otherwise_clean and has != wants)
     and found.expressions().get(output) is some(a)
     and intended.expressions().get(output) is some(b)
@@ -71,6 +76,40 @@ spec fn are_in_order(miscounts: [Miscount]) -> Bool {
   }
 }
 
+// Whether a list has just the inputs that are swapped and have no intended input between them. It's
+// empty only if no two inputs are swapped, however far apart they are.
+spec fn are_the_reorderings(reordered: [Reordering], found: [Int], intended: [Int]) -> Bool {
+  (every swap in reordered {
+    are_swapped(found, intended, swap.early, swap.late)
+      and are_neighbors(found, intended, swap.early, swap.late)
+  })
+    and every early in found {
+      every late in found {
+        if are_swapped(found, intended, early, late) {
+          not reordered.is_empty()
+            and if are_neighbors(found, intended, early, late) {
+              any swap in reordered { swap.early == early and swap.late == late }
+            }
+        }
+      }
+    }
+}
+
+spec fn are_swapped(found: [Int], intended: [Int], early: Int, late: Int) -> Bool {
+  comes_first(found, early, late) and comes_first(intended, late, early)
+}
+
+spec fn are_neighbors(found: [Int], intended: [Int], early: Int, late: Int) -> Bool {
+  every other in intended {
+    not (comes_first(found, early, other) and comes_first(found, other, late))
+  }
+}
+
+// Whether both appear, and a does first.
+spec fn comes_first(inputs: [Int], a: Int, b: Int) -> Bool {
+  inputs.find(a) is some(first) and inputs.find(b) is some(second) and first < second
+}
+
 pub fn of(found: Recording, intended: Recording, output: Size) -> Difference {
   claim result.explains(found, intended, output)
 
@@ -86,6 +125,7 @@ pub fn of(found: Recording, intended: Recording, output: Size) -> Difference {
 
   proof rewriting.more_laws_keep_all_equal([a], [b])
   proof identities.leave_only_the_inputs(a, b)
+  proof repeats_are_passed_over(reordered, has, wants)
   prove has_same_order == (has == wants)
   prove lists(miscounts, found.size, has, wants, (count, wanted) => count != wanted)
   Difference {
@@ -125,15 +165,39 @@ fn miscounts_of(found: [Nat], intended: [Nat]) -> List<Miscount> {
 }
 
 fn first_appearances(recorded: Recording, output: Size) -> List<Int> {
+  claim result == noted([], recorded.inputs_of(output)) and result.all_distinct(input => input)
+
   symbols = algebra.first_seen(recorded.circuit.terms, recorded.circuit.outputs[output], :front)
+  spec expression = recorded.expressions()[output]
+  proof {
+    algebra.reads_all(:front, expression)
+    algebra.notes_all([], inputs_in(expression))
+    spells_its_inputs(recorded.circuit.terms, recorded.circuit.outputs[output])
+    are_noted_alike(algebra.spelling(expression))
+    are_kept(symbols)
+  }
+
   symbols.filter_map(algebra.input_of)
 }
 
 fn reorderings(found: [Int], intended: [Int]) -> List<Reordering> {
+  proved require found.all_distinct(input => input) and intended.all_distinct(input => input)
+
+  claim are_the_reorderings(result, found, intended)
+
   wanted = Set.of(intended)
+  prove every at, input in intended { wanted.position(input) == at }
   places = found.filter_map(input => wanted.position(input))
+  spec shared = found.filter(input => intended.has(input))
+  prove places.size == shared.size
+      and every at, input in shared { intended.get(places[at]) == input } by {
+    are_placed(found, intended, wanted)
+  }
+
   var reordered = List<Reordering>()
   for at in 1..places.size {
+    invariant are_the_falls(reordered, shared, places, min(at, places.size))
+
     if places[at - 1] > places[at] {
       reordered.push(Reordering {
         early: wanted.key_at(places[at - 1]),
@@ -142,5 +206,6 @@ fn reorderings(found: [Int], intended: [Int]) -> List<Reordering> {
     }
   }
 
+  proof falls_are_swaps(reordered, found, intended, places)
   reordered
 }
