@@ -13,6 +13,13 @@ import ./core/expressions { grouped_from_left, grouped_from_right }
 import ./core/laws
 import ./core/recording
 import ./core/report
+import ./core/terms
+
+pub type Term = terms.Term
+
+pub type Terms = terms.Terms
+
+pub type Circuit = context.Circuit
 
 pub type Context = context.Context
 pub type Element = context.Element
@@ -39,6 +46,8 @@ pub fn record<E>(
     result.size == size and result.expressions() == context.outputs_of(size, routine)
   }
 
+  claim if succeeds { result.as_circuit() == context.circuit_of(size, routine) }
+
   recording.new(size, context.run(size, routine))
 }
 
@@ -60,6 +69,8 @@ pub fn compare<E>(
     result.intended.expressions() == context.outputs_of(size, intended)
   }
 
+  claim if succeeds { is_cost_of(result.outcome, routine) }
+
   comparison.new(record(size, routine), record(size, intended), declared)
 }
 
@@ -75,6 +86,17 @@ spec fn is_outcome_of<E>(
   found = context.outputs_of(outcome.size, routine) catch _ { return false }
   wanted = context.outputs_of(outcome.size, intended) catch _ { return false }
   outcome.judges(declared, found, wanted)
+}
+
+// Whether an outcome has the cost of all that the routine combines at its size.
+spec fn is_cost_of<E>(
+  outcome: Outcome,
+  routine: readonly fn(edit Context, [Element]) -> List<Element> fails E,
+) -> Bool {
+  opaque
+
+  circuit = context.circuit_of(outcome.size, routine) catch _ { return false }
+  outcome.cost.measures(circuit)
 }
 
 // Whether the laws make each of the routine's outputs equal to the intended one, at this size.
@@ -118,6 +140,10 @@ pub fn examine<E>(
     every outcome in result.outcomes { is_outcome_of(outcome, declared, intended, routine) }
   }
 
+  claim if succeeds {
+    every outcome in result.outcomes { is_cost_of(outcome, routine) }
+  }
+
   // A size is covered exactly when it was given, and the routine is right there.
   claim if succeeds {
     every size: Int {
@@ -146,6 +172,7 @@ pub fn examine<E>(
     invariant results.outcomes.size == at
     invariant every done in 0..at { results.outcomes[done].size == rising[done] }
     invariant results.declared == declared
+    invariant every outcome in results.outcomes { is_cost_of(outcome, routine) }
     invariant every outcome in results.outcomes {
       is_outcome_of(outcome, declared, intended, routine)
     }

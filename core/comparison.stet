@@ -56,6 +56,7 @@ pub type Comparison {
   claim @outcome.judges(@declared, @found.expressions(), @intended.expressions())
   claim @outcome.passed()
     == (@found.output_count() == @intended.output_count() and @wrong_outputs.is_empty())
+  claim @outcome.size == @found.size and @outcome.cost == @found.cost
   claim @wrong_outputs == wrong_among(@declared, @found.expressions(), @intended.expressions())
 
 pub Comparison is Shown {
@@ -63,7 +64,6 @@ pub Comparison is Shown {
 }
 
 pub fn new(take found: Recording, take intended: Recording, declared: Laws) -> Comparison {
-  claim result.outcome.size == (old found).size and result.outcome.cost == (old found).cost
   claim identical(result.found, old found) and identical(result.intended, old intended)
   claim result.declared == declared
 

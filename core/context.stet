@@ -64,13 +64,21 @@ pub spec fn Circuit.expressions(self) -> [Expression] {
   @outputs.map(id => @terms.expression_of(id))
 }
 
-// The expressions that a routine returns, when it's given the symbols x0, x1 and so on.
+// What a routine does when it's given the symbols x0, x1 and so on. See `run_to_end`.
+pub spec fn circuit_of<E>(
+  size: Size,
+  routine: readonly fn(edit Context, [Element]) -> List<Element> fails E,
+) -> Circuit fails E {
+  Finished { context, returned } = run_to_end(size, routine)
+  Circuit { terms: context.terms, outputs: returned.map(element => element.id) }
+}
+
+// The expressions that a routine returns.
 pub spec fn outputs_of<E>(
   size: Size,
   routine: readonly fn(edit Context, [Element]) -> List<Element> fails E,
 ) -> [Expression] fails E {
-  Finished { context, returned } = run_to_end(size, routine)
-  returned.map(element => context.expression_of(element))
+  circuit_of(size, routine).expressions()
 }
 
 // The routine is `readonly`, so that it can't keep an element for a later run, where the same id
@@ -79,7 +87,7 @@ pub fn run<E>(
   size: Size,
   routine: readonly fn(edit Context, [Element]) -> List<Element> fails E,
 ) -> Circuit fails E {
-  claim if succeeds { result.expressions() == outputs_of(size, routine) }
+  claim if succeeds { result == circuit_of(size, routine) }
 
   Finished { context, returned } = run_to_end(size, routine)
   outputs = returned.map(element => context.id_of(element))

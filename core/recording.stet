@@ -11,6 +11,20 @@ pub data Cost {
   depth: Size,  // The longest chain of them, which is the time taken with unlimited processors.
 }
 
+// Whether this is the cost of making all of a circuit's terms.
+pub spec fn Cost.measures(self, circuit: Circuit) -> Bool {
+  terms = circuit.terms
+  @work == terms.items.count(term => term is :combined(_, _))
+    and @unused_work == range_list(0, terms.items.size).count(id => is_unused(circuit, id))
+    and (every id in 0..terms.items.size { terms.depth_of(id) <= @depth })
+    and (@depth == 0 or any id in 0..terms.items.size { terms.depth_of(id) == @depth })
+}
+
+spec fn is_unused(circuit: Circuit, id: Int) -> Bool {
+  circuit.terms.items.get(id) is some(:combined(_, _))
+    and not circuit.outputs.any(root => circuit.terms.is_part_of(id, root))
+}
+
 pub type Recording {
   pub readonly size: Size,
   pub readonly cost: Cost,
@@ -19,15 +33,12 @@ pub type Recording {
   is_blank: List<Bool>,
 }
   claim leaves.marks_blanks(@circuit.terms, @is_blank)
+  claim @cost.measures(@circuit)
+  claim @depths.size == @circuit.terms.items.size
+  claim every id, depth in @depths { depth == @circuit.terms.depth_of(id) }
 
 pub fn new(size: Size, take circuit: Circuit) -> Recording {
-  spec terms = (old circuit).terms
-
   claim result.size == size and result.circuit == old circuit
-  claim result.cost.work == terms.items.count(term => term is :combined(_, _))
-  claim every id in 0..terms.items.size { terms.depth_of(id) <= result.cost.depth }
-  claim result.cost.depth == 0
-    or any id in 0..terms.items.size { terms.depth_of(id) == result.cost.depth }
 
   depths = circuit.terms.depths()
   cost = Cost {
@@ -41,14 +52,20 @@ pub fn new(size: Size, take circuit: Circuit) -> Recording {
 }
 
 fn unused_work(circuit: Circuit) -> Size {
+  claim result == range_list(0, circuit.terms.items.size).count(id => is_unused(circuit, id))
+
   is_used = circuit.terms.reached_from(circuit.outputs)
   var unused = 0
   for id, term in circuit.terms.items {
+    invariant unused == range_list(0, id).count(each => is_unused(circuit, each))
+
     if term is :combined(_, _) and not is_used[id] { unused += 1 }
   }
 
   unused
 }
+
+pub spec fn Recording.as_circuit(self) -> Circuit { @circuit }
 
 pub spec fn Recording.expressions(self) -> [Expression] { @circuit.expressions() }
 
@@ -89,6 +106,8 @@ pub spec fn Recording.inputs_of(self, output: Int) -> [Int] {
 // The longest chain of combinations that an output waits for.
 pub fn Recording.depth(self, output: Size) -> Size {
   require output < @output_count()
+
+  claim result == @circuit.terms.depth_of(@circuit.outputs[output])
 
   @depths[@circuit.outputs[output]]
 }

@@ -63,15 +63,28 @@ pub fn Terms.depths(self) -> List<Size> {
   depths
 }
 
+pub spec fn Terms.is_part_of(self, part: Int, whole: Int) -> Bool {
+  decreases whole
+
+  part == whole
+    or (@items.get(whole) is some(:combined(left, right))
+      and (@is_part_of(part, left) or @is_part_of(part, right)))
+}
+
 // Says of each term whether it's one of the roots or a part of one.
 pub fn Terms.reached_from(self, roots: [Id]) -> List<Bool> {
   claim @has_operands_of(result) and every root in roots { result.get(root) == true }
+  claim every id, flag in result { flag == roots.any(root => @is_part_of(id, root)) }
 
   var is_reached = List.filled(@items.size, false)
   for root in roots { is_reached[root] = true }
   for id, term in reverse @items {
     invariant is_reached.size == @items.size
       and every root in roots { is_reached.get(root) == true }
+    invariant every part, flag in is_reached {
+      if flag { roots.any(root => @is_part_of(part, root)) }
+    }
+
     invariant every done in id..@items.size {
       if is_reached[done] and @items[done] is :combined(left, right) {
         is_reached[left] and is_reached[right]
@@ -79,12 +92,38 @@ pub fn Terms.reached_from(self, roots: [Id]) -> List<Bool> {
     }
 
     if is_reached[id] and term is :combined(left, right) {
+      prove every root in roots {
+        if @is_part_of(id, root) { @is_part_of(left, root) and @is_part_of(right, root) }
+      } by {
+        operands_are_parts(self, id, root)
+      }
+
       is_reached[left] = true
       is_reached[right] = true
     }
   }
 
+  prove every id, flag in is_reached {
+    every root in roots {
+      if @is_part_of(id, root) { flag }
+    }
+  } by {
+    has_all_parts(self, is_reached, id, root)
+  }
+
   is_reached
+}
+
+proof fn operands_are_parts(terms: Terms, part: Int, whole: Int) {
+  claim if terms.is_part_of(part, whole) and terms.items.get(part) is some(:combined(left, right)) {
+    terms.is_part_of(left, whole) and terms.is_part_of(right, whole)
+  }
+}
+
+proof fn has_all_parts(terms: Terms, is_member: [Bool], part: Int, whole: Int) {
+  require terms.has_operands_of(is_member), is_member.get(whole) == true
+
+  claim if terms.is_part_of(part, whole) { is_member.get(part) == true }
 }
 
 // Whether a set of terms has the operands of each of its members.
