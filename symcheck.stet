@@ -13,13 +13,6 @@ import ./core/expressions { grouped_from_left, grouped_from_right }
 import ./core/laws
 import ./core/recording
 import ./core/report
-import ./core/terms
-
-pub type Term = terms.Term
-
-pub type Terms = terms.Terms
-
-pub type Circuit = context.Circuit
 
 pub type Context = context.Context
 pub type Element = context.Element
@@ -46,7 +39,7 @@ pub fn record<E>(
     result.size == size and result.expressions() == context.outputs_of(size, routine)
   }
 
-  claim if succeeds { result.as_circuit() == context.circuit_of(size, routine) }
+  claim if succeeds { result.is_run_of(routine) }
 
   recording.new(size, context.run(size, routine))
 }
@@ -61,17 +54,24 @@ pub fn compare<E>(
 ) -> Comparison fails E {
   claim if succeeds { result.outcome.size == size and result.declared == declared }
   claim if succeeds { is_outcome_of(result.outcome, declared, intended, routine) }
-  claim if succeeds {
-    result.found.expressions() == context.outputs_of(size, routine)
-  }
-
-  claim if succeeds {
-    result.intended.expressions() == context.outputs_of(size, intended)
-  }
-
+  claim if succeeds { is_comparison_of(result, intended, routine) }
   claim if succeeds { is_cost_of(result.outcome, routine) }
 
   comparison.new(record(size, routine), record(size, intended), declared)
+}
+
+// Whether a comparison is between what these two routines return at its size.
+spec fn is_comparison_of<E>(
+  compared: Comparison,
+  intended: readonly fn(edit Context, [Element]) -> List<Element> fails E,
+  routine: readonly fn(edit Context, [Element]) -> List<Element> fails E,
+) -> Bool {
+  opaque
+
+  size = compared.outcome.size
+  found = context.outputs_of(size, routine) catch _ { return false }
+  wanted = context.outputs_of(size, intended) catch _ { return false }
+  compared.found.expressions() == found and compared.intended.expressions() == wanted
 }
 
 // Whether an outcome is the true one for what these two routines return at its size.
@@ -96,7 +96,7 @@ spec fn is_cost_of<E>(
   opaque
 
   circuit = context.circuit_of(outcome.size, routine) catch _ { return false }
-  outcome.cost.measures(circuit)
+  recording.measures(outcome.cost, circuit)
 }
 
 // Whether the laws make each of the routine's outputs equal to the intended one, at this size.
@@ -144,6 +144,15 @@ pub fn examine<E>(
     every outcome in result.outcomes { is_cost_of(outcome, routine) }
   }
 
+  // Each size is listed once, smallest first, so the failure that's kept is the smallest.
+  claim if succeeds {
+    every at in 1..result.outcomes.size { result.outcomes[at - 1].size < result.outcomes[at].size }
+  }
+
+  claim if succeeds and result.first_failure is some(failure) {
+    is_comparison_of(failure, intended, routine)
+  }
+
   // A size is covered exactly when it was given, and the routine is right there.
   claim if succeeds {
     every size: Int {
@@ -172,6 +181,10 @@ pub fn examine<E>(
     invariant results.outcomes.size == at
     invariant every done in 0..at { results.outcomes[done].size == rising[done] }
     invariant results.declared == declared
+    invariant if results.first_failure is some(failure) {
+      is_comparison_of(failure, intended, routine)
+    }
+
     invariant every outcome in results.outcomes { is_cost_of(outcome, routine) }
     invariant every outcome in results.outcomes {
       is_outcome_of(outcome, declared, intended, routine)
@@ -215,11 +228,16 @@ pub fn verify<E>(
 
 // The sizes from `first` to `last`, including both.
 pub fn sizes_from(first: Size, last: Size) -> List<Int> {
+  claim result == range_list(first, last + 1)
+
   List.filled_by(max(last - first + 1, 0), offset => first + offset)
 }
 
 // The sizes 1, 2, 4 and so on, up to and including `limit`.
 pub fn powers_of_two(limit: Size) -> List<Int> {
+  claim every exponent, size in result { size == 1 << exponent and size <= limit }
+  claim 1 << result.size > limit
+
   List.filled_by(64 - u64(limit).leading_zeros(), exponent => 1 << exponent)
 }
 

@@ -1,6 +1,6 @@
 // What one routine did at one size.
 import big { Nat }
-import ./context { Circuit }
+import ./context { Circuit, Context, Element }
 import ./expressions { Expression, inputs_in }
 import ./leaves
 
@@ -11,13 +11,13 @@ pub data Cost {
   depth: Size,  // The longest chain of them, which is the time taken with unlimited processors.
 }
 
-// Whether this is the cost of making all of a circuit's terms.
-pub spec fn Cost.measures(self, circuit: Circuit) -> Bool {
+// Whether a cost is that of making all of a circuit's terms.
+pub spec fn measures(cost: Cost, circuit: Circuit) -> Bool {
   terms = circuit.terms
-  @work == terms.items.count(term => term is :combined(_, _))
-    and @unused_work == range_list(0, terms.items.size).count(id => is_unused(circuit, id))
-    and (every id in 0..terms.items.size { terms.depth_of(id) <= @depth })
-    and (@depth == 0 or any id in 0..terms.items.size { terms.depth_of(id) == @depth })
+  cost.work == terms.items.count(term => term is :combined(_, _))
+    and cost.unused_work == range_list(0, terms.items.size).count(id => is_unused(circuit, id))
+    and (every id in 0..terms.items.size { terms.depth_of(id) <= cost.depth })
+    and (cost.depth == 0 or any id in 0..terms.items.size { terms.depth_of(id) == cost.depth })
 }
 
 spec fn is_unused(circuit: Circuit, id: Int) -> Bool {
@@ -33,7 +33,7 @@ pub type Recording {
   is_blank: List<Bool>,
 }
   claim leaves.marks_blanks(@circuit.terms, @is_blank)
-  claim @cost.measures(@circuit)
+  claim measures(@cost, @circuit)
   claim @depths.size == @circuit.terms.items.size
   claim every id, depth in @depths { depth == @circuit.terms.depth_of(id) }
 
@@ -65,7 +65,14 @@ fn unused_work(circuit: Circuit) -> Size {
   unused
 }
 
-pub spec fn Recording.as_circuit(self) -> Circuit { @circuit }
+// Whether this has just what the routine does at this size.
+pub spec fn Recording.is_run_of<E>(
+  self,
+  routine: readonly fn(edit Context, [Element]) -> List<Element> fails E,
+) -> Bool {
+  made = context.circuit_of(@size, routine) catch _ { return false }
+  @circuit == made
+}
 
 pub spec fn Recording.expressions(self) -> [Expression] { @circuit.expressions() }
 

@@ -11,6 +11,10 @@ pub type Report {
   pub readonly first_failure: Comparison?,
 }
   claim (@first_failure is none) == @outcomes.all(outcome => outcome.passed())
+  claim if @first_failure is some(failure) {
+    @outcomes.find_where(outcome => not outcome.passed()) is some(at)
+      and @outcomes[at] == failure.outcome
+  }
 
 pub Report is Shown {
   fn text(self) -> Text { wording.of_report(self) }
@@ -18,7 +22,7 @@ pub Report is Shown {
 
 // These two aren't methods, so that the package's users can't call them.
 pub fn empty(declared: Laws) -> Report {
-  claim result.outcomes.is_empty() and result.declared == declared
+  claim result.outcomes.is_empty() and result.declared == declared and result.first_failure is none
 
   Report { declared, outcomes: [], first_failure: none }
 }
@@ -26,6 +30,8 @@ pub fn empty(declared: Laws) -> Report {
 pub fn add(edit results: Report, take compared: Comparison) {
   claim results.outcomes == old results.outcomes + [(old compared).outcome]
   claim results.declared == old results.declared
+  claim identical(results.first_failure, old results.first_failure)
+    or identical(results.first_failure, some(old compared))
 
   results.outcomes.push(compared.outcome)
   if results.first_failure is none and not compared.outcome.passed() {
