@@ -3,16 +3,14 @@
 
 pub module
 
-part proofs/symcheck
-
 import ./core/comparison
 import ./core/context
 import ./core/difference
-import ./core/equality/rewriting { all_equal }
 import ./core/expressions { grouped_from_left, grouped_from_right }
 import ./core/laws
 import ./core/recording
 import ./core/report
+import ./core/verdicts { is_comparison_of, is_cost_of, is_outcome_of, is_right_at }
 
 pub type Context = context.Context
 pub type Element = context.Element
@@ -58,60 +56,6 @@ pub fn compare<E>(
   claim if succeeds { is_cost_of(result.outcome, routine) }
 
   comparison.new(record(size, routine), record(size, intended), declared)
-}
-
-// Whether a comparison is between what these two routines return at its size.
-spec fn is_comparison_of<E>(
-  compared: Comparison,
-  intended: readonly fn(edit Context, [Element]) -> List<Element> fails E,
-  routine: readonly fn(edit Context, [Element]) -> List<Element> fails E,
-) -> Bool {
-  opaque
-
-  size = compared.outcome.size
-  found = context.outputs_of(size, routine) catch _ { return false }
-  wanted = context.outputs_of(size, intended) catch _ { return false }
-  compared.found.expressions() == found and compared.intended.expressions() == wanted
-}
-
-// Whether an outcome is the true one for what these two routines return at its size.
-spec fn is_outcome_of<E>(
-  outcome: Outcome,
-  declared: Laws,
-  intended: readonly fn(edit Context, [Element]) -> List<Element> fails E,
-  routine: readonly fn(edit Context, [Element]) -> List<Element> fails E,
-) -> Bool {
-  opaque
-
-  found = context.outputs_of(outcome.size, routine) catch _ { return false }
-  wanted = context.outputs_of(outcome.size, intended) catch _ { return false }
-  outcome.judges(declared, found, wanted)
-}
-
-// Whether an outcome has the cost of all that the routine combines at its size.
-spec fn is_cost_of<E>(
-  outcome: Outcome,
-  routine: readonly fn(edit Context, [Element]) -> List<Element> fails E,
-) -> Bool {
-  opaque
-
-  circuit = context.circuit_of(outcome.size, routine) catch _ { return false }
-  recording.measures(outcome.cost, circuit)
-}
-
-// Whether the laws make each of the routine's outputs equal to the intended one, at this size.
-spec fn is_right_at<E>(
-  size: Int,
-  under: Laws,
-  intended: readonly fn(edit Context, [Element]) -> List<Element> fails E,
-  routine: readonly fn(edit Context, [Element]) -> List<Element> fails E,
-) -> Bool {
-  opaque
-
-  count = Size.of(size) else return false
-  found = context.outputs_of(count, routine) catch _ { return false }
-  wanted = context.outputs_of(count, intended) catch _ { return false }
-  all_equal(under, found, wanted)
 }
 
 // Runs `compare` at each of the sizes, and returns a report whether or not the routine is right.
@@ -193,7 +137,7 @@ pub fn examine<E>(
     report.add(edit results, compare(size, declared, intended, routine))
   }
 
-  proof speaks_for(results, sizes, intended, routine)
+  proof verdicts.speaks_for(results, sizes, intended, routine)
   results
 }
 

@@ -1,7 +1,7 @@
-part of symcheck
+part of verdicts
 
 // What a report says of the routine, given that each of its outcomes is the true one.
-proof fn speaks_for<E>(
+pub proof fn speaks_for<E>(
   results: Report,
   sizes: [Int],
   intended: readonly fn(edit Context, [Element]) -> List<Element> fails E,
