@@ -1,4 +1,7 @@
 // Compares what a routine did at one size with what was intended.
+part proofs/comparison
+
+import ./context { Circuit }
 import ./difference { Difference }
 import ./equality/outputs
 import ./equality/rewriting { all_equal, are_required, equal }
@@ -41,9 +44,12 @@ pub spec fn Outcome.judges(
 }
 
 spec fn wrong_among(declared: Laws, found: [Expression], intended: [Expression]) -> [Int] {
-  range_list(0, min(found.size, intended.size)).filter(
-    at => found.get(at) is some(a) and intended.get(at) is some(b) and not equal(declared, a, b)
-  )
+  range_list(0, min(found.size, intended.size))
+    .filter(at => is_wrong(declared, found, intended, at))
+}
+
+spec fn is_wrong(declared: Laws, found: [Expression], intended: [Expression], at: Int) -> Bool {
+  found.get(at) is some(a) and intended.get(at) is some(b) and not equal(declared, a, b)
 }
 
 pub type Comparison {
@@ -70,32 +76,16 @@ pub fn new(take found: Recording, take intended: Recording, declared: Laws) -> C
   shared: List<Size> =
     List.filled_by(min(found.output_count(), intended.output_count()), output => output)
   wrong_outputs = outputs.unequal(found.circuit, intended.circuit, shared, declared)
-  spec (made, wanted) = (found.expressions(), intended.expressions())
-  spec expected =
-    shared.filter(output => not outputs.is_right(found.circuit, intended.circuit, declared, output))
-  prove wrong_outputs == expected by {
-    permutation_sorted(wrong_outputs, expected, (a, b) => a < b)
-  }
-
-  prove shared == range_list(0, min(made.size, wanted.size))
-  prove expected == wrong_among(declared, made, wanted)
-  prove every candidate: Laws {
-    all_equal(candidate, made, wanted)
-      == (made.size == wanted.size
-        and outputs.are_right(found.circuit, intended.circuit, candidate, shared))
-  } by {
-    prove every at in 0..shared.size { shared[at] == at }
-  }
-
-  proof rewriting.more_laws_keep_all_equal(made, wanted)
-
+  proof are_the_wrong_ones(found.circuit, intended.circuit, declared, shared, wrong_outputs)
+  proof cover_all(found.circuit, intended.circuit, shared)
+  proof rewriting.more_laws_keep_all_equal(found.expressions(), intended.expressions())
   required_laws = if found.output_count() == intended.output_count() {
     laws.minimal(outputs.sufficient_laws(found.circuit, intended.circuit, shared))
   } else {
     List<Laws>()
   }
 
-  prove are_required(required_laws, made, wanted)
+  prove are_required(required_laws, found.expressions(), intended.expressions())
   outcome = Outcome {
     size: found.size,
     cost: found.cost,

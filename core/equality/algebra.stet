@@ -77,19 +77,22 @@ pub fn evaluate<A: Algebra>(edit algebra: A, terms: Terms, roots: [Id]) -> List<
   var values = List<A.Value>(), places = List.filled(terms.items.size, -1)
   for id, term in terms.items {
     invariant places.size == terms.items.size and extends(algebra, old algebra)
-    invariant every done, place in places {
-      place == -1
-        or (0 <= place < values.size
-          and algebra.describes(values[place], terms.expression_of(done)))
-    }
+    invariant are_values(algebra, terms, values, places)
 
     if not is_needed[id] { continue }
-    places[id] = values.size
-    values.push(match term {
+    spec earlier = algebra
+    value = match term {
       :identity => algebra.leaf(identity)
       :input(input) => algebra.leaf(input + 1)
       :combined(left, right) => algebra.combine(values[places[left]], values[places[right]])
-    })
+    }
+
+    prove algebra.describes(value, terms.expression_of(id))
+    prove extends(algebra, earlier)
+    proof extends_in_turn(algebra, earlier, old algebra)
+    proof adds_a_value(algebra, earlier, terms, values, places, id, value)
+    places[id] = values.size
+    values.push(value)
   }
 
   roots.map(root => values[places[root]])

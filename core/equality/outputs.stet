@@ -64,23 +64,26 @@ pub fn sufficient_laws(found: Circuit, intended: Circuit, outputs: [Size]) -> Li
       stay_right(found, intended, fewer, candidate, outputs)
     }
 
+    prove candidates[..at + 1] == candidates[..at] + [candidate]
+
     // Adding a law never makes equal terms unequal.
     if not sufficient.any(fewer => candidate.includes(fewer)) {
       // The same set without the identity law came earlier, and wasn't enough.
       if candidate.identity and not has_identity {
-        prove candidates[..at].has(Laws { ..candidate, identity: false })
+        proof comes_earlier(candidates, at, Laws { ..candidate, identity: false })
         proof need_no_identity(found, intended, candidate, outputs)
         continue
       }
 
       // An output that ruled out one set often rules out the next, at a fraction of the cost.
-      if not search(found, intended, suspects, candidate, enough: 1).is_empty() { continue }
+      if search(found, intended, suspects, candidate, enough: 1).first() is not none { continue }
       if search(found, intended, outputs, candidate, enough: 1).first() is some(output) {
         if outputs.size > 1 { suspects = [output] }
         continue
       }
     }
 
+    prove are_right(found, intended, candidate, outputs)
     sufficient.push(candidate)
   }
 
@@ -109,13 +112,17 @@ fn search(
 ) -> List<Size> {
   spec wrong = outputs.filter(output => not is_right(found, intended, laws, output))
 
-  claim every output in result { wrong.has(output) }
+  claim every output in result {
+    outputs.has(output) and not is_right(found, intended, laws, output)
+  }
+
   claim result.size >= enough or is_permutation(result, wrong)
 
   var trees = Trees(laws)
   found_ids = algebra.evaluate(edit trees, found.terms, outputs.map(at => found.outputs[at]))
   intended_ids =
     algebra.evaluate(edit trees, intended.terms, outputs.map(at => intended.outputs[at]))
+  prove every at, id in found_ids { trees.describes(id, found.expressions()[outputs[at]]) }
   var pairs = List.filled_by(outputs.size, at => Pair {
     output: outputs[at],
     found: found_ids[at],
@@ -132,6 +139,7 @@ fn search(
   if not laws.associative { return pairs.map(pair => pair.output) }
 
   terms = trees.terms
+  prove wrong_among(terms, laws, pairs) == wrong
   var different = List<Size>()
   pairs = settle_by_spans(terms, pairs, laws, edit different)
   if different.size >= enough or pairs.is_empty() { return different }
@@ -141,7 +149,7 @@ fn search(
     invariant is_permutation(different + wrong_among(terms, laws, pairs[at..]), wrong)
 
     if different.size >= enough { break }
-    prove pairs[at..] == [pair] + pairs[at + 1..]
+    proof one_fewer(terms, laws, pairs, at)
     if not are_equal(terms, pair, laws) { different.push(pair.output) }
   }
 

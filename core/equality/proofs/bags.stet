@@ -204,8 +204,36 @@ proof fn tell_apart(bags: Bags, terms: Terms, roots: [Id], ids: [BagId]) {
       terms.expression_of(b),
     )
     spellings.order_is_free(laws_of(is_idempotent), u, v)
+    prove holds(tries, is_idempotent, ids[i], u) and holds(tries, is_idempotent, ids[j], v)
+    count_alike(tries, is_idempotent, ids[i], ids[j], u, v)
     if equal(laws_of(is_idempotent), terms.expression_of(a), terms.expression_of(b)) {
       is_stored_once(tries, is_idempotent, ids[i], ids[j])
+    }
+  }
+}
+
+proof fn count_alike(bags: [Bag], is_idempotent: Bool, a: BagId, b: BagId, u: [Int], v: [Int]) {
+  require holds(bags, is_idempotent, a, u), holds(bags, is_idempotent, b, v)
+  require every symbol in u + v { 0 <= symbol <= Size.largest() + 1 }
+
+  spec agree = if is_idempotent { spellings.have_same_symbols(u, v) } else { is_permutation(u, v) }
+  claim if agree {
+    every symbol: Int {
+      times(bags, is_idempotent, a, symbol) == times(bags, is_idempotent, b, symbol)
+    }
+  }
+
+  claim if a == b { agree }
+
+  if a == b {
+    prove every symbol in u + v {
+      if is_idempotent {
+        u.has(symbol) and v.has(symbol)
+      } else {
+        u.count_of(symbol) == v.count_of(symbol)
+      }
+    } by {
+      prove times(bags, is_idempotent, a, symbol) >= 0
     }
   }
 }
@@ -378,6 +406,9 @@ proof fn counts_decide(terms: Terms, a: Id, b: Id, counts: [Nat], others: [Nat])
   if is_permutation(u, v) {
     prove every input, count in counts { count == others[input] } by {
       permutation_count_of(u, v, input + 1)
+      prove count.value() == u.count_of(input + 1)
+      prove others[input].value() == leaves.times_in(terms, b, input)
+      prove others[input].value() == v.count_of(input + 1)
       count.equals_by_value(others[input])
     }
   }

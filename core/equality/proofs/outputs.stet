@@ -14,6 +14,25 @@ proof fn one_more(terms: Terms, laws: Laws, pairs: [Pair], pair: Pair) {
     == if pair.matches(terms, word_laws(laws)) { earlier } else { earlier + [pair.output] }
 }
 
+proof fn one_fewer(terms: Terms, laws: Laws, pairs: [Pair], at: Size) {
+  require at < pairs.size
+
+  spec later = wrong_among(terms, laws, pairs[at + 1..])
+  claim wrong_among(terms, laws, pairs[at..])
+    == if pairs[at].matches(terms, word_laws(laws)) { later } else { [pairs[at].output] + later }
+
+  prove pairs[at..] == [pairs[at]] + pairs[at + 1..]
+}
+
+proof fn comes_earlier(sets: [Laws], at: Size, fewer: Laws) {
+  require at < sets.size, sets.has(fewer), sets[at].includes(fewer), sets[at] != fewer
+  require every later in sets[at + 1..] { not sets[at].includes(later) }
+
+  claim sets[..at].has(fewer)
+
+  prove sets == sets[..at] + [sets[at]] + sets[at + 1..]
+}
+
 spec fn are_roots_of(pairs: [Pair], roots: [Id]) -> Bool {
   roots.size == 2 * pairs.size and every at, pair in pairs {
     roots[at] == pair.found and roots[pairs.size + at] == pair.intended

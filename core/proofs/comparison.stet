@@ -1,0 +1,62 @@
+part of comparison
+
+spec fn are_shared(found: Circuit, intended: Circuit, shared: [Size]) -> Bool {
+  shared.size == min(found.outputs.size, intended.outputs.size)
+    and every at, output in shared { output == at }
+}
+
+proof fn are_the_wrong_ones(
+  found: Circuit,
+  intended: Circuit,
+  declared: Laws,
+  shared: [Size],
+  wrong: [Size],
+) {
+  spec expected = shared.filter(output => not outputs.is_right(found, intended, declared, output))
+
+  require are_shared(found, intended, shared), is_permutation(wrong, expected), wrong.is_sorted()
+
+  spec (made, wanted) = (found.expressions(), intended.expressions())
+  claim wrong == wrong_among(declared, made, wanted)
+  claim all_equal(declared, made, wanted) == (made.size == wanted.size and wrong.is_empty())
+
+  prove wrong == expected by { permutation_sorted(wrong, expected, (a, b) => a < b) }
+  are_wrong_so_far(found, intended, declared, shared)
+  prove expected == wrong_among(declared, made, wanted)
+  prove expected.is_empty() == outputs.are_right(found, intended, declared, shared)
+  cover_all(found, intended, shared)
+}
+
+proof fn cover_all(found: Circuit, intended: Circuit, shared: [Size]) {
+  require are_shared(found, intended, shared)
+
+  claim every candidate: Laws {
+    all_equal(candidate, found.expressions(), intended.expressions())
+      == (found.outputs.size == intended.outputs.size
+        and outputs.are_right(found, intended, candidate, shared))
+  } by {
+    if outputs.are_right(found, intended, candidate, shared) {
+      prove every at in 0..shared.size { outputs.is_right(found, intended, candidate, at) } by {
+        prove shared[at] == at
+      }
+    }
+  }
+}
+
+proof fn are_wrong_so_far(found: Circuit, intended: Circuit, declared: Laws, first: [Size]) {
+  require every at, output in first { output == at }
+  decreases first.size
+
+  spec (made, wanted) = (found.expressions(), intended.expressions())
+
+  require first.size <= min(made.size, wanted.size)
+
+  claim first.filter(output => not outputs.is_right(found, intended, declared, output))
+    == range_list(0, first.size).filter(at => is_wrong(declared, made, wanted, at))
+
+  if first.last() is some(last) {
+    are_wrong_so_far(found, intended, declared, first[..last])
+    prove first == first[..last] + [last]
+    prove range_list(0, first.size) == range_list(0, last) + [last]
+  }
+}
