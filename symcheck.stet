@@ -216,7 +216,6 @@ pub fn scan(edit operation: Context, inputs: [Element]) -> List<Element> {
   var outputs = copy inputs
   for at in 1..outputs.size {
     invariant operation.extends(old operation) and outputs.size == inputs.size
-    invariant every later in at..outputs.size { outputs[later] == inputs[later] }
     invariant if are_own {
       every done in 0..min(at, outputs.size) {
         operation.has(outputs[done])
@@ -266,7 +265,6 @@ pub fn suffix_scan(edit operation: Context, inputs: [Element]) -> List<Element> 
   var outputs = copy inputs
   for at in reverse 1..outputs.size {
     invariant operation.extends(old operation) and outputs.size == inputs.size
-    invariant every earlier in 0..at - 1 { outputs[earlier] == inputs[earlier] }
     invariant if are_own {
       every done in max(at - 1, 0)..outputs.size {
         operation.has(outputs[done])

@@ -57,8 +57,6 @@ fn unused_work(circuit: Circuit) -> Size {
   is_used = circuit.terms.reached_from(circuit.outputs)
   var unused = 0
   for id, term in circuit.terms.items {
-    invariant unused == range_list(0, id).count(each => is_unused(circuit, each))
-
     if term is :combined(_, _) and not is_used[id] { unused += 1 }
   }
 

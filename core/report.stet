@@ -70,7 +70,6 @@ pub fn Report.required_laws(self) -> List<Laws> {
   }
 
   sufficient = laws.all_sets().filter(candidate => @is_right_under(candidate))
-  prove every candidate: Laws { sufficient.has(candidate) == @says_is_enough(candidate) }
   laws.minimal(sufficient)
 }
 

@@ -85,12 +85,6 @@ pub fn Terms.reached_from(self, roots: [Id]) -> List<Bool> {
       if flag { roots.any(root => @is_part_of(part, root)) }
     }
 
-    invariant every done in id..@items.size {
-      if is_reached[done] and @items[done] is :combined(left, right) {
-        is_reached[left] and is_reached[right]
-      }
-    }
-
     if is_reached[id] and term is :combined(left, right) {
       prove every root in roots {
         if @is_part_of(id, root) { @is_part_of(left, root) and @is_part_of(right, root) }

@@ -49,7 +49,6 @@ pub fn classes(terms: Terms, roots: [Id], is_idempotent: Bool) -> List<Size>? {
 
   var bags = Bags { is_idempotent, room: max_entries_per_term * terms.items.size }
   found = algebra.evaluate(edit bags, terms, roots)
-  prove bags.is_idempotent == is_idempotent
   prove if not bags.is_full() {
     algebra.are_classes(laws_of(is_idempotent), terms, roots, found)
   } by {

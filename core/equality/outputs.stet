@@ -58,19 +58,16 @@ pub fn sufficient_laws(found: Circuit, intended: Circuit, outputs: [Size]) -> Li
       sufficient.has(tried) or not are_right(found, intended, tried, outputs)
     }
 
+    // Adding a law never makes equal terms unequal.
     prove every fewer in sufficient {
       if candidate.includes(fewer) { are_right(found, intended, candidate, outputs) }
     } by {
       stay_right(found, intended, fewer, candidate, outputs)
     }
 
-    prove candidates[..at + 1] == candidates[..at] + [candidate]
-
-    // Adding a law never makes equal terms unequal.
     if not sufficient.any(fewer => candidate.includes(fewer)) {
       // The same set without the identity law came earlier, and wasn't enough.
       if candidate.identity and not has_identity {
-        proof comes_earlier(candidates, at, Laws { ..candidate, identity: false })
         proof need_no_identity(found, intended, candidate, outputs)
         continue
       }
@@ -83,7 +80,6 @@ pub fn sufficient_laws(found: Circuit, intended: Circuit, outputs: [Size]) -> Li
       }
     }
 
-    prove are_right(found, intended, candidate, outputs)
     sufficient.push(candidate)
   }
 
@@ -122,17 +118,11 @@ fn search(
   found_ids = algebra.evaluate(edit trees, found.terms, outputs.map(at => found.outputs[at]))
   intended_ids =
     algebra.evaluate(edit trees, intended.terms, outputs.map(at => intended.outputs[at]))
-  prove every at, id in found_ids { trees.describes(id, found.expressions()[outputs[at]]) }
   var pairs = List.filled_by(outputs.size, at => Pair {
     output: outputs[at],
     found: found_ids[at],
     intended: intended_ids[at],
   })
-
-  prove trees.laws == laws
-  prove every at, pair in pairs {
-    pair.output == outputs[at] and stands_for(found, intended, trees, pair)
-  }
 
   proof trees_decide(found, intended, trees, outputs, pairs)
   pairs.retain(pair => pair.found != pair.intended)
@@ -257,9 +247,6 @@ fn split(pairs: [Pair], classes: [Size], terms: ProofOnly<Terms>, laws: ProofOnl
 
   var sides = Split {}
   for at, pair in pairs {
-    invariant sides.alike == pairs[..at].filter(each => each.matches(terms, laws))
-    invariant sides.unlike == pairs[..at].filter(each => not each.matches(terms, laws))
-
     if classes[at] == classes[pairs.size + at] {
       sides.alike.push(pair)
     } else {

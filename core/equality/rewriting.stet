@@ -140,6 +140,4 @@ pub proof fn equal_expressions_have_equal_values<T: Equal + Copy>(
   } by {
     keeps_value(laws, rewrite, times, identity, inputs)
   }
-
-  unfold equal(laws, a, b)
 }

@@ -53,7 +53,6 @@ pub Spans is Algebra {
 pub fn single(symbol: Symbol) -> Span {
   claim every laws: Laws { result.sums_up(laws, [symbol]) }
 
-  proof unfold scrambled(symbol)
   checksum = splitmix.mix(u64(symbol) + 1)
   Span { first: symbol, last: symbol, low: symbol, high: symbol, is_unbroken: true, checksum }
 }
@@ -110,9 +109,7 @@ pub fn are_equal(a: Span, b: Span, laws: Laws) -> Bool? {
     alike_words_share(laws, a, b, spelling(x), spelling(y))
     if a.is_range(laws) and b.is_range(laws) and a.low == b.low and a.high == b.high {
       is_its_range(laws, a, spelling(x))
-      is_its_range(laws, b, spelling(y))
       range = range_list(a.low, a.high + 1)
-      spellings.reflexive(word_laws(laws), range)
       spellings.stand_in(word_laws(laws), range, range, spelling(x), spelling(y))
     }
   }

@@ -174,8 +174,6 @@ fn Round.compress(edit self, grammar: Grammar, edit words: [List<Item>]) -> Gram
   for at in 0..words.size {
     invariant @first_new == grammar.first_unused and smaller.first_unused <= @alphabet().size()
     invariant @replacements.size == grammar.words.size and words.size == old words.size
-    invariant are_replaced(@alphabet(), grammar.words, smaller.words, @replacements)
-    invariant every later in at..words.size { words[later] == (old words)[later] }
     invariant every done in 0..at {
       is_within(words[done], smaller.words.size, @alphabet().size())
         and @alphabet()
@@ -298,7 +296,7 @@ fn Round.joined(self, left: Letter, right: Letter) -> Meaning? {
 
 // Any split gives the right answer. One that looks random makes the words shrink quickly.
 fn Round.is_left(self, letter: Letter) -> Bool {
-  claim result == goes_left(@number, letter) by { unfold goes_left(@number, letter) }
+  claim result == goes_left(@number, letter)
 
   splitmix.mix(splitmix.mix(u64(@number)) ^ u64(letter)) % 2 == 0
 }

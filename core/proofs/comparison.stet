@@ -22,9 +22,6 @@ proof fn are_the_wrong_ones(
 
   prove wrong == expected by { permutation_sorted(wrong, expected, (a, b) => a < b) }
   are_wrong_so_far(found, intended, declared, shared)
-  prove expected == wrong_among(declared, made, wanted)
-  prove expected.is_empty() == outputs.are_right(found, intended, declared, shared)
-  cover_all(found, intended, shared)
 }
 
 proof fn cover_all(found: Circuit, intended: Circuit, shared: [Size]) {
@@ -34,12 +31,6 @@ proof fn cover_all(found: Circuit, intended: Circuit, shared: [Size]) {
     all_equal(candidate, found.expressions(), intended.expressions())
       == (found.outputs.size == intended.outputs.size
         and outputs.are_right(found, intended, candidate, shared))
-  } by {
-    if outputs.are_right(found, intended, candidate, shared) {
-      prove every at in 0..shared.size { outputs.is_right(found, intended, candidate, at) } by {
-        prove shared[at] == at
-      }
-    }
   }
 }
 

@@ -22,9 +22,7 @@ proof fn are_noted_alike(symbols: [Int]) {
 
   if symbols.last() is some(last) {
     rest = symbols[..symbols.size - 1]
-    prove symbols == rest + [last]
     are_noted_alike(rest)
-    takes_one_more(rest, last)
     takes_one_more(noted([], rest), last)
   }
 }
@@ -48,10 +46,7 @@ proof fn are_placed(found: [Int], intended: [Int], wanted: Set<Int>) {
   claim places.size == shared.size
     and every at, input in shared { intended.get(places[at]) == input }
 
-  if found.last() is some(last) {
-    are_placed(found[..found.size - 1], intended, wanted)
-    prove found == found[..found.size - 1] + [last]
-  }
+  if found.last() is some(last) { are_placed(found[..found.size - 1], intended, wanted) }
 }
 
 // The list has the neighbors, among the first `count` shared inputs, whose intended places fall.
@@ -79,19 +74,6 @@ proof fn falls_are_swaps(reordered: [Reordering], found: [Int], intended: [Int],
   claim are_the_reorderings(reordered, found, intended)
 
   keeps_its_order(found, intended)
-  prove every i, a in shared {
-    every j, b in shared { comes_first(intended, a, b) == (places[i] < places[j]) }
-  }
-
-  prove every at in 1..shared.size {
-    are_neighbors(found, intended, shared[at - 1], shared[at])
-  } by {
-    prove every other in intended {
-      not (comes_first(found, shared[at - 1], other) and comes_first(found, other, shared[at]))
-    } by {
-      if found.has(other) { prove shared.has(other) }
-    }
-  }
 
   prove every early in found {
     every late in found {
@@ -103,11 +85,8 @@ proof fn falls_are_swaps(reordered: [Reordering], found: [Int], intended: [Int],
       }
     }
   } by {
-    prove shared.has(early) and shared.has(late)
     if shared.find(early) is some(i) and shared.find(late) is some(j) {
-      prove i < j and places[i] > places[j]
       falls_somewhere(places, i, j)
-      prove not reordered.is_empty()
       prove if i + 1 < j { not are_neighbors(found, intended, early, late) } by {
         prove intended.has(shared[i + 1])
           and comes_first(found, early, shared[i + 1])
@@ -137,9 +116,6 @@ proof fn keeps_its_order(found: [Int], intended: [Int]) {
 
   if found.last() is some(last) {
     rest = found[..found.size - 1]
-    earlier = rest.filter(input => intended.has(input))
-    prove found == rest + [last] and not rest.has(last)
-    prove shared == if intended.has(last) { earlier + [last] } else { earlier }
     keeps_its_order(rest, intended)
     prove every i, a in shared {
       every j, b in shared { comes_first(found, a, b) == (i < j) }
@@ -161,10 +137,8 @@ proof fn notes_in_order(inputs: [Int], a: Int, b: Int) {
 
   if inputs.last() is some(last) {
     rest = inputs[..inputs.size - 1]
-    prove inputs == rest + [last]
     notes_in_order(rest, a, b)
     algebra.notes_all([], rest)
-    comes_last(rest, last, a, b)
     comes_last(noted([], rest), last, a, b)
   }
 }
@@ -181,8 +155,6 @@ proof fn repeats_are_passed_over(reordered: [Reordering], found: [Int], intended
   prove every swap in reordered {
     are_swapped(found, intended, swap.early, swap.late)
       and are_neighbors(found, intended, swap.early, swap.late)
-  } by {
-    are_judged_alike(found, intended, swap.early, swap.late)
   }
 
   prove every early in found {
@@ -203,14 +175,5 @@ proof fn are_judged_alike(found: [Int], intended: [Int], early: Int, late: Int) 
   claim are_swapped(found, intended, early, late) == are_swapped(firsts, wanted, early, late)
   claim are_neighbors(found, intended, early, late) == are_neighbors(firsts, wanted, early, late)
 
-  algebra.notes_all([], intended)
   notes_in_order(found, early, late)
-  notes_in_order(intended, late, early)
-  prove every other in intended {
-    comes_first(firsts, early, other) == comes_first(found, early, other)
-      and comes_first(firsts, other, late) == comes_first(found, other, late)
-  } by {
-    notes_in_order(found, early, other)
-    notes_in_order(found, other, late)
-  }
 }

@@ -27,19 +27,6 @@ pub proof fn speaks_for<E>(
     results.says_is_enough(candidate)
       == (sizes.size > 0
         and every size in sizes { is_right_at(size, candidate, intended, routine) })
-  } by {
-    prove every outcome in results.outcomes {
-      is_right_at(outcome.size, candidate, intended, routine)
-        == any needed in outcome.required_laws { candidate.includes(needed) }
-    } by {
-      tells_truth(outcome, declared, candidate, intended, routine)
-    }
-
-    prove if sizes.size > 0 {
-      any outcome in results.outcomes { outcome.size == sizes[0] }
-    }
-
-    prove if results.outcomes.size > 0 { sizes.has(results.outcomes[0].size) }
   }
 }
 
@@ -55,8 +42,4 @@ proof fn tells_truth<E>(
   claim is_right_at(outcome.size, declared, intended, routine) == outcome.passed()
   claim is_right_at(outcome.size, candidate, intended, routine)
     == any needed in outcome.required_laws { candidate.includes(needed) }
-
-  unfold is_outcome_of(outcome, declared, intended, routine)
-  unfold is_right_at(outcome.size, declared, intended, routine)
-  unfold is_right_at(outcome.size, candidate, intended, routine)
 }

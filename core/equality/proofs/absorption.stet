@@ -15,10 +15,8 @@ proof fn step(start: [Int], before: [Int], u: [Int], v: [Int], after: [Int]) {
 
   claim same(start, before + v + after) and same(before + v + after, start)
 
-  spellings.symmetric(band_laws, u, v)
   spellings.inside(band_laws, before, u, v, after)
   spellings.transitive(band_laws, start, before + u + after, before + v + after)
-  spellings.symmetric(band_laws, start, before + v + after)
 }
 
 // x y x is x, if x has all of y's symbols.
@@ -31,7 +29,6 @@ pub proof fn is_absorbed(x: [Int], y: [Int]) {
   spellings.merge_parts(band_laws, x)
   if y.last() is some(last) and x.find(last) is some(at) {
     (rest, before, after) = (y[..y.size - 1], x[..at], x[at + 1..])
-    prove y == rest + [last] and x == before + [last] + after
     is_absorbed(x, rest)
     spellings.symmetric(band_laws, x + rest + x, x)
 
@@ -39,7 +36,6 @@ pub proof fn is_absorbed(x: [Int], y: [Int]) {
     spellings.merge_parts(band_laws, [last] + after + rest)
     tail = after + rest + x
     step(x, before, [last] + after + rest, [last] + after + rest + ([last] + after + rest), x)
-    prove same(x + y + tail, x)
     is_prefix(x + y, tail, x)
   }
 }
@@ -62,7 +58,8 @@ pub proof fn middle_is_dropped(x: [Int], y: [Int], z: [Int]) {
   claim same(x + y + z, x + z)
 
   is_absorbed(x + z, x + y + z)
-  spellings.symmetric(band_laws, x + z + (x + y + z) + (x + z), x + z)
+
+  // That gave x z x y z x z, whose ends shrink to x and z.
   is_absorbed(x, z)
   step(x + z, [], x + z + x, x, y + z + x + z)
   is_absorbed(z, x)
@@ -86,7 +83,6 @@ pub proof fn is_its_ends(word: [Int], start: [Int], end: [Int]) {
 
   claim same(start + end, word)
 
-  spellings.symmetric(band_laws, word + end, word)
   step(word, [], word, start + word, end)
   middle_is_dropped(start, word, end)
   step(word, [], start + word + end, start + end, [])
@@ -120,7 +116,6 @@ pub proof fn join_in_turn(
   claim same(in_turn(side, near, far), in_turn(side, other_near, other_far))
 
   spellings.join(band_laws, near, far, other_near, other_far)
-  spellings.join(band_laws, far, near, other_far, other_near)
 }
 
 // All that's read before a symbol first appears. That's the whole word, if it never does.
@@ -152,10 +147,8 @@ pub proof fn before_first_of_both(side: Side, near: [Int], far: [Int], symbol: I
   if near.size > 0 {
     if side is :front {
       before_first_of_both(side, near[1..], far, symbol)
-      prove (near + far)[1..] == near[1..] + far
     } else {
       before_first_of_both(side, near[..near.size - 1], far, symbol)
-      prove (far + near)[..far.size + near.size - 1] == far + near[..near.size - 1]
     }
   }
 }
@@ -170,7 +163,6 @@ pub proof fn same_before_first(side: Side, u: [Int], v: [Int], symbol: Int) {
     (a, b) = (spellings.product(u), spellings.product(v))
     spellings.product_spells(u)
     spellings.product_spells(v)
-    spellings.decide_equality(band_laws, a, b)
     prove every rewrite: Rewrite {
       if rewrite.shows(band_laws, a, b) {
         same(before_first(side, u, symbol), before_first(side, v, symbol))
@@ -178,8 +170,6 @@ pub proof fn same_before_first(side: Side, u: [Int], v: [Int], symbol: Int) {
     } by {
       keeps_before_first(side, rewrite, symbol)
     }
-
-    unfold equal(band_laws, a, b)
   }
 }
 
@@ -239,8 +229,6 @@ pub proof fn same_order(side: Side, a: Expression, b: Expression) {
   } by {
     keeps_order(side, rewrite, [])
   }
-
-  unfold equal(band_laws, a, b)
 }
 
 proof fn keeps_order(side: Side, rewrite: Rewrite, seen: [Int]) {
@@ -249,9 +237,7 @@ proof fn keeps_order(side: Side, rewrite: Rewrite, seen: [Int]) {
   spec (start, end) = (reading(side, rewrite.start()), reading(side, rewrite.end()))
   claim noted(seen, start) == noted(seen, end)
 
-  if rewrite is :regroup(_, _, _) { prove start == end }
   if rewrite is :merge(_) {
-    algebra.notes_in_turn(seen, end, end)
     algebra.notes_all(seen, end)
     algebra.notes_all(noted(seen, end), end)
   }

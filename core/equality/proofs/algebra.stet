@@ -33,10 +33,7 @@ pub proof fn notes_in_turn(seen: [Int], u: [Int], v: [Int]) {
 
   claim noted(seen, u + v) == noted(noted(seen, u), v)
 
-  if v.size > 0 {
-    notes_in_turn(seen, u, v[..v.size - 1])
-    prove (u + v)[..u.size + v.size - 1] == u + v[..v.size - 1]
-  }
+  if v.size > 0 { notes_in_turn(seen, u, v[..v.size - 1]) }
 }
 
 pub proof fn notes_all(seen: [Int], word: [Int]) {

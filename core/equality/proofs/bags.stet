@@ -118,11 +118,6 @@ proof fn stay_as_they_were(earlier: [Bag], later: [Bag], is_idempotent: Bool) {
 // Symbols that share a range share every wider one.
 proof fn widens(x: Symbol, y: Symbol, narrow: Int, wide: Int) {
   claim if 0 <= narrow <= wide < 63 and x >> narrow == y >> narrow { x >> wide == y >> wide }
-
-  if 0 <= narrow <= wide < 63 {
-    shifts_in_turn(x, narrow, wide)
-    shifts_in_turn(y, narrow, wide)
-  }
 }
 
 proof fn shifts_in_turn(x: Symbol, narrow: Int, wide: Int) {
@@ -142,7 +137,6 @@ proof fn branches(low: Bag, high: Bag, whole: Bag) {
       if fits(low, level, block) and fits(high, level, block) { fits(whole, level, block) }
     }
   } by {
-    prove has_halves(whole, low, high)
     spans_both_halves(whole, low.start, high.start, level)
   }
 }
@@ -153,7 +147,6 @@ proof fn halves_are_inside(whole: Bag, low: Bag, high: Bag) {
   claim is_below(low, high) and is_inside(low, whole) and is_inside(high, whole)
 
   shifts_in_turn(low.start, whole.level - 1, whole.level)
-  shifts_in_turn(high.start, whole.level - 1, whole.level)
   widens(low.start, high.start, max(low.level, high.level), whole.level - 1)
   prove every level: Int {
     every block: Int {
@@ -197,14 +190,12 @@ proof fn tell_apart(bags: Bags, terms: Terms, roots: [Id], ids: [BagId]) {
   } by {
     (u, v) = (spelling(terms.expression_of(a)), spelling(terms.expression_of(b)))
     algebra.has_real_symbols(terms, a)
-    algebra.has_real_symbols(terms, b)
     spellings.decide_equality(
       laws_of(is_idempotent),
       terms.expression_of(a),
       terms.expression_of(b),
     )
     spellings.order_is_free(laws_of(is_idempotent), u, v)
-    prove holds(tries, is_idempotent, ids[i], u) and holds(tries, is_idempotent, ids[j], v)
     count_alike(tries, is_idempotent, ids[i], ids[j], u, v)
     if equal(laws_of(is_idempotent), terms.expression_of(a), terms.expression_of(b)) {
       is_stored_once(tries, is_idempotent, ids[i], ids[j])
@@ -224,18 +215,6 @@ proof fn count_alike(bags: [Bag], is_idempotent: Bool, a: BagId, b: BagId, u: [I
   }
 
   claim if a == b { agree }
-
-  if a == b {
-    prove every symbol in u + v {
-      if is_idempotent {
-        u.has(symbol) and v.has(symbol)
-      } else {
-        u.count_of(symbol) == v.count_of(symbol)
-      }
-    } by {
-      prove times(bags, is_idempotent, a, symbol) >= 0
-    }
-  }
 }
 
 // A trie's shape depends only on its contents.
@@ -268,7 +247,6 @@ proof fn is_stored_once(bags: [Bag], is_idempotent: Bool, a: BagId, b: BagId) {
       is_in_range(bags, is_idempotent, other_low, level, block, symbol)
       is_in_range(bags, is_idempotent, high, level, block + 1, symbol)
       is_in_range(bags, is_idempotent, other_high, level, block + 1, symbol)
-      prove times(bags, is_idempotent, a, symbol) == times(bags, is_idempotent, b, symbol)
     }
 
     is_stored_once(bags, is_idempotent, low, other_low)
@@ -279,8 +257,6 @@ proof fn is_stored_once(bags: [Bag], is_idempotent: Bool, a: BagId, b: BagId) {
       count.equals_by_value(other)
     }
   }
-
-  prove first == second
 }
 
 proof fn is_in_range(
@@ -331,7 +307,6 @@ proof fn is_narrowest(bags: [Bag], is_idempotent: Bool, id: BagId, other: BagId)
   spec (bag, wide) = (bags[id], bags[other])
   claim is_aligned(wide) and fits(bag, wide.level, wide.start >> wide.level)
 
-  prove is_trie(bags[..id], is_idempotent, bag) and is_trie(bags[..other], is_idempotent, wide)
   has_some_symbol(bags, is_idempotent, id)
   is_in_range(
     bags,
@@ -343,8 +318,6 @@ proof fn is_narrowest(bags: [Bag], is_idempotent: Bool, id: BagId, other: BagId)
   )
   if bag.contents is :halves(low, high) {
     (x, y, block) = (some_symbol(bags, low), some_symbol(bags, high), 2 * (bag.start >> bag.level))
-    has_some_symbol(bags, is_idempotent, low)
-    has_some_symbol(bags, is_idempotent, high)
     prove times(bags, is_idempotent, id, y) > 0
     is_in_range(bags, is_idempotent, low, bag.level - 1, block, x)
     is_in_range(bags, is_idempotent, high, bag.level - 1, block + 1, y)
@@ -361,20 +334,18 @@ proof fn spans_both_halves(bag: Bag, x: Symbol, y: Symbol, level: Int) {
   claim if 0 <= level < 63 and x >> level == y >> level { fits(bag, level, x >> level) }
 
   widens(x, y, level, bag.level - 1)
-  shifts_in_turn(x, bag.level - 1, bag.level)
   widens(x, bag.start, bag.level, level)
 }
 
-proof fn counts_inputs(terms: Terms, id: Id) {
+proof fn counts_input(terms: Terms, id: Id, input: Int) {
+  require input >= 0
   decreases id
 
-  claim every input: Size {
-    leaves.times_in(terms, id, input) == spelling(terms.expression_of(id)).count_of(input + 1)
-  }
+  claim leaves.times_in(terms, id, input) == spelling(terms.expression_of(id)).count_of(input + 1)
 
   if terms.items.get(id) is some(:combined(left, right)) {
-    counts_inputs(terms, left)
-    counts_inputs(terms, right)
+    counts_input(terms, left, input)
+    counts_input(terms, right, input)
   }
 }
 
@@ -399,23 +370,34 @@ proof fn counts_decide(terms: Terms, a: Id, b: Id, counts: [Nat], others: [Nat])
 
   claim (counts == others) == is_permutation(u, v)
 
-  counts_inputs(terms, a)
-  counts_inputs(terms, b)
   algebra.has_real_symbols(terms, a)
   algebra.has_real_symbols(terms, b)
   if is_permutation(u, v) {
     prove every input, count in counts { count == others[input] } by {
-      permutation_count_of(u, v, input + 1)
-      prove count.value() == u.count_of(input + 1)
-      prove others[input].value() == leaves.times_in(terms, b, input)
-      prove others[input].value() == v.count_of(input + 1)
-      count.equals_by_value(others[input])
+      compares_input(terms, a, b, input, count, others[input])
     }
   }
 
   if counts == others {
     prove every symbol in u + v { u.count_of(symbol) == v.count_of(symbol) } by {
-      if symbol > 0 { prove counts[symbol - 1].value() == u.count_of(symbol) }
+      if symbol > 0 {
+        compares_input(terms, a, b, symbol - 1, counts[symbol - 1], others[symbol - 1])
+      }
     }
   }
+}
+
+proof fn compares_input(terms: Terms, a: Id, b: Id, input: Int, count: Nat, other: Nat) {
+  require input >= 0
+  require count.value() == leaves.times_in(terms, a, input),
+    other.value() == leaves.times_in(terms, b, input)
+
+  spec (u, v) = (spelling(terms.expression_of(a)), spelling(terms.expression_of(b)))
+  claim (count == other) == (u.count_of(input + 1) == v.count_of(input + 1))
+  claim if is_permutation(u, v) { count == other }
+
+  counts_input(terms, a, input)
+  counts_input(terms, b, input)
+  count.equals_by_value(other)
+  if is_permutation(u, v) { permutation_count_of(u, v, input + 1) }
 }

@@ -198,7 +198,6 @@ proof fn tell_apart(forms: Forms, terms: Terms, roots: [Id], ids: [FormId]) {
       word_of(items, ids[i]),
       word_of(items, ids[j]),
     )
-    spellings.reflexive(band_laws, word_of(items, ids[i]))
     if equal(band_laws, x, y) { is_stored_once(items, ids[i], ids[j]) }
   }
 }
@@ -225,8 +224,6 @@ proof fn is_stored_once(forms: [Form], a: FormId, b: FormId) {
   if forms[a].back.before is some(x) and forms[b].back.before is some(y) {
     is_stored_once(forms, x, y)
   }
-
-  prove forms[a] == forms[b]
 }
 
 proof fn have_same_edge(forms: [Form], side: Side, a: FormId, b: FormId) {
@@ -294,9 +291,7 @@ proof fn renumbering_is_harmless(order: Set<Symbol>, a: Expression, b: Expressio
   claim equal(band_laws, a, b) == equal(band_laws, x, y)
 
   renaming_keeps_equality(order, :to_position, a, b)
-  renaming_keeps_equality(order, :to_symbol, x, y)
   is_renamed_back(order, a)
-  is_renamed_back(order, b)
 }
 
 proof fn is_renamed_back(order: Set<Symbol>, expression: Expression) {
@@ -324,8 +319,6 @@ proof fn renaming_keeps_equality(
   } by {
     can_be_renamed(order, renaming, rewrite)
   }
-
-  unfold equal(band_laws, a, b)
 }
 
 proof fn can_be_renamed(order: Set<Symbol>, renaming: Renaming, rewrite: Rewrite) {

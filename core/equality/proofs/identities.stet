@@ -26,8 +26,6 @@ pub proof fn are_not_needed(laws: Laws, a: Expression, b: Expression) {
   } by {
     can_be_stripped(laws, rewrite)
   }
-
-  unfold equal(laws, a, b)
 }
 
 proof fn can_be_stripped(laws: Laws, rewrite: Rewrite) {
@@ -80,12 +78,10 @@ pub proof fn leave_only_the_inputs(a: Expression, b: Expression) {
     keeps_inputs(rewrite)
   }
 
-  unfold equal(monoid, a, b)
   is_its_inputs(a)
   is_its_inputs(b)
   rewriting.stand_in(monoid, stripped(a), stripped(b), a, b)
   spellings.decide_equality(monoid, stripped(a), stripped(b))
-  spellings.reflexive(monoid, spelling(stripped(a)))
 }
 
 proof fn keeps_inputs(rewrite: Rewrite) {
@@ -101,7 +97,6 @@ proof fn is_its_inputs(expression: Expression) {
   claim rest is :identity
     or spelling(rest) == inputs_in(expression).flat_map(input => spelling(:input(input)))
 
-  rewriting.reflexive(monoid, expression)
   if expression is :times(a, b) {
     is_its_inputs(a)
     is_its_inputs(b)

@@ -20,17 +20,6 @@ proof fn one_fewer(terms: Terms, laws: Laws, pairs: [Pair], at: Size) {
   spec later = wrong_among(terms, laws, pairs[at + 1..])
   claim wrong_among(terms, laws, pairs[at..])
     == if pairs[at].matches(terms, word_laws(laws)) { later } else { [pairs[at].output] + later }
-
-  prove pairs[at..] == [pairs[at]] + pairs[at + 1..]
-}
-
-proof fn comes_earlier(sets: [Laws], at: Size, fewer: Laws) {
-  require at < sets.size, sets.has(fewer), sets[at].includes(fewer), sets[at] != fewer
-  require every later in sets[at + 1..] { not sets[at].includes(later) }
-
-  claim sets[..at].has(fewer)
-
-  prove sets == sets[..at] + [sets[at]] + sets[at + 1..]
 }
 
 spec fn are_roots_of(pairs: [Pair], roots: [Id]) -> Bool {
@@ -73,8 +62,6 @@ proof fn trees_decide(
   if pairs.last() is some(pair) {
     trees_decide(found, intended, reduced, outputs[..pairs.size - 1], pairs[..pairs.size - 1])
     tree_decides(found, intended, reduced, pair)
-    prove pairs == pairs[..pairs.size - 1] + [pair]
-      and outputs == outputs[..pairs.size - 1] + [pair.output]
   }
 }
 
@@ -87,9 +74,7 @@ proof fn tree_decides(found: Circuit, intended: Circuit, reduced: Trees, pair: P
 
   (a, b) = (found.expressions()[pair.output], intended.expressions()[pair.output])
   (x, y) = (terms.expression_of(pair.found), terms.expression_of(pair.intended))
-  trees.keep_reduced(reduced)
   rewriting.stand_in(laws, a, b, x, y)
-  rewriting.reflexive(laws, x)
   trees.need_no_identity(terms, laws, pair.found, pair.intended)
   if not laws.associative { trees.are_distinct(terms, laws, pair.found, pair.intended) }
 }
@@ -148,17 +133,10 @@ proof fn alike_are_right(terms: Terms, laws: Laws, fewer: Laws, pairs: [Pair]) {
       terms.expression_of(pair.found),
       terms.expression_of(pair.intended),
     )
-    prove pairs == pairs[..pairs.size - 1] + [pair]
   }
 }
 
-pub proof fn stay_right(
-  found: Circuit,
-  intended: Circuit,
-  fewer: Laws,
-  more: Laws,
-  outputs: [Size],
-) {
+proof fn stay_right(found: Circuit, intended: Circuit, fewer: Laws, more: Laws, outputs: [Size]) {
   require more.includes(fewer), are_right(found, intended, fewer, outputs)
 
   claim are_right(found, intended, more, outputs)

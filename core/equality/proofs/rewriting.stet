@@ -5,10 +5,6 @@ pub proof fn is_shown(laws: Laws, rewrite: Rewrite) {
   require rewrite.is_allowed(laws)
 
   claim equal(laws, rewrite.start(), rewrite.end())
-
-  prove rewrite.shows(laws, rewrite.start(), rewrite.end())
-
-  unfold equal(laws, rewrite.start(), rewrite.end())
 }
 
 pub proof fn reflexive(laws: Laws, a: Expression) {
@@ -89,10 +85,7 @@ pub proof fn more_laws_keep_equality(fewer: Laws, more: Laws, a: Expression, b: 
     if more.includes(fewer) and rewrite.shows(fewer, a, b) { equal(more, a, b) }
   } by {
     stays_allowed(fewer, more, rewrite)
-    is_shown(more, rewrite)
   }
-
-  unfold equal(fewer, a, b)
 }
 
 proof fn stays_allowed(fewer: Laws, more: Laws, rewrite: Rewrite) {
@@ -116,9 +109,6 @@ pub proof fn stand_in(
   symmetric(laws, for_a, a)
   symmetric(laws, for_b, b)
   transitive(laws, for_a, a, b)
-  transitive(laws, for_a, b, for_b)
-  transitive(laws, a, for_a, for_b)
-  transitive(laws, a, for_b, b)
 }
 
 pub proof fn more_laws_keep_all_equal(found: [Expression], intended: [Expression]) {

@@ -22,19 +22,11 @@ proof fn sums_up_both(laws: Laws, left: Span, right: Span, both: Span, u: [Int],
 
   word = u + v
   prove both.checksum == word.sum(scrambled) % (1 << 64)
-  prove word[u.size - 1] == left.last and word[u.size] == right.first
-  if not laws.commutative
-      and not laws.idempotent
-      and every at in 1..word.size { word[at] == word[at - 1] + 1 } {
-    prove every at in 1..u.size { u[at] == u[at - 1] + 1 } by { prove word[at] == u[at] }
-    prove every at in 1..v.size { v[at] == v[at - 1] + 1 } by { prove word[u.size + at] == v[at] }
-  }
 
   if laws.commutative and not laws.idempotent and both.is_unbroken {
     (first, second) = (range_list(left.low, left.high + 1), range_list(right.low, right.high + 1))
     prove range_list(both.low, both.high + 1)
       == if left.low < right.low { first + second } else { second + first }
-    prove is_permutation(word, range_list(both.low, both.high + 1))
   }
 }
 
@@ -50,7 +42,6 @@ proof fn alike_words_share(laws: Laws, a: Span, b: Span, u: [Int], v: [Int]) {
   }
 
   spellings.alike_words_agree(word_laws(laws), u, v)
-  permutation_sum(u, v, scrambled)
 }
 
 proof fn is_its_range(laws: Laws, span: Span, word: [Int]) {
@@ -69,8 +60,6 @@ proof fn is_its_range(laws: Laws, span: Span, word: [Int]) {
     climbs(word, span.low, span.high)
   } else {
     prove every at in 0..word.size { word[at] == span.low + at }
-    prove word == range
-    spellings.reflexive(word_laws(laws), word)
   }
 }
 
@@ -84,12 +73,9 @@ proof fn climbs(word: [Int], low: Int, high: Int) {
   claim same(word, range)
 
   laws = absorption.band_laws
-  if word.size == 1 {
-    prove word == range
-    spellings.reflexive(laws, word)
-  } else if low == high {
+  if word.size == 1 { return }
+  if low == high {
     (rest, last) = (word[..word.size - 1], [high])
-    prove range == last and word == rest + last
     climbs(rest, low, high)
     spellings.inside(laws, [], rest, last, last)
     spellings.merge_parts(laws, last)
@@ -98,19 +84,14 @@ proof fn climbs(word: [Int], low: Int, high: Int) {
     top = word.find(high) else 0
     bottom = word.find_last_where(symbol => symbol == low) else 0
     (start, middle, end) = (word[..top], word[top + 1..], word[bottom + 1..])
-    prove word == start + [high] + middle and word == word[..bottom] + [low] + end
     climbs(start, low, high - 1)
     climbs(end, low + 1, high)
     prove range == range_list(low, high) + [high] and range == [low] + range_list(low + 1, high + 1)
     spellings.inside(laws, [], start, range_list(low, high), [high] + middle)
-    spellings.symmetric(laws, word, range + middle)
     absorption.start_leads(:front, range, middle, word)
     spellings.inside(laws, word[..bottom] + [low], end, range_list(low + 1, high + 1), [])
-    spellings.symmetric(laws, word, word[..bottom] + range)
     absorption.start_leads(:back, range, word[..bottom], word)
     spellings.alike_words_agree(laws, word, range + middle)
-    prove spellings.has_all(word, range + middle)
-    prove spellings.has_all(word, range)
     range_has_all(word, low, high)
     absorption.is_its_ends(word, range, range)
     spellings.merge_parts(laws, range)

@@ -33,11 +33,7 @@ pub proof fn decide_equality(laws: Laws, a: Expression, b: Expression) {
   equals_its_product(laws, b)
   rewriting.symmetric(laws, a, u)
   rewriting.symmetric(laws, b, v)
-  rewriting.transitive(laws, u, a, b)
   rewriting.transitive(laws, u, b, v)
-  rewriting.transitive(laws, a, u, v)
-  rewriting.transitive(laws, a, v, b)
-  unfold alike(laws, spelling(a), spelling(b))
 }
 
 proof fn equals_its_product(laws: Laws, expression: Expression) {
@@ -94,7 +90,6 @@ pub proof fn reflexive(laws: Laws, u: [Int]) {
   claim alike(laws, u, u)
 
   rewriting.reflexive(laws, product(u))
-  unfold alike(laws, u, u)
 }
 
 pub proof fn symmetric(laws: Laws, u: [Int], v: [Int]) {
@@ -102,17 +97,12 @@ pub proof fn symmetric(laws: Laws, u: [Int], v: [Int]) {
 
   rewriting.symmetric(laws, product(u), product(v))
   rewriting.symmetric(laws, product(v), product(u))
-  unfold alike(laws, u, v)
-  unfold alike(laws, v, u)
 }
 
 pub proof fn transitive(laws: Laws, u: [Int], v: [Int], w: [Int]) {
   claim if alike(laws, u, v) and alike(laws, v, w) { alike(laws, u, w) }
 
   rewriting.transitive(laws, product(u), product(v), product(w))
-  unfold alike(laws, u, v)
-  unfold alike(laws, v, w)
-  unfold alike(laws, u, w)
 }
 
 // Alike words can stand in for each other in a comparison.
@@ -124,9 +114,6 @@ pub proof fn stand_in(laws: Laws, u: [Int], v: [Int], for_u: [Int], for_v: [Int]
   symmetric(laws, for_u, u)
   symmetric(laws, for_v, v)
   transitive(laws, for_u, u, v)
-  transitive(laws, for_u, v, for_v)
-  transitive(laws, u, for_u, for_v)
-  transitive(laws, u, for_v, v)
 }
 
 pub proof fn join(laws: Laws, u: [Int], v: [Int], other_u: [Int], other_v: [Int]) {
@@ -135,8 +122,6 @@ pub proof fn join(laws: Laws, u: [Int], v: [Int], other_u: [Int], other_v: [Int]
   claim alike(laws, u + v, other_u + other_v)
 
   if u.size > 0 and v.size > 0 {
-    unfold alike(laws, u, other_u)
-    unfold alike(laws, v, other_v)
     rewriting.equal_operands(laws, product(u), product(v), product(other_u), product(other_v))
     decide_equality(
       laws,
@@ -144,9 +129,6 @@ pub proof fn join(laws: Laws, u: [Int], v: [Int], other_u: [Int], other_v: [Int]
       :times(product(other_u), product(other_v)),
     )
     product_spells(u)
-    product_spells(v)
-    product_spells(other_u)
-    product_spells(other_v)
   }
 }
 
@@ -155,10 +137,8 @@ pub proof fn inside(laws: Laws, before: [Int], u: [Int], v: [Int], after: [Int])
 
   claim alike(laws, before + u + after, before + v + after)
 
-  reflexive(laws, before)
   reflexive(laws, after)
   join(laws, before, u, before, v)
-  join(laws, before + u, after, before + v, after)
 }
 
 pub proof fn swap_parts(laws: Laws, u: [Int], v: [Int]) {
@@ -166,12 +146,10 @@ pub proof fn swap_parts(laws: Laws, u: [Int], v: [Int]) {
 
   claim alike(laws, u + v, v + u)
 
-  reflexive(laws, u + v)
   if u.size > 0 and v.size > 0 {
     rewriting.is_shown(laws, :swap(product(u), product(v)))
     decide_equality(laws, :times(product(u), product(v)), :times(product(v), product(u)))
     product_spells(u)
-    product_spells(v)
   }
 }
 
@@ -207,17 +185,13 @@ pub proof fn alike_words_agree(laws: Laws, u: [Int], v: [Int]) {
 
   claim if alike(laws, u, v) { agree(laws, u, v) }
 
-  unfold alike(laws, u, v)
   if u.size > 0 and v.size > 0 {
     product_spells(u)
-    product_spells(v)
     prove every rewrite: Rewrite {
       if rewrite.shows(laws, product(u), product(v)) { agree(laws, u, v) }
     } by {
       ends_agree(laws, rewrite)
     }
-
-    unfold equal(laws, product(u), product(v))
   }
 }
 
@@ -249,7 +223,6 @@ pub proof fn order_is_free(laws: Laws, u: [Int], v: [Int]) {
   if is_permutation(u, v) { reorder(laws, u, v) }
   if laws.idempotent and have_same_symbols(u, v) {
     absorb(laws, u, v)
-    absorb(laws, v, u)
     swap_parts(laws, u, v)
     stand_in(laws, u, v, u + v, v + u)
   }
@@ -261,12 +234,9 @@ proof fn reorder(laws: Laws, u: [Int], v: [Int]) {
 
   claim alike(laws, u, v)
 
-  reflexive(laws, u)
   if u.last() is some(last) {
-    prove v.has(last)
     if v.find(last) is some(at) {
       (rest, before, after) = (u[..u.size - 1], v[..at], v[at + 1..])
-      prove u == rest + [last] and v == before + [last] + after
       reorder(laws, rest, before + after)
       inside(laws, [], rest, before + after, [last])
       swap_parts(laws, after, [last])
@@ -282,10 +252,8 @@ proof fn absorb(laws: Laws, word: [Int], part: [Int]) {
 
   claim alike(laws, word + part, word)
 
-  reflexive(laws, word)
   if part.last() is some(last) and word.find(last) is some(at) {
     (rest, before, after) = (part[..part.size - 1], word[..at], word[at + 1..])
-    prove part == rest + [last] and word == before + [last] + after
     absorb(laws, word, rest)
     inside(laws, [], word + rest, word, [last])
     reorder(laws, word + [last], before + ([last] + [last]) + after)

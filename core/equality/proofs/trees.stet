@@ -23,11 +23,8 @@ proof fn combines(laws: Laws, left: Expression, right: Expression) {
     if laws.commutative { rewriting.is_shown(laws, :swap(right, left)) }
     rewriting.transitive(laws, left, :times(left, right), :times(a, b))
     rewriting.transitive(laws, right, :times(left, right), :times(a, b))
-    rewriting.transitive(laws, :times(right, left), :times(left, right), :times(a, b))
   }
 }
-
-pub proof fn keep_reduced(trees: Trees) { claim are_reduced(trees.terms, trees.laws) }
 
 // Without associativity, two reduced terms are never equal.
 pub proof fn are_distinct(terms: Terms, laws: Laws, a: Id, b: Id) {
@@ -36,14 +33,11 @@ pub proof fn are_distinct(terms: Terms, laws: Laws, a: Id, b: Id) {
   claim equal(laws, terms.expression_of(a), terms.expression_of(b)) == (a == b)
 
   has_own_place(terms, laws, a)
-  has_own_place(terms, laws, b)
   prove every rewrite: Rewrite {
     if rewrite.shows(laws, terms.expression_of(a), terms.expression_of(b)) { a == b }
   } by {
     keeps_place(terms, laws, rewrite)
   }
-
-  unfold equal(laws, terms.expression_of(a), terms.expression_of(b))
 }
 
 // The id of the term that an expression reduces to. It's negative if there's no such term.
@@ -91,7 +85,6 @@ proof fn has_own_place(terms: Terms, laws: Laws, id: Id) {
   if terms.items[id] is :combined(left, right) {
     has_own_place(terms, laws, left)
     has_own_place(terms, laws, right)
-    prove place_of_pair(terms, left, right) == id
   }
 }
 
@@ -104,7 +97,6 @@ pub proof fn need_no_identity(terms: Terms, laws: Laws, a: Id, b: Id) {
 
   if laws.identity {
     is_stripped(terms, laws, a)
-    is_stripped(terms, laws, b)
     identities.are_not_needed(laws, terms.expression_of(a), terms.expression_of(b))
   }
 }

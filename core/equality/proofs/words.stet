@@ -48,8 +48,6 @@ proof fn spells_the_same(earlier: Words, later: Words, items: [Item]) {
     }
 
   claim spelled(earlier, items) == spelled(later, items)
-
-  flat_map_same(items, item => word_of(earlier, item), items, item => word_of(later, item))
 }
 
 proof fn spell_the_same(a: Expression, b: Expression) {
@@ -57,7 +55,6 @@ proof fn spell_the_same(a: Expression, b: Expression) {
 
   spellings.decide_equality(regrouping, a, b)
   spellings.alike_words_agree(regrouping, spelling(a), spelling(b))
-  spellings.reflexive(regrouping, spelling(a))
 }
 
 proof fn tell_apart(
@@ -84,18 +81,6 @@ proof fn tell_apart(
     }
   } by {
     spell_the_same(terms.expression_of(a), terms.expression_of(b))
-    are_their_letters(grammar.words, lists[i])
-    are_their_letters(grammar.words, lists[j])
-    prove (grammar.spell(lists)[i] == grammar.spell(lists)[j]) == (lists[i] == lists[j])
-  }
-}
-
-proof fn are_their_letters(words: Words, items: [Item]) {
-  require items.all(item => item is :letter(_))
-
-  claim spelled(words, items).size == items.size
-  claim every at, item in items {
-    item is :letter(letter) and spelled(words, items)[at] == letter
   }
 }
 
@@ -220,10 +205,6 @@ proof fn replaces(earlier: Words, later: Words, body: [Item], replacement: Repla
   }
 
   claim replacement.spelled(later) == spelled(earlier, body)
-
-  if body.size > 1 {
-    prove body == [body[0]] + body[1..body.size - 1] + [body[body.size - 1]]
-  }
 }
 
 proof fn keeps_turning(earlier: Alphabet, later: Alphabet, before: [Int], after: [Int]) {
@@ -252,30 +233,8 @@ proof fn joins(earlier: Alphabet, later: Alphabet, rest: [Int], left: Int, right
   claim later.turns(earlier.expanded(rest + [left]) + earlier.piece(right), rest + [both])
   claim later.ends_like(both, right)
 
-  splits(earlier, rest, [left])
   keeps_turning(earlier, later, earlier.expanded(rest), rest)
   follows(later, rest, both)
-}
-
-proof fn splits(alphabet: Alphabet, u: [Int], v: [Int]) {
-  spec meets =
-    u.last() is some(left) and v.first() is some(right) and alphabet.can_join(left, right)
-  claim alphabet.is_settled(u + v)
-    == (alphabet.is_settled(u) and alphabet.is_settled(v) and not meets)
-  claim alphabet.expanded(u + v) == alphabet.expanded(u) + alphabet.expanded(v)
-
-  word = u + v
-  if alphabet.is_settled(word) {
-    prove every at in 1..u.size { not alphabet.can_join(u[at - 1], u[at]) } by {
-      prove word[at] == u[at] and word[at - 1] == u[at - 1]
-    }
-
-    prove every at in 1..v.size { not alphabet.can_join(v[at - 1], v[at]) } by {
-      prove word[u.size + at] == v[at] and word[u.size + at - 1] == v[at - 1]
-    }
-
-    if u.size > 0 and v.size > 0 { prove not alphabet.can_join(word[u.size - 1], word[u.size]) }
-  }
 }
 
 // Once a replacement's first letter is in a body, the rest of it can follow as it is.
@@ -294,10 +253,6 @@ proof fn carries_on(
   claim alphabet.is_settled(begun + middle) and alphabet.is_settled(begun + middle + last)
   claim alphabet.expanded(begun + middle) + alphabet.expanded(last)
     == done + alphabet.expanded([first] + middle + last)
-
-  splits(alphabet, [first], middle + last)
-  splits(alphabet, begun, middle + last)
-  splits(alphabet, begun + middle, last)
 }
 
 proof fn still_match(alphabet: Alphabet, before: Words, after: Words) {
@@ -326,7 +281,6 @@ proof fn has_one_result(alphabet: Alphabet, u: [Int], v: [Int]) {
   if u.last() is some(x) and v.last() is some(y) {
     takes_all_it_can(alphabet, u, v)
     takes_all_it_can(alphabet, v, u)
-    prove alphabet.piece(x) == alphabet.piece(y)
     pieces_differ(alphabet, x, y)
     has_one_result(alphabet, u[..u.size - 1], v[..v.size - 1])
   }
@@ -338,9 +292,6 @@ proof fn loses_last(alphabet: Alphabet, word: [Int]) {
   spec rest = word[..word.size - 1]
   claim alphabet.is_settled(rest) and word == rest + [word[word.size - 1]]
   claim alphabet.expanded(word) == alphabet.expanded(rest) + alphabet.piece(word[word.size - 1])
-
-  prove word == rest + [word[word.size - 1]]
-  splits(alphabet, rest, [word[word.size - 1]])
 }
 
 // If u's last letter stood for fewer than v's, it could join the letter before it.
@@ -355,13 +306,10 @@ proof fn takes_all_it_can(alphabet: Alphabet, u: [Int], v: [Int]) {
   loses_last(alphabet, v)
   if short.size < long.size {
     whole = alphabet.expanded(u)
-    prove u.size > 1
-    loses_last(alphabet, u[..u.size - 1])
     before = alphabet.piece(u[u.size - 2])
     prove whole[whole.size - 1] == short[short.size - 1]
       and whole[whole.size - 1] == long[long.size - 1]
     prove whole[whole.size - short.size - 1] == before[before.size - 1]
-    prove whole[whole.size - short.size - 1] == long[long.size - short.size - 1]
     prove alphabet.can_join(u[u.size - 2], u[u.size - 1])
   }
 }
@@ -371,12 +319,8 @@ proof fn pieces_differ(alphabet: Alphabet, x: Int, y: Int) {
 
   claim x == y
 
-  prove alphabet.piece(x)[0] == alphabet.piece(y)[0]
-    and alphabet.piece(x).size == alphabet.piece(y).size
-
   if alphabet.made.get(x - alphabet.first_new) is some(a)
       and alphabet.made.get(y - alphabet.first_new) is some(b) {
     if a is :run(_, length) and b is :run(_, other) { length.equals_by_value(other) }
-    prove a == b
   }
 }

@@ -1,0 +1,29 @@
+#!/bin/sh
+# A program that calls the package outside its tests proves many of the package's claims again, and
+# without proofs/found. Its proof has to pass, even with a check inside a check. Run this from the
+# package's top folder, after changing a proof. It takes a minute or two.
+set -e
+package=$PWD
+project=$(mktemp -d)
+trap 'rm -rf "$project"' EXIT
+cd "$project"
+mkdir src
+head -n 1 "$package/package.stet" > package.stet
+echo 'fn main() {}' > src/main.stet
+stet add "$package" local/symcheck > /dev/null
+
+cat > src/main.stet <<END
+import local/symcheck { Laws }
+
+fn check(size: Size) -> symcheck.Report {
+  claim if succeeds { result.covers(size) }
+
+  symcheck.verify([size], Laws { associative: true }, symcheck.fold, (edit context, xs) => {
+    _ = symcheck.record(2, symcheck.scan)
+    [symcheck.suffix_scan(edit context, xs)[0]]
+  })
+}
+
+fn main() { Console.print("{check(5)}") }
+END
+stet prove --fresh
