@@ -1,7 +1,6 @@
 #!/bin/sh
 # A program that calls the package outside its tests proves many of the package's claims again, and
-# without proofs/found. Its proof has to pass, even with a check inside a check. Run this from the
-# package's top folder, after changing a proof. It takes a minute or two.
+# without proofs/found. Its proof has to pass, even with a check inside a check.
 set -e
 package=$PWD
 project=$(mktemp -d)
