@@ -1,6 +1,11 @@
 # Notes
 
 ## Open questions
+- **Should an element be refused in every run but its own?** Rule 6 has one hole. An element that's
+  carried to another run of the same size, inside a failure or by a check within a check, may be
+  taken for one of that run's own. So a routine that sets out to can learn which input it holds, by
+  recording it. Telling such runs apart takes a random number or a counter, and so a grant from
+  every user. It's left open, since a generic routine has no way to do this.
 - **May a report's words shorten a huge count?** A report has to stay short at any size, but a count
   can gain a digit with every few inputs. Here the words shorten one of more than 80 digits, and say
   so. The counting is still exact, and `appearances` and `difference` give every digit.
@@ -36,5 +41,3 @@
 - Reordering is reported by first appearances, among the inputs that both expressions have.
 - A report's words explain the first three wrong outputs of the smallest size that failed, and leave
   out what the declared laws always excuse. `Comparison.difference` leaves nothing out.
-- An element belongs to its run. One that's carried to another run of the same size, inside a
-  failure or by a check within a check, may be taken for one of that run's own.
