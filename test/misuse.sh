@@ -45,3 +45,23 @@ refused not-printable 'if "{xs[0]}" == "" { return [] }'
 refused private-field '_ = symcheck.Element { run_size: 2, id: 0 }'
 refused unmet-trait '_ = copy context'
 refused capture-edited 'kept.push(xs[0])'
+
+# Stet lets a test copy most unique values. With its copy, this routine would pass x1 * x0 off as
+# x0 * x1.
+echo 'fn main() {}' > src/main.stet
+cat > src/main.tests <<END
+import local/symcheck { Laws }
+
+test "a routine that swaps its operands" {
+  symcheck.verify([2], Laws {}, symcheck.fold, (edit context, xs) => {
+    var worker = copy context
+    _ = context.combine(xs[0], xs[1])
+    [worker.combine(xs[1], xs[0])]
+  })
+}
+END
+if stet test > log 2>&1 || ! grep -q "error: unmet-trait:" log; then
+  echo "expected the error unmet-trait for a test that copies the context"
+  cat log
+  exit 1
+fi
