@@ -8,8 +8,12 @@ pub type Element { run_size: Size, id: Id }
 
 // The operation that a routine combines elements with. It's unique, since what was done with a copy
 // would go unrecorded.
-pub unique type Context { size: Size, terms: Terms }
+pub unique type Context { size: Size, terms: Terms, no_copy: NoCopy<Text>? = none }
   claim @terms.items.get(@size) is some(:identity)
+
+// A test may copy a unique value, but not one that has room for a seal on heap memory. With
+// `must finish` instead, a routine that's generic in its context couldn't take a Context.
+sealed NoCopy
 
 // Whether `combine` accepts an element.
 pub spec fn Context.has(self, element: Element) -> Bool {

@@ -47,6 +47,18 @@ test "a tree of sums needs regrouping, and passes only if that's declared" (decl
   expect outcome.cost == Cost { work: 99, unused_work: 0, depth: 7 }
 }
 
+fn fold_in<C, T: Copy + Owned>(edit context: C, items: [T], combine: fn(edit C, T, T) -> T) -> T {
+  var total = items[0]
+  for item in items[1..] { total = combine(edit context, total, item) }
+  total
+}
+
+test "a routine may be generic in its context too" {
+  symcheck.verify([3], Laws {}, symcheck.fold, (edit context, xs) => [
+    fold_in(edit context, xs, (edit given, a, b) => given.combine(a, b)),
+  ])
+}
+
 test "a strided sum needs reordering too" (declared: Laws) {
   outcome = symcheck.compare(100, declared, symcheck.fold, (edit context, xs) => [
     routines.strided_fold(xs, (a, b) => context.combine(a, b)),
