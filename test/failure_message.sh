@@ -15,17 +15,20 @@ prints() {
 import local/symcheck { Laws }
 
 test "a fold that forgets its last input" {
-  symcheck.verify([$1], Laws { associative: true }, symcheck.fold, (edit context, xs) => {
-    symcheck.fold(edit context, xs[..xs.size - 1])
+  symcheck.verify($1, Laws { associative: true }, symcheck.fold, (edit context, xs) => {
+    symcheck.fold(edit context, xs[..xs.size - $2])
   })
 }
 END
-  if stet test > log 2>&1 || ! grep -qF "$2" log; then
-    echo "expected the test at size $1 to fail with: $2"
+  if stet test > log 2>&1 || ! grep -qF "$3" log; then
+    echo "expected the test at sizes $1 to fail with: $3"
     cat log
     exit 1
   fi
 }
 
-prints 33 'missing     x32'
-prints 1000 'missing     x999'
+prints '[33]' 1 'missing     x32'
+prints '[1000]' 1 'missing     x999'
+
+# This one only forgets the odd one out, so the sizes that pass and fail alternate.
+prints 'symcheck.sizes_from(2, 64)' 'xs.size % 2' 'missing     x2'
