@@ -40,3 +40,35 @@ test "a report is short, however much the routine does" (found: Shape, intended:
   expect words.size < 2000
   expect words.words().all(word => word.size <= 100)
 }
+
+type Fault = loses_one | repeats_one | returns_nothing
+
+fn faulty_fold(edit context: Context, xs: [Element], fault: Fault?) -> List<Element> {
+  match fault {
+    none => symcheck.fold(edit context, xs)
+    some(:loses_one) => symcheck.fold(edit context, xs[1..])
+    some(:repeats_one) => symcheck.fold(edit context, xs + [xs[0]])
+    some(:returns_nothing) => []
+  }
+}
+
+// A test that fails prints about 400 characters of `words`. The sizes here are 1, 2, 3 and so on.
+test "a failed test says what's wrong first, whichever sizes fail" (faults: List<Fault?>) {
+  sizes = symcheck.sizes_from(1, min(faults.size, 64))
+  at = faults[..sizes.size].find_where(fault => fault is not none) else return
+  _ = symcheck.verify(sizes, Laws {}, symcheck.fold, (edit context, xs) => {
+    faulty_fold(edit context, xs, faults[xs.size - 1])
+  }) catch failure {
+    what_is_wrong = match try faults[at] {
+      :loses_one => "output 0 is wrong:\n  missing     x0\n"
+      :repeats_one => "output 0 is wrong:\n  repeated    x0 (count 2, not 1)\n"
+      :returns_nothing => "it returns 0 outputs instead of 1.\n"
+    }
+
+    expect failure.words.starts_with("At size {at + 1}, {what_is_wrong}")
+    expect failure.words.lines().sorted() == "{failure.report}".lines().sorted()
+    return
+  }
+
+  expect false
+}
