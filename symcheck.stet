@@ -11,6 +11,7 @@ import ./core/laws
 import ./core/recording
 import ./core/report
 import ./core/verdicts { is_comparison_of, is_cost_of, is_outcome_of, is_right_at }
+import ./core/wording
 
 pub type Context = context.Context
 pub type Element = context.Element
@@ -141,11 +142,12 @@ pub fn examine<E>(
   results
 }
 
-// A test that fails prints only the start of a failure's fields, so the report's words come first.
+// A test that fails prints only the start of a failure's fields. So `words` comes first, and has
+// the report's lines with what's wrong at the top.
 pub data NotVerified { words: Text, report: Report }
 
 pub NotVerified is Shown {
-  fn text(self) -> Text { @words }
+  fn text(self) -> Text { "{@report}" }
 }
 
 // Like `examine`, but fails unless the report is a pass. This is the one to call in a test.
@@ -166,7 +168,10 @@ pub fn verify<E>(
   claim if fails NotVerified(_) { not is_right }
 
   results = examine(sizes, declared, intended, routine)
-  if not results.passed() { fail NotVerified { words: "{results}", report: results } }
+  if not results.passed() {
+    fail NotVerified { words: wording.for_failed_test(results), report: results }
+  }
+
   results
 }
 

@@ -13,7 +13,20 @@ const max_count_digits = 80     // That's room for 2^256.
 const leading_digits_shown = 10
 
 pub fn of_report(results: Report) -> Text {
-  largest = results.outcomes.last() else return "FAILED: no sizes were run."
+  (of_all_sizes(results) + of_first_failure(results)).join("\n")
+}
+
+// A test that fails prints only the start of its words, which the lists of sizes alone could fill.
+pub fn for_failed_test(results: Report) -> Text {
+  (of_first_failure(results) + of_all_sizes(results)).join("\n")
+}
+
+fn of_first_failure(results: Report) -> List<Text> {
+  if results.first_failure is some(failure) { of_faults(failure) } else { [] }
+}
+
+fn of_all_sizes(results: Report) -> List<Text> {
+  largest = results.outcomes.last() else return ["FAILED: no sizes were run."]
   passed = results.outcomes.filter(outcome => outcome.passed()).map(outcome => Int(outcome.size))
   failed =
     results.outcomes.filter(outcome => not outcome.passed()).map(outcome => Int(outcome.size))
@@ -26,8 +39,7 @@ pub fn of_report(results: Report) -> Text {
 
   lines.append(of_laws(results.declared, results.required_laws()))
   lines.push(of_cost(largest.size, largest.cost))
-  if results.first_failure is some(failure) { lines.append(of_faults(failure)) }
-  lines.join("\n")
+  lines
 }
 
 pub fn of_comparison(compared: Comparison) -> Text {
