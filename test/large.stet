@@ -1,11 +1,13 @@
 // Runs right and wrong routines at a size where anything quadratic would never finish. Between them
 // they reach each way of comparing terms. To time another size, pass it as the argument.
 import symcheck { Context, Element, Laws }
+import tasks
 import ../demo/routines
 
 const monoid = Laws { associative: true, identity: true }
 const like_sum = Laws { associative: true, commutative: true, identity: true }
 const band = Laws { associative: true, idempotent: true }
+const like_max = Laws { associative: true, commutative: true, idempotent: true }
 
 data WrongVerdict { title: Text }
 
@@ -50,6 +52,21 @@ fn racing_scan(edit context: Context, xs: [Element]) -> List<Element> {
   sums
 }
 
+// Combines each three items that are `step` apart, plainly or from two pairs that overlap.
+fn threes(edit context: Context, xs: [Element], step: Size, overlaps: Bool) -> List<Element> {
+  pairs = List.filled_by(xs.size - step, at => context.combine(xs[at], xs[at + step]))
+  List.filled_by(
+    xs.size - 2 * step,
+    at => context.combine(pairs[at], if overlaps { pairs[at + step] } else { xs[at + 2 * step] }),
+  )
+}
+
+// Combines each 3 by 3 block of a square picture.
+fn filter(edit context: Context, pixels: [Element], overlaps: Bool) -> List<Element> {
+  rows = threes(edit context, pixels, 1, overlaps)
+  threes(edit context, rows, pixels.size.isqrt(), overlaps)
+}
+
 fn main() {
   n = if Env.args() is [size] { size.to_int() else panic("the size is a number") } else { 1 << 16 }
   run("Blelloch", n, monoid, 0, symcheck.exclusive_scan, blelloch)
@@ -85,6 +102,18 @@ fn main() {
   run("chunks that overlap by two", n, band, 0, symcheck.fold, (edit context, xs) => {
     symcheck.fold(edit context, xs[..n / 2 + 2] + xs[n / 2..])
   })
+
+  tasks.isolated(
+    limits: tasks.Limits { cpu: :total(60s) },
+    () => run(
+      "max filter",
+      n,
+      like_max,
+      0,
+      (edit context, xs) => filter(edit context, xs, overlaps: false),
+      (edit context, xs) => filter(edit context, xs, overlaps: true),
+    ),
+  )
 
   run(
     "rotation",
