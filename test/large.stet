@@ -1,5 +1,6 @@
-// Runs right and wrong routines at a size where anything quadratic would never finish. Between them
-// they reach each way of comparing terms. To time another size, pass it as the argument.
+// Runs right and wrong routines at a large size, each with a limit on CPU time that grows only as
+// the size does. Between them they reach each way of comparing terms. To time another size, pass it
+// as the argument.
 import symcheck { Context, Element, Laws }
 import tasks
 import ../demo/routines
@@ -20,12 +21,15 @@ fn run(
   routine: readonly fn(edit Context, [Element]) -> List<Element>,
 ) {
   start = Clock.monotonic()
-  compared = symcheck.compare(size, declared, intended, routine)
-  words = "{compared}"
+  (outcome, words) = tasks.isolated(limits: tasks.Limits { cpu: :total(1s + 1ms * size) }, () => {
+    compared = symcheck.compare(size, declared, intended, routine)
+    (compared.outcome, "{compared}")
+  })
+
   Console.print(
-    "{title}: {words.lines()[0]} Work {compared.outcome.cost.work}, in {Clock.monotonic() - start}"
+    "{title}: {words.lines()[0]} Work {outcome.cost.work}, in {Clock.monotonic() - start}"
   )
-  if compared.outcome.wrong_count != wrong_count { fail WrongVerdict { title } }
+  if outcome.wrong_count != wrong_count { fail WrongVerdict { title } }
 }
 
 fn blelloch(edit context: Context, xs: [Element]) -> List<Element> {
@@ -97,24 +101,30 @@ fn main() {
     run("scan that loses x5, {declared}", n, declared, n - 5, symcheck.scan, (edit context, xs) => {
       symcheck.scan(edit context, symcheck.route(xs, n, at => if at == 5 { 4 } else { at }))
     })
+
+    // Each output is small, and isn't a range.
+    run(
+      "windows with gaps, {declared}",
+      n,
+      declared,
+      if declared.idempotent { 0 } else { n - 4 },
+      (edit context, xs) => threes(edit context, xs, 2, overlaps: false),
+      (edit context, xs) => threes(edit context, xs, 2, overlaps: true),
+    )
   }
 
   run("chunks that overlap by two", n, band, 0, symcheck.fold, (edit context, xs) => {
     symcheck.fold(edit context, xs[..n / 2 + 2] + xs[n / 2..])
   })
 
-  tasks.isolated(
-    limits: tasks.Limits { cpu: :total(60s) },
-    () => run(
-      "max filter",
-      n,
-      like_max,
-      0,
-      (edit context, xs) => filter(edit context, xs, overlaps: false),
-      (edit context, xs) => filter(edit context, xs, overlaps: true),
-    ),
+  run(
+    "max filter",
+    n,
+    like_max,
+    0,
+    (edit context, xs) => filter(edit context, xs, overlaps: false),
+    (edit context, xs) => filter(edit context, xs, overlaps: true),
   )
-
   run(
     "rotation",
     n,
