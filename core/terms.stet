@@ -127,6 +127,31 @@ pub spec fn Terms.has_operands_of(self, is_member: [Bool]) -> Bool {
   }
 }
 
+// Copies some terms and their parts to a store of their own, and returns their ids there. This
+// takes no time for the other terms, so it suits work on a few small terms of a large store.
+pub fn Terms.extract(self, roots: [Id]) -> (Terms, List<Id>) {
+  claim result.1.size == roots.size
+  claim every at, root in roots { result.0.expression_of(result.1[at]) == @expression_of(root) }
+
+  var copies = Terms(), places = Map<Id, Id>(), pending = copy roots
+  while pending.pop() is some(id) {
+    invariant every original, place in places {
+      place < copies.items.size and copies.expression_of(place) == @expression_of(original)
+    }
+
+    if places.has(id) { continue }
+    match @items[id] {
+      :combined(left, right) => match (places.get(left), places.get(right)) {
+        (some(a), some(b)) => places[id] = copies.add(:combined(a, b))
+        else => pending.extend([id, right, left])
+      }
+      leaf => places[id] = copies.add(leaf)
+    }
+  }
+
+  (copies, roots.map(root => places.get(root) else panic("each root was copied")))
+}
+
 // `join` combines the text from `start` on with a right operand.
 type Piece = operand(Id) | join(Join) | close
 data Join { start: Size, right: Id }

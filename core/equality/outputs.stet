@@ -149,12 +149,12 @@ fn search(
 fn are_equal(terms: Terms, pair: Pair, laws: Laws) -> Bool {
   claim result == pair.matches(terms, word_laws(laws))
 
-  if laws.commutative {
-    return bags.are_equal(terms, pair.found, pair.intended, laws.idempotent)
-  }
-
-  if laws.idempotent { return bands.are_equal(terms, pair.found, pair.intended) }
-  words.are_equal(terms, pair.found, pair.intended)
+  // Any number of pairs may get this far, so one mustn't take a pass over all of the terms.
+  (own_terms, roots) = terms.extract([pair.found, pair.intended])
+  (a, b) = (roots[0], roots[1])
+  if laws.commutative { return bags.are_equal(own_terms, a, b, laws.idempotent) }
+  if laws.idempotent { return bands.are_equal(own_terms, a, b) }
+  words.are_equal(own_terms, a, b)
 }
 
 // Each `settle` function adds the outputs that it finds different, and returns the pairs that are
