@@ -55,6 +55,9 @@ pub fn compare<E>(
   claim if succeeds { is_outcome_of(result.outcome, declared, intended, routine) }
   claim if succeeds { is_comparison_of(result, intended, routine) }
   claim if succeeds { is_cost_of(result.outcome, routine) }
+  claim if succeeds {
+    result.intended.size == size and result.intended.is_run_of(intended)
+  }
 
   comparison.new(record(size, routine), record(size, intended), declared)
 }
@@ -72,6 +75,10 @@ pub fn examine<E>(
     every size in sizes {
       any outcome in result.outcomes { outcome.size == size }
     }
+  }
+
+  claim if succeeds {
+    every outcome in result.outcomes { sizes.has(outcome.size) }
   }
 
   claim if succeeds {
@@ -95,7 +102,7 @@ pub fn examine<E>(
   }
 
   claim if succeeds and result.first_failure is some(failure) {
-    is_comparison_of(failure, intended, routine)
+    failure.declared == declared and is_comparison_of(failure, intended, routine)
   }
 
   // A size is covered exactly when it was given, and the routine is right there.
@@ -127,7 +134,7 @@ pub fn examine<E>(
     invariant every done in 0..at { results.outcomes[done].size == rising[done] }
     invariant results.declared == declared
     invariant if results.first_failure is some(failure) {
-      is_comparison_of(failure, intended, routine)
+      failure.declared == declared and is_comparison_of(failure, intended, routine)
     }
 
     invariant every outcome in results.outcomes { is_cost_of(outcome, routine) }
@@ -167,12 +174,31 @@ pub fn verify<E>(
   claim if succeeds { is_right }
   claim if fails NotVerified(_) { not is_right }
 
+  // Either way, the report is the one that `examine` makes, so all of its claims hold here too.
+  claim if succeeds { is_report_of(result, sizes, declared, intended, routine) }
+  claim if fails NotVerified(failure) {
+    is_report_of(failure.report, sizes, declared, intended, routine)
+  }
+
   results = examine(sizes, declared, intended, routine)
   if not results.passed() {
     fail NotVerified { words: wording.for_failed_test(results), report: results }
   }
 
   results
+}
+
+// Whether this is the report that `examine` makes. If a routine fails, there's none to hold it to,
+// and that failure may be a NotVerified of the routine's own.
+spec fn is_report_of<E>(
+  results: Report,
+  sizes: [Int],
+  declared: Laws,
+  intended: readonly fn(edit Context, [Element]) -> List<Element> fails E,
+  routine: readonly fn(edit Context, [Element]) -> List<Element> fails E,
+) -> Bool {
+  examined = examine(sizes, declared, intended, routine) catch _ { return true }
+  identical(results, examined)
 }
 
 // The sizes from `first` to `last`, including both.
