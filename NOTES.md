@@ -1,14 +1,20 @@
 # Notes
 
 ## Open questions
-- **Should an element be refused in every run but its own?** Rule 6 has one hole. An element that's
-  carried to another run of the same size, inside a failure or by a check within a check, may be
-  taken for one of that run's own. So a routine that sets out to can learn which input it holds, by
-  recording it. Telling such runs apart takes a random number or a counter, and so a grant from
-  every user. It's left open, since a generic routine has no way to do this.
+- **Should an element be refused in every run but its own?** Rules 1 and 6 have one hole. An element
+  can be carried to another run of the same size: inside a failure, by a check within a check, or by
+  a test's fake that keeps it, such as a cache. It's then taken for whatever has its place in that
+  run. So a routine that returns a stale x1 * x0 can pass for x0 * x1, and one that sets out to can
+  learn which input it holds. Telling such runs apart takes a random number or a counter, and so a
+  grant from every user. It's left open, since a routine that only moves and combines can't do this.
+- **May the search for the required laws give up?** It never does, so that rule 3 always holds. But
+  it tries associative + idempotent whatever was declared, and that can take cubic time (README.md,
+  Speed). So a check of a right routine can seem to hang at size 1,000. The alternative is a limit
+  on that search, after which the required laws would be marked as incomplete.
 - **May a report's words shorten a huge count?** A report has to stay short at any size, but a count
   can gain a digit with every few inputs. Here the words shorten one of more than 80 digits, and say
-  so. The counting is still exact, and `appearances` and `difference` give every digit.
+  so. The counting is still exact, and `appearances` and `difference` give every digit. The words
+  are made from those, so such a report takes quadratic memory to write.
 - **Which laws can be declared?** The spec says "such as regrouping or reordering". There are four:
   associative, commutative, idempotent and a two-sided identity. The last two are there because
   exclusive scans and overlapping windows can't be judged without them. There's one operation, so

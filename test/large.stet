@@ -1,6 +1,6 @@
 // Runs right and wrong routines at a large size, each with a limit on CPU time that grows only as
-// the size does. Between them they reach each way of comparing terms. To time another size, pass it
-// as the argument.
+// the size does. Between them they reach each way of comparing terms but the cubic one for bands.
+// To time another size, pass it as the argument.
 import symcheck { Context, Element, Laws }
 import tasks
 import ../demo/routines

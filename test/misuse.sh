@@ -11,8 +11,8 @@ head -n 1 "$package/package.stet" > package.stet
 echo 'fn main() {}' > src/main.stet
 stet add "$package" local/symcheck > /dev/null
 
-# Writes a routine with one more line, in a program or in a test, and checks the project. Stet allows
-# a test some things that it refuses a program, so each misuse is tried in both.
+# Writes a routine with one more line, in a program or in a test, and checks the project. Stet
+# allows a test some things that it refuses a program, so each misuse is tried in both.
 check_with() {
   case $1 in
     program) file=src/main.stet opening='fn main()' ;;
