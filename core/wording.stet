@@ -8,6 +8,7 @@ import ./report { Report }
 
 const max_outputs_shown = 3
 const max_items_shown = 8
+const min_range_size = 3
 const max_stretches_shown = 24  // That's room for the powers of two up to 16 million.
 const max_count_digits = 80     // That's room for 2^256.
 const leading_digits_shown = 10
@@ -106,19 +107,19 @@ fn of_difference(found: Difference, declared: Laws) -> List<Text> {
   missing = found.missing.filter(count => count.found.is_zero() or not ignores_repeats)
 
   var lines = List<Text>()
-  if not missing.is_empty() { lines.push("  missing     {listed(missing, of_miscount)}") }
+  if not missing.is_empty() { lines.push("  missing     {of_miscounts(missing)}") }
   if not found.repeated.is_empty() and not ignores_repeats {
-    lines.push("  repeated    {listed(found.repeated, of_miscount)}")
+    lines.push("  repeated    {of_miscounts(found.repeated)}")
   }
 
   if not found.unexpected.is_empty() {
-    lines.push("  unexpected  {listed(found.unexpected, of_miscount)}")
+    lines.push("  unexpected  {of_miscounts(found.unexpected)}")
   }
 
   if not found.reordered.is_empty() and not ignores_order {
-    lines.push(
-      "  reordered   {listed(found.reordered, swap => "x{swap.early} before x{swap.late}")}"
-    )
+    shown = found.reordered.first_items(max_items_shown)
+    swaps = shown.map(swap => "x{swap.early} before x{swap.late}")
+    lines.push("  reordered   {listed(swaps, found.reordered.size - shown.size)}")
   }
 
   if found.has_moved_repeats and not ignores_order {
@@ -132,9 +133,37 @@ fn of_difference(found: Difference, declared: Laws) -> List<Text> {
   lines
 }
 
-fn of_miscount(count: Miscount) -> Text {
-  if count.found.add(count.intended) == Nat.from_u64(1) { return "x{count.input}" }
-  "x{count.input} (count {of_count(count.found)}, not {of_count(count.intended)})"
+fn of_miscounts(counts: [Miscount]) -> Text {
+  var items = List<Text>(), done = 0
+  while done < counts.size and items.size < max_items_shown {
+    size = item_size(counts[done..])
+    items.push(of_inputs(counts[done].input, size) + of_both_counts(counts[done]))
+    done += size
+  }
+
+  listed(items, counts.size - done)
+}
+
+// How many of the inputs at the start of a list are written as one item.
+fn item_size(counts: [Miscount]) -> Size {
+  require not counts.is_empty()
+
+  first = counts[0]
+  var size = 1
+  while counts.get(size) is some(next) and next == Miscount { ..first, input: first.input + size } {
+    size += 1
+  }
+
+  if size < min_range_size { 1 } else { size }
+}
+
+fn of_inputs(first: Int, size: Size) -> Text {
+  if size == 1 { "x{first}" } else { "x{first}-x{first + size - 1}" }
+}
+
+fn of_both_counts(count: Miscount) -> Text {
+  if count.found.add(count.intended) == Nat.from_u64(1) { return "" }
+  " (count {of_count(count.found)}, not {of_count(count.intended)})"
 }
 
 // A routine that doubles a value at each step has counts whose length grows with the size.
@@ -144,13 +173,8 @@ fn of_count(count: Nat) -> Text {
   "{digits.first_bytes(leading_digits_shown)}... of {digits.size} digits"
 }
 
-fn listed<T>(items: [T], text_of: fn(T) -> Text) -> Text {
-  shown = items.first_items(max_items_shown).map(text_of).join(", ")
-  if items.size > max_items_shown {
-    "{shown} and {items.size - max_items_shown} more"
-  } else {
-    shown
-  }
+fn listed(shown: [Text], others: Size) -> Text {
+  if others > 0 { "{shown.join(", ")} and {others} more" } else { shown.join(", ") }
 }
 
 data Stretch { first: Int, last: Int }
@@ -168,8 +192,7 @@ fn numbered(noun: Str, numbers: [Int]) -> Text {
 
   shown = stretches.first_items(max_stretches_shown)
   others = numbers.size - shown.sum(stretch => stretch.last - stretch.first + 1)
-  text = shown
-    .map(Stretch { first, last } => if first == last { "{first}" } else { "{first}-{last}" })
-    .join(", ")
-  "{noun}{if numbers.size == 1 { "" } else { "s" }} {text}{if others > 0 { " and {others} more" } else { "" }}"
+  items =
+    shown.map(Stretch { first, last } => if first == last { "{first}" } else { "{first}-{last}" })
+  "{noun}{if numbers.size == 1 { "" } else { "s" }} {listed(items, others)}"
 }

@@ -105,7 +105,12 @@ test "what the laws excuse is left out" {
   expect spelled(like_max, [2, 0, 0], [0, 1, 2, 2]).contains("wrong:\n  missing     x1\n  found ")
 }
 
-expect spelled(associative, [0], symcheck.sizes_from(0, 11)).contains("x7, x8 and 3 more\n  found ")
+expect spelled(associative, [0], symcheck.sizes_from(0, 11))
+  .contains("missing     x1-x11\n  found ")
+
+expect spelled(associative, symcheck.sizes_from(0, 11).reversed(), symcheck.sizes_from(0, 11))
+  .contains(", x4 before x3 and 3 more\n")
+
 expect spelled(associative, [0, 1, 1, 0], [0, 1, 0, 1]).contains("repeats of the same inputs")
 expect spelled(associative, [0], [0]).starts_with("Passed at size 12.\n")
 
