@@ -1,5 +1,6 @@
 // What a routine is given: symbols that it can't look into, and a context that combines them.
 import ./expressions { Expression }
+import ./stages { Stages }
 import ./terms { Id, Terms }
 
 // A symbolic value. Its fields are private, and it has no line for Equal, Shown or a format, so all
@@ -8,7 +9,12 @@ pub type Element { run_size: Size, id: Id }
 
 // The operation that a routine combines elements with. It's unique, since what was done with a copy
 // would go unrecorded.
-pub unique type Context { size: Size, terms: Terms, no_copy: NoCopy<Text>? = none }
+pub unique type Context {
+  size: Size,
+  terms: Terms,
+  stages: Stages = Stages(),
+  no_copy: NoCopy<Text>? = none,
+}
   claim @terms.items.get(@size) is some(:identity)
 
 // A test may copy a unique value, but not one that has room for a seal on heap memory. With
@@ -53,6 +59,9 @@ pub fn Context.combine(edit self, left: Element, right: Element) -> Element {
   Element { run_size: @size, id: @terms.add(:combined(@id_of(left), @id_of(right))) }
 }
 
+// Names the stage that the next combinations belong to, until another is named. This isn't work.
+pub fn Context.name_stage(edit self, name: Str) { @stages.begin(@terms.items.size, name) }
+
 fn Context.id_of(self, element: Element) -> Id {
   if element.run_size != @size or element.id >= @terms.items.size {
     panic("the routine used an element from another run")
@@ -61,8 +70,8 @@ fn Context.id_of(self, element: Element) -> Id {
   element.id
 }
 
-// Every term that a routine made, and those that it returned.
-pub data Circuit { terms: Terms, outputs: List<Id> }
+// Every term that a routine made, those that it returned, and the stages that it named.
+pub data Circuit { terms: Terms, outputs: List<Id>, stages: Stages = Stages() }
 
 pub spec fn Circuit.expressions(self) -> [Expression] {
   @outputs.map(id => @terms.expression_of(id))
@@ -74,7 +83,8 @@ pub spec fn circuit_of<E>(
   routine: readonly fn(edit Context, [Element]) -> List<Element> fails E,
 ) -> Circuit fails E {
   Finished { context, returned } = run_to_end(size, routine)
-  Circuit { terms: context.terms, outputs: returned.map(element => element.id) }
+  outputs = returned.map(element => element.id)
+  Circuit { terms: context.terms, outputs, stages: context.stages }
 }
 
 // The expressions that a routine returns.
@@ -95,7 +105,7 @@ pub fn run<E>(
 
   Finished { context, returned } = run_to_end(size, routine)
   outputs = returned.map(element => context.id_of(element))
-  Circuit { terms: take context.terms, outputs }
+  Circuit { terms: take context.terms, outputs, stages: take context.stages }
 }
 
 data Finished { context: Context, returned: List<Element> }

@@ -3,6 +3,9 @@ import big { Nat }
 import ./context { Circuit, Context, Element }
 import ./expressions { Expression, inputs_in }
 import ./leaves
+import ./terms { Id }
+
+const usual_max_leaves = 16
 
 // A routine's cost, if each combination takes one step.
 pub data Cost {
@@ -119,8 +122,30 @@ pub fn Recording.depth(self, output: Size) -> Size {
 
 // Writes an output just as it was grouped, as in "(x0 * x1) * e". If it has more than `max_leaves`
 // symbols, it shows only that many, and each "..." stands for one or more operands.
-pub fn Recording.expression(self, output: Size, max_leaves: Size = 16) -> Text {
+pub fn Recording.expression(self, output: Size, max_leaves: Size = usual_max_leaves) -> Text {
   require output < @output_count()
 
   @circuit.terms.write(@circuit.outputs[output], max_leaves)
+}
+
+// The stage that a step belongs to, if one had been named. Each combination is a step, whether or
+// not it's used, and they're numbered from 1 up to `cost.work`.
+pub fn Recording.stage(self, step: Size) -> Text? {
+  require 1 <= step <= @cost.work
+
+  @circuit.stages.name_at(@size + step)
+}
+
+// Writes the left and right operands of a step, as `expression` writes an output.
+pub fn Recording.operands(self, step: Size) -> (Text, Text) {
+  require 1 <= step <= @cost.work
+
+  (left, right) = @operand_ids(step)
+  (@circuit.terms.write(left, usual_max_leaves), @circuit.terms.write(right, usual_max_leaves))
+}
+
+// The inputs and the identity are the first terms, and the steps follow them.
+internal fn Recording.operand_ids(self, step: Size) -> (Id, Id) {
+  :combined(left, right) = @circuit.terms.items[@size + step] else panic("a step is a combination")
+  (left, right)
 }

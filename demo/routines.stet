@@ -78,3 +78,25 @@ pub fn rotate_by_reversals<T: Copy>(items: [T], distance: Size) -> List<T> {
   moved.reverse()
   moved
 }
+
+// Scans each block, and then carries the total so far into it. Two closures can't both change what
+// they capture, so it takes the state that `combine` and `name_stage` share.
+pub fn block_scan<T: Copy + Owned, State: Any>(
+  items: [T],
+  identity: T,
+  edit state: State,
+  combine: fn(edit State, T, T) -> T,
+  name_stage: fn(edit State, Str),
+) -> List<T> {
+  var sums = copy items, carry = identity
+  for start in 0..sums.size by 32 {
+    end = min(start + 32, sums.size)
+    name_stage(edit state, "local")
+    for at in start + 1..end { sums[at] = combine(edit state, sums[at - 1], sums[at]) }
+    name_stage(edit state, "carry")
+    for at in start..end { sums[at] = combine(edit state, carry, sums[at]) }
+    carry = sums[end - 1]
+  }
+
+  sums
+}
