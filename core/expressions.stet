@@ -26,3 +26,8 @@ pub spec fn inputs_in(expression: Expression) -> [Int] {
     :times(left, right) => inputs_in(left) + inputs_in(right)
   }
 }
+
+pub spec fn is_part_of(part: Expression, whole: Expression) -> Bool {
+  part == whole
+    or (whole is :times(left, right) and (is_part_of(part, left) or is_part_of(part, right)))
+}

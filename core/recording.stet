@@ -146,6 +146,5 @@ pub fn Recording.operands(self, step: Size) -> (Text, Text) {
 
 // The inputs and the identity are the first terms, and the steps follow them.
 internal fn Recording.operand_ids(self, step: Size) -> (Id, Id) {
-  :combined(left, right) = @circuit.terms.items[@size + step] else panic("a step is a combination")
-  (left, right)
+  @circuit.terms.operands(@size + step)
 }

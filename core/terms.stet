@@ -26,6 +26,11 @@ pub fn Terms.add(edit self, term: Term) -> Id {
   @items.size - 1
 }
 
+pub fn Terms.operands(self, step: Id) -> (Id, Id) {
+  :combined(left, right) = @items[step] else panic("a step is a combination")
+  (left, right)
+}
+
 // What a term stands for.
 pub spec fn Terms.expression_of(self, id: Int) -> Expression {
   decreases id

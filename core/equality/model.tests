@@ -26,7 +26,7 @@ fn tree_form(terms: Terms, id: Id, laws: Laws) -> Text {
   }
 }
 
-fn word_of(terms: Terms, id: Id) -> List<Text> {
+pub fn word_of(terms: Terms, id: Id) -> List<Text> {
   match terms.items[id] {
     :identity => ["e"]
     :input(input) => ["x{input}"]

@@ -2,7 +2,7 @@
 // the rest of this folder is proved against, and it knows nothing of how they decide it.
 part proofs/rewriting
 
-import ../expressions { Expression }
+import ../expressions { Expression, is_part_of }
 import ../laws { Laws }
 
 // A way to turn one expression into another. The cases before `keep` are the laws.
@@ -82,6 +82,13 @@ pub spec fn are_required(sets: [Laws], found: [Expression], intended: [Expressio
         if needed.includes(fewer) and fewer != needed { not all_equal(fewer, found, intended) }
       }
     }
+}
+
+// Whether some further steps could turn `made` into an expression that equals the intended one.
+pub spec fn is_repairable(laws: Laws, made: Expression, intended: Expression) -> Bool {
+  opaque
+
+  any whole: Expression { is_part_of(made, whole) and equal(laws, whole, intended) }
 }
 
 // An expression's value, for a real operation and real inputs.
