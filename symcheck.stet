@@ -7,6 +7,7 @@ import ./core/comparison
 import ./core/context
 import ./core/difference
 import ./core/expressions { grouped_from_left, grouped_from_right }
+import ./core/finding
 import ./core/laws
 import ./core/recording
 import ./core/report
@@ -23,6 +24,8 @@ pub type Outcome = comparison.Outcome
 pub type Difference = difference.Difference
 pub type Miscount = difference.Miscount
 pub type Reordering = difference.Reordering
+pub type Finding = finding.Finding
+pub type Step = finding.Step
 pub type Report = report.Report
 
 // Only claims can use this.

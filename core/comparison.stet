@@ -6,6 +6,7 @@ import ./difference { Difference }
 import ./equality/outputs
 import ./equality/rewriting { all_equal, are_required, equal }
 import ./expressions { Expression }
+import ./finding { Finding }
 import ./laws { Laws }
 import ./recording { Cost, Recording }
 import ./wording
@@ -106,4 +107,13 @@ pub fn Comparison.difference(self, output: Size) -> Difference {
   claim result.explains(@found, @intended, output)
 
   difference.of(@found, @intended, output)
+}
+
+// Says at which step an output went wrong. An output that passed has no finding, and nor does one
+// that no step made. Each call takes a few passes over both recordings.
+pub fn Comparison.finding(self, output: Size) -> Finding? {
+  require output < @found.output_count(), output < @intended.output_count()
+
+  if not @wrong_outputs.has(output) { return none }
+  finding.of(@found, @intended, output, @declared)
 }

@@ -33,7 +33,7 @@ pub type Recording {
   pub readonly cost: Cost,
   internal readonly circuit: Circuit,
   depths: List<Size>,
-  is_blank: List<Bool>,
+  internal readonly is_blank: List<Bool>,
 }
   claim leaves.marks_blanks(@circuit.terms, @is_blank)
   claim measures(@cost, @circuit)

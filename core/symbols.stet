@@ -1,0 +1,33 @@
+// Reads a term's symbols from left to right, and only as far as they're needed, since there may be
+// far more of them than memory holds. Under the identity law, the identity isn't one of them.
+import ./equality/algebra { Symbol }
+import ./laws { Laws }
+import ./recording { Recording }
+import ./terms { Id }
+
+// Returns a term's symbols in order, or none if it has one twice.
+pub fn if_distinct(recorded: Recording, root: Id, laws: Laws) -> Set<Symbol>? {
+  var symbols = Set<Symbol>(), pending: List<Id> = [root]
+  while next(recorded, laws, edit pending) is some(symbol) {
+    if not symbols.add(symbol) { return none }
+  }
+
+  symbols
+}
+
+// Takes the first symbol from a stack of terms.
+fn next(recorded: Recording, laws: Laws, edit pending: List<Id>) -> Symbol? {
+  while pending.pop() is some(id) {
+    if laws.identity and recorded.is_blank[id] { continue }
+    match recorded.circuit.terms.items[id] {
+      :identity => return algebra.identity
+      :input(input) => return input + 1
+      :combined(left, right) => {
+        pending.push(right)
+        pending.push(left)
+      }
+    }
+  }
+
+  none
+}
