@@ -15,6 +15,31 @@ pub fn if_distinct(recorded: Recording, root: Id, laws: Laws) -> Set<Symbol>? {
   symbols
 }
 
+// The identity, or some inputs in a row that rise by one.
+pub data Run { first: Symbol, size: Size }
+
+pub data Runs { leading: List<Run>, has_more: Bool }
+
+// Returns the first few runs in a term, each as long as it can be.
+pub fn runs(recorded: Recording, root: Id, laws: Laws, limit: Size) -> Runs {
+  var leading = List<Run>(), pending: List<Id> = [root]
+  while next(recorded, laws, edit pending) is some(symbol) {
+    if edit leading.last() is some(run) and run.goes_on_with(symbol) {
+      run.size += 1
+    } else if leading.size < limit {
+      leading.push(Run { first: symbol, size: 1 })
+    } else {
+      return Runs { leading, has_more: true }
+    }
+  }
+
+  Runs { leading, has_more: false }
+}
+
+fn Run.goes_on_with(self, symbol: Symbol) -> Bool {
+  @first != algebra.identity and symbol == @first + @size
+}
+
 // Takes the first symbol from a stack of terms.
 fn next(recorded: Recording, laws: Laws, edit pending: List<Id>) -> Symbol? {
   while pending.pop() is some(id) {

@@ -2,9 +2,13 @@
 import big { Nat }
 import ./comparison { Comparison }
 import ./difference { Difference, Miscount }
+import ./equality/algebra
+import ./finding { Step }
 import ./laws { Laws }
-import ./recording { Cost }
+import ./recording { Cost, Recording }
 import ./report { Report }
+import ./symbols { Run, Runs }
+import ./terms { Id }
 
 const max_outputs_shown = 3
 const max_items_shown = 8
@@ -12,6 +16,7 @@ const min_range_size = 3
 const max_stretches_shown = 24  // That's room for the powers of two up to 16 million.
 const max_count_digits = 80     // That's room for 2^256.
 const leading_digits_shown = 10
+const max_name_chars = 40
 
 pub fn of_report(results: Report) -> Text {
   (of_all_sizes(results) + of_first_failure(results)).join("\n")
@@ -83,6 +88,7 @@ fn of_faults(compared: Comparison) -> List<Text> {
 
     // A test that fails prints only the start of these words, so what's wrong comes first.
     lines.append(of_difference(compared.difference(output), compared.declared))
+    if of_finding(compared, output) is some(line) { lines.push(line) }
     found = compared.found.expression(output)
     intended = compared.intended.expression(output)
     lines.push("  found       {found}")
@@ -131,6 +137,46 @@ fn of_difference(found: Difference, declared: Laws) -> List<Text> {
   }
 
   lines
+}
+
+fn of_finding(compared: Comparison, output: Size) -> Text? {
+  match try compared.finding(output) {
+    :wrong_step(step) => "  wrong step  {of_step(step, compared.found, compared.declared)}"
+    :last_step(step) => "  last step   {of_step(step, compared.found, compared.declared)}"
+    :not_looked_for => "  step        not looked for, as the intended output repeats a symbol"
+  }
+}
+
+fn of_step(step: Step, found: Recording, declared: Laws) -> Text {
+  stage = if step.stage is some(name) { " in \"{of_name(name)}\"" } else { "" }
+  (left, right) = found.operand_ids(step.number)
+  "{step.number}{stage}: {of_operand(found, left, declared)} * {of_operand(found, right, declared)}"
+}
+
+fn of_name(name: Str) -> Text {
+  var shown = "", count = 0
+  for char in name.chars {
+    if count == max_name_chars { return "{shown}..." }
+    shown.push_char(if char.is_unsafe_to_print() { ' ' } else { char })
+    count += 1
+  }
+
+  shown
+}
+
+fn of_operand(found: Recording, id: Id, declared: Laws) -> Text {
+  // An operand that has no input shows its identities, whatever the laws.
+  shown_under = if found.is_blank[id] { Laws {} } else { declared }
+  Runs { leading, has_more } = symbols.runs(found, id, shown_under, max_items_shown)
+  items = leading.flat_map(of_run)
+  rest = if has_more or items.size > max_items_shown { ", ..." } else { "" }
+  "[{items.first_items(max_items_shown).join(", ")}{rest}]"
+}
+
+fn of_run(run: Run) -> List<Text> {
+  first = algebra.input_of(run.first) else return ["e"]
+  if run.size >= min_range_size { return [of_inputs(first, run.size)] }
+  List.filled_by(run.size, offset => of_inputs(first + offset, 1))
 }
 
 fn of_miscounts(counts: [Miscount]) -> Text {

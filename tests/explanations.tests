@@ -26,11 +26,18 @@ test "what's wrong comes before the expressions" (found: Shape, intended: Shape,
   fault_count = labels.count(label => fault_labels.has(label))
   expect fault_count > 0
   expect labels[..fault_count] == fault_labels.filter(label => labels.has(label))
+  step_labels: List<Str> = match compared.finding(0) {
+    some(:wrong_step(_)) => ["wrong"]
+    some(:last_step(_)) => ["last"]
+    some(:not_looked_for) => ["step"]
+    none => []
+  }
+
   if compared.found.expression(0) == compared.intended.expression(0) {
-    expect labels[fault_count..] == ["found", "intended", "note"]
+    expect labels[fault_count..] == step_labels + ["found", "intended", "note"]
     expect compared.found.expression(0).contains("...")
   } else {
-    expect labels[fault_count..] == ["found", "intended"]
+    expect labels[fault_count..] == step_labels + ["found", "intended"]
   }
 }
 

@@ -55,6 +55,7 @@ test "a report says so if the expressions differ only in the part left out" {
     Cost at size 64: work 63, depth 62
     At size 64, output 0 is wrong:
       requires    associative
+      wrong step  1: [x40] * [x41]
       found       ({fold_of_16}) * ...
       intended    ({fold_of_16}) * ...
       note        they differ only in the part left out

@@ -35,16 +35,19 @@ test "verify fails with the report, which explains the smallest failure" {
       At size 5, output 1 is wrong:
         reordered   x1 before x0
         requires    commutative
+        wrong step  4: [x1] * [x0]
         found       x1 * x0
         intended    x0 * x1
       At size 5, output 2 is wrong:
         reordered   x2 before x1, x1 before x0
         requires    associative + commutative
+        wrong step  3: [x2] * [x1]
         found       (x2 * x1) * x0
         intended    (x0 * x1) * x2
       At size 5, output 3 is wrong:
         reordered   x3 before x2, x2 before x1, x1 before x0
         requires    associative + commutative
+        wrong step  2: [x3] * [x2]
         found       (x3 * x2) * (x1 * x0)
         intended    ((x0 * x1) * x2) * x3
       Also wrong at size 5: output 4.
@@ -70,6 +73,7 @@ test "the README's strided fold is explained before its expressions are shown" {
     At size 3, output 0 is wrong:
       reordered   x2 before x1
       requires    associative + commutative
+      wrong step  1: [x0] * [x2]
       found       (x0 * x2) * x1
       intended    (x0 * x1) * x2
     """
@@ -97,12 +101,15 @@ test "what the laws excuse is left out" {
       repeated    x0 (count 2, not 1)
       unexpected  x3
       reordered   x2 before x0
+      wrong step  1: [x2] * [x0]
       found       ((x2 * x0) * x0) * x3
       intended    (x0 * x1) * x2
     """
 
   like_max = Laws { associative: true, commutative: true, idempotent: true }
-  expect spelled(like_max, [2, 0, 0], [0, 1, 2, 2]).contains("wrong:\n  missing     x1\n  found ")
+  expect spelled(like_max, [2, 0, 0], [0, 1, 2, 2]).contains(
+    "wrong:\n  missing     x1\n  step        not looked for, as the intended output repeats a symbol\n  found "
+  )
 }
 
 expect spelled(associative, [0], symcheck.sizes_from(0, 11))
