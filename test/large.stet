@@ -113,6 +113,20 @@ fn main() {
     )
   }
 
+  // A sum's wrong step is hardest to find when the steps before it share their parts, or take the
+  // same inputs in another order.
+  run("sum of a scattered scan", n, like_sum, 1, symcheck.fold, (edit context, xs) => {
+    sums = routines.kogge_stone(scattered(xs), (a, b) => context.combine(a, b))
+    symcheck.fold(edit context, sums)
+  })
+
+  run("sum in three orders", n, like_sum, 1, symcheck.fold, (edit context, xs) => {
+    plain = symcheck.fold(edit context, xs)
+    shuffled = symcheck.fold(edit context, scattered(xs))
+    halved = strided(edit context, xs)
+    symcheck.fold(edit context, plain + shuffled + halved)
+  })
+
   run("chunks that overlap by two", n, band, 0, symcheck.fold, (edit context, xs) => {
     symcheck.fold(edit context, xs[..n / 2 + 2] + xs[n / 2..])
   })

@@ -1,18 +1,27 @@
-// A failure's report is still short at a million inputs.
-import symcheck { Laws }
+// A failure's report is still short at a million inputs, and shows the step that went wrong.
+import symcheck { Context, Element, Laws }
 
 data BuriedFault { report_size: Size }
 
+fn expect_line(
+  line: Str,
+  laws: Laws,
+  routine: readonly fn(edit Context, [Element]) -> List<Element>,
+) {
+  words = "{symcheck.examine([1_000_000], laws, symcheck.fold, routine)}"
+  Console.print(words)
+  if words.size >= 1500 or not words.contains("\n  {line}\n") {
+    fail BuriedFault { report_size: words.size }
+  }
+}
+
 fn main() {
-  laws = Laws { associative: true }
-  report = symcheck.examine([1_000_000], laws, symcheck.fold, (edit context, xs) => {
+  expect_line("missing     x999999", Laws { associative: true }, (edit context, xs) => {
     symcheck.fold(edit context, xs[..xs.size - 1])
   })
 
-  words = "{report}"
-  if words.size >= 1500 or not words.contains("\n  missing     x999999\n") {
-    fail BuriedFault { report_size: words.size }
-  }
-
-  Console.print(words)
+  like_sum = Laws { associative: true, commutative: true }
+  expect_line("wrong step  500001: [x0-x500000] * [x500000]", like_sum, (edit context, xs) => {
+    symcheck.fold(edit context, xs[..=500_000] + xs[500_000..])
+  })
 }
