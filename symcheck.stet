@@ -185,7 +185,10 @@ pub fn verify<E>(
 
   results = examine(sizes, declared, intended, routine)
   if not results.passed() {
-    fail NotVerified { words: wording.for_failed_test(results), report: results }
+    fail NotVerified {
+      words: wording.for_failed_test(results),
+      report: report.for_failing(results),
+    }
   }
 
   results
@@ -201,7 +204,7 @@ spec fn is_report_of<E>(
   routine: readonly fn(edit Context, [Element]) -> List<Element> fails E,
 ) -> Bool {
   examined = examine(sizes, declared, intended, routine) catch _ { return true }
-  identical(results, examined)
+  results.is_same_as(examined)
 }
 
 // The sizes from `first` to `last`, including both.

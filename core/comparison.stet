@@ -1,6 +1,7 @@
 // Compares what a routine did at one size with what was intended.
 part proofs/comparison
 
+import ./contents { Purpose }
 import ./context { Circuit }
 import ./difference { Difference }
 import ./equality/outputs
@@ -76,12 +77,13 @@ pub fn new(take found: Recording, take intended: Recording, declared: Laws) -> C
 
   shared: List<Size> =
     List.filled_by(min(found.output_count(), intended.output_count()), output => output)
-  wrong_outputs = outputs.unequal(found.circuit, intended.circuit, shared, declared)
+  (made, wanted) = (found.contents(), intended.contents())
+  wrong_outputs = outputs.unequal(made.circuit, wanted.circuit, shared, declared)
   proof are_the_wrong_ones(found.circuit, intended.circuit, declared, shared, wrong_outputs)
   proof cover_all(found.circuit, intended.circuit, shared)
   proof rewriting.more_laws_keep_all_equal(found.expressions(), intended.expressions())
   required_laws = if found.output_count() == intended.output_count() {
-    laws.minimal(outputs.sufficient_laws(found.circuit, intended.circuit, shared))
+    laws.minimal(outputs.sufficient_laws(made.circuit, wanted.circuit, shared))
   } else {
     List<Laws>()
   }
@@ -97,6 +99,21 @@ pub fn new(take found: Recording, take intended: Recording, declared: Laws) -> C
   }
 
   Comparison { found, intended, declared, outcome, wrong_outputs }
+}
+
+internal fn Comparison.suited_to(self, purpose: Purpose) -> Comparison {
+  claim result.is_same_as(self)
+
+  Comparison { ..self, found: @found.suited_to(purpose), intended: @intended.suited_to(purpose) }
+}
+
+// Whether two comparisons differ only in how their recordings are kept.
+pub spec fn Comparison.is_same_as(self, other: Comparison) -> Bool {
+  @found.is_same_as(other.found)
+    and @intended.is_same_as(other.intended)
+    and @declared == other.declared
+    and @outcome == other.outcome
+    and @wrong_outputs == other.wrong_outputs
 }
 
 // Says which inputs an output lacks, repeats or reorders. It can be asked about an output that

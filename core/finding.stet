@@ -18,12 +18,13 @@ pub type Finding =
 
 // Returns none if no step made the output.
 pub fn of(found: Recording, intended: Recording, output: Size, laws: Laws) -> Finding? {
-  (terms, root) = (found.circuit.terms, found.circuit.outputs[output])
+  (made, wanted) = (found.contents(), intended.contents())
+  (terms, root) = (made.circuit.terms, made.circuit.outputs[output])
   if terms.items[root] is not :combined(_, _) { return none }
 
-  goal = intended.circuit.outputs[output]
-  order = symbols.if_distinct(intended, goal, laws) else return :not_looked_for
-  match repair.first_beyond(terms, root, intended.circuit.terms, goal, order, laws) {
+  goal = wanted.circuit.outputs[output]
+  order = symbols.if_distinct(wanted, goal, laws) else return :not_looked_for
+  match repair.first_beyond(terms, root, wanted.circuit.terms, goal, order, laws) {
     some(id) => :wrong_step(step_that_made(found, id))
     none => :last_step(step_that_made(found, root))
   }

@@ -1,5 +1,6 @@
 // What one routine did at one size.
 import big { Nat }
+import ./contents { Contents, Purpose, Storage }
 import ./context { Circuit, Context, Element }
 import ./expressions { Expression, inputs_in }
 import ./leaves
@@ -31,27 +32,47 @@ spec fn is_unused(circuit: Circuit, id: Int) -> Bool {
 pub type Recording {
   pub readonly size: Size,
   pub readonly cost: Cost,
-  internal readonly circuit: Circuit,
-  depths: List<Size>,
-  internal readonly is_blank: List<Bool>,
+  internal readonly circuit: ProofOnly<Circuit>,
+  returned_count: Size,
+  storage: Storage,
 }
-  claim leaves.marks_blanks(@circuit.terms, @is_blank)
+  claim @storage.holds(@circuit) and @returned_count == @circuit.outputs.size
   claim measures(@cost, @circuit)
-  claim @depths.size == @circuit.terms.items.size
-  claim every id, depth in @depths { depth == @circuit.terms.depth_of(id) }
 
 pub fn new(size: Size, take circuit: Circuit) -> Recording {
   claim result.size == size and result.circuit == old circuit
 
-  depths = circuit.terms.depths()
+  made = Contents(circuit)
   cost = Cost {
-    work: circuit.terms.items.count(term => term is :combined(_, _)),
-    unused_work: unused_work(circuit),
-    depth: depths.max() else 0,
+    work: made.circuit.terms.items.count(term => term is :combined(_, _)),
+    unused_work: unused_work(made.circuit),
+    depth: made.depths.max() else 0,
   }
 
-  is_blank = leaves.blanks(circuit.terms)
-  Recording { size, cost, circuit, depths, is_blank }
+  Recording {
+    size,
+    cost,
+    circuit: proof_only(made.circuit),
+    returned_count: made.circuit.outputs.size,
+    storage: :open(Frozen.of(made)),
+  }
+}
+
+internal fn Recording.contents(self) -> Frozen<Contents> {
+  claim result.circuit == @circuit
+
+  @storage.contents(@circuit)
+}
+
+internal fn Recording.suited_to(self, purpose: Purpose) -> Recording {
+  claim result.is_same_as(self)
+
+  Recording { ..self, storage: contents.storage_for(@contents(), purpose) }
+}
+
+// Whether two recordings differ only in how they're kept.
+pub spec fn Recording.is_same_as(self, other: Recording) -> Bool {
+  @size == other.size and @cost == other.cost and @circuit == other.circuit
 }
 
 fn unused_work(circuit: Circuit) -> Size {
@@ -77,7 +98,7 @@ pub spec fn Recording.is_run_of<E>(
 
 pub spec fn Recording.expressions(self) -> [Expression] { @circuit.expressions() }
 
-pub fn Recording.output_count(self) -> Size { @circuit.outputs.size }
+pub fn Recording.output_count(self) -> Size { @returned_count }
 
 // Returns how many times each input appears in an output, indexed by the input. This takes a pass
 // over the whole recording.
@@ -89,7 +110,8 @@ pub fn Recording.appearances(self, output: Size) -> List<Nat> {
     count.value() == @inputs_of(output).count(each => each == input)
   }
 
-  leaves.appearances(@circuit.terms, @circuit.outputs[output], @size)
+  made = @contents()
+  leaves.appearances(made.circuit.terms, made.circuit.outputs[output], @size)
 }
 
 // Lists the inputs in an output from left to right, with any repeats, and without identities. A
@@ -99,7 +121,8 @@ pub fn Recording.order(self, output: Size, limit: Size = Size.max_items()) -> Li
 
   claim result == @inputs_of(output)[..min(limit, @inputs_of(output).size)]
 
-  leaves.in_order(@circuit.terms, @is_blank, @circuit.outputs[output], limit)
+  made = @contents()
+  leaves.in_order(made.circuit.terms, made.is_blank, made.circuit.outputs[output], limit)
 }
 
 pub spec fn Recording.inputs_of(self, output: Int) -> [Int] {
@@ -117,7 +140,8 @@ pub fn Recording.depth(self, output: Size) -> Size {
 
   claim result == @circuit.terms.depth_of(@circuit.outputs[output])
 
-  @depths[@circuit.outputs[output]]
+  made = @contents()
+  made.depths[made.circuit.outputs[output]]
 }
 
 // Writes an output just as it was grouped, as in "(x0 * x1) * e". If it has more than `max_leaves`
@@ -125,7 +149,8 @@ pub fn Recording.depth(self, output: Size) -> Size {
 pub fn Recording.expression(self, output: Size, max_leaves: Size = usual_max_leaves) -> Text {
   require output < @output_count()
 
-  @circuit.terms.write(@circuit.outputs[output], max_leaves)
+  made = @contents()
+  made.circuit.terms.write(made.circuit.outputs[output], max_leaves)
 }
 
 // The stage that a step belongs to, if one had been named. Each combination is a step, whether or
@@ -133,7 +158,7 @@ pub fn Recording.expression(self, output: Size, max_leaves: Size = usual_max_lea
 pub fn Recording.stage(self, step: Size) -> Text? {
   require 1 <= step <= @cost.work
 
-  @circuit.stages.name_at(@size + step)
+  @contents().circuit.stages.name_at(@size + step)
 }
 
 // Writes the left and right operands of a step, as `expression` writes an output.
@@ -141,10 +166,11 @@ pub fn Recording.operands(self, step: Size) -> (Text, Text) {
   require 1 <= step <= @cost.work
 
   (left, right) = @operand_ids(step)
-  (@circuit.terms.write(left, usual_max_leaves), @circuit.terms.write(right, usual_max_leaves))
+  terms = @contents().circuit.terms
+  (terms.write(left, usual_max_leaves), terms.write(right, usual_max_leaves))
 }
 
 // The inputs and the identity are the first terms, and the steps follow them.
 internal fn Recording.operand_ids(self, step: Size) -> (Id, Id) {
-  @circuit.terms.operands(@size + step)
+  @contents().circuit.terms.operands(@size + step)
 }

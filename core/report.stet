@@ -20,7 +20,7 @@ pub Report is Shown {
   fn text(self) -> Text { wording.of_report(self) }
 }
 
-// These two aren't methods, so that the package's users can't call them.
+// These three aren't methods, so that the package's users can't call them.
 pub fn empty(declared: Laws) -> Report {
   claim result.outcomes.is_empty() and result.declared == declared and result.first_failure is none
 
@@ -37,6 +37,27 @@ pub fn add(edit results: Report, take compared: Comparison) {
   if results.first_failure is none and not compared.outcome.passed() {
     results.first_failure = compared
   }
+}
+
+// Packs any large recording, so that a failed test can print a failure that holds the report.
+pub fn for_failing(results: Report) -> Report {
+  claim result.is_same_as(results)
+
+  Report {
+    ..results,
+    first_failure: results.first_failure.map(failure => failure.suited_to(:failing)),
+  }
+}
+
+// Whether two reports differ only in how their recordings are kept.
+pub spec fn Report.is_same_as(self, other: Report) -> Bool {
+  @declared == other.declared
+    and @outcomes == other.outcomes
+    and match (@first_failure, other.first_failure) {
+      (some(failure), some(other_failure)) => failure.is_same_as(other_failure)
+      (none, none) => true
+      else => false
+    }
 }
 
 // Whether at least one size was run, and all that were run passed. It says nothing of other sizes.

@@ -73,7 +73,8 @@ fn of_cost(size: Size, cost: Cost) -> Text {
   "Cost at size {size}: work {cost.work}{unused}, depth {cost.depth}"
 }
 
-fn of_faults(compared: Comparison) -> List<Text> {
+fn of_faults(stored: Comparison) -> List<Text> {
+  compared = stored.suited_to(:reading)
   outcome = compared.outcome
   var lines = List<Text>()
   if outcome.output_count != outcome.intended_output_count {
@@ -166,8 +167,9 @@ fn of_name(name: Str) -> Text {
 
 fn of_operand(found: Recording, id: Id, declared: Laws) -> Text {
   // An operand that has no input shows its identities, whatever the laws.
-  shown_under = if found.is_blank[id] { Laws {} } else { declared }
-  Runs { leading, has_more } = symbols.runs(found, id, shown_under, max_items_shown)
+  made = found.contents()
+  shown_under = if made.is_blank[id] { Laws {} } else { declared }
+  Runs { leading, has_more } = symbols.runs(made, id, shown_under, max_items_shown)
   items = leading.flat_map(of_run)
   rest = if has_more or items.size > max_items_shown { ", ..." } else { "" }
   "[{items.first_items(max_items_shown).join(", ")}{rest}]"

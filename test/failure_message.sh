@@ -14,9 +14,10 @@ prints() {
   cat > src/main.tests <<END
 import local/symcheck { Laws }
 
-test "a fold that forgets its last input" {
+test "a fold that forgets an input" {
+  set_time_limit(300s)
   symcheck.verify($1, Laws { associative: true }, symcheck.fold, (edit context, xs) => {
-    symcheck.fold(edit context, xs[..xs.size - $2])
+    symcheck.fold(edit context, $2)
   })
 }
 END
@@ -27,8 +28,10 @@ END
   fi
 }
 
-prints '[33]' 1 'missing     x32'
-prints '[1000]' 1 'missing     x999'
+prints '[33]' 'xs[..32]' 'missing     x32'
+prints '[1000]' 'xs[..999]' 'missing     x999'
 
 # This one only forgets the odd one out, so the sizes that pass and fail alternate.
-prints 'symcheck.sizes_from(2, 64)' 'xs.size % 2' 'missing     x2'
+prints 'symcheck.sizes_from(2, 64)' 'xs[..xs.size - xs.size % 2]' 'missing     x2'
+
+prints '[1_000_000]' 'xs[..500_000] + xs[500_001..]' 'wrong step  500000: [x0-x499999] * [x500001]'
