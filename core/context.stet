@@ -16,6 +16,13 @@ pub unique type Context {
   no_copy: NoCopy<Text>? = none,
 }
   claim @terms.items.get(@size) is some(:identity)
+  claim numbers_its_steps(@terms, @size)
+
+// Whether the inputs and the identity are the first terms, so that step n has the id size + n.
+pub spec fn numbers_its_steps(terms: Terms, size: Size) -> Bool {
+  terms.items.size > size
+    and every id, term in terms.items { (term is :combined(_, _)) == (id > size) }
+}
 
 // A test may copy a unique value, but not one that has room for a seal on heap memory. With
 // `must finish` instead, a routine that's generic in its context couldn't take a Context.
@@ -51,7 +58,7 @@ pub fn Context.identity(self) -> Element {
 // Returns left * right, and records the combination.
 pub fn Context.combine(edit self, left: Element, right: Element) -> Element {
   claim @terms.items == old @terms.items + [:combined(left.id, right.id)]
-  claim result.id == old @terms.items.size
+  claim result.id == old @terms.items.size and @stages == old @stages
   claim @has(result) and @extends(old self)
   claim @expression_of(result)
     == :times((old self).expression_of(left), (old self).expression_of(right))
@@ -60,7 +67,14 @@ pub fn Context.combine(edit self, left: Element, right: Element) -> Element {
 }
 
 // Names the stage that the next combinations belong to, until another is named. This isn't work.
-pub fn Context.name_stage(edit self, name: Str) { @stages.begin(@terms.items.size, name) }
+pub fn Context.name_stage(edit self, name: Str) {
+  claim @terms == old @terms and @extends(old self)
+  claim every id: Int {
+    @stages.name_of(id) == if id < @terms.items.size { (old @stages).name_of(id) } else { name }
+  }
+
+  @stages.begin(@terms.items.size, name)
+}
 
 fn Context.id_of(self, element: Element) -> Id {
   if element.run_size != @size or element.id >= @terms.items.size {
@@ -102,8 +116,10 @@ pub fn run<E>(
   routine: readonly fn(edit Context, [Element]) -> List<Element> fails E,
 ) -> Circuit fails E {
   claim if succeeds { result == circuit_of(size, routine) }
+  claim if succeeds { numbers_its_steps(result.terms, size) }
 
   Finished { context, returned } = run_to_end(size, routine)
+  if context.size != size { panic("a routine can't swap its context for another") }
   outputs = returned.map(element => context.id_of(element))
   Circuit { terms: take context.terms, outputs, stages: take context.stages }
 }
@@ -119,6 +135,7 @@ fn run_to_end<E>(
   claim before call_routine(context, inputs, _) {
     inputs.size == size
       and context.terms.items.all(term => term is not :combined(_, _))
+      and context.stages.items.is_empty()
       and every input, element in inputs {
         context.has(element) and context.expression_of(element) == :input(input)
       }
@@ -127,7 +144,9 @@ fn run_to_end<E>(
   // Its outputs and its record are kept just as it left them.
   claim if succeeds {
     any call_routine(context, _, _) returned elements {
-      result.returned == elements and result.context.terms == context.terms
+      result.returned == elements
+        and result.context.terms == context.terms
+        and result.context.stages == context.stages
     }
   } except [routine]
 

@@ -38,8 +38,11 @@ pub type Recording {
 }
   claim @storage.holds(@circuit) and @returned_count == @circuit.outputs.size
   claim measures(@cost, @circuit)
+  claim context.numbers_its_steps(@circuit.terms, @size)
 
 pub fn new(size: Size, take circuit: Circuit) -> Recording {
+  proved require context.numbers_its_steps(circuit.terms, size)
+
   claim result.size == size and result.circuit == old circuit
 
   made = Contents(circuit)
@@ -158,6 +161,8 @@ pub fn Recording.expression(self, output: Size, max_leaves: Size = usual_max_lea
 pub fn Recording.stage(self, step: Size) -> Text? {
   require 1 <= step <= @cost.work
 
+  claim result == @circuit.stages.name_of(@size + step)
+
   @contents().circuit.stages.name_at(@size + step)
 }
 
@@ -170,7 +175,8 @@ pub fn Recording.operands(self, step: Size) -> (Text, Text) {
   (terms.write(left, usual_max_leaves), terms.write(right, usual_max_leaves))
 }
 
-// The inputs and the identity are the first terms, and the steps follow them.
 internal fn Recording.operand_ids(self, step: Size) -> (Id, Id) {
+  claim @circuit.terms.items.get(@size + step) == :combined(result.0, result.1)
+
   @contents().circuit.terms.operands(@size + step)
 }

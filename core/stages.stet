@@ -5,14 +5,33 @@ import ./terms { Id }
 pub data Stage { start: Id, name: Text }
 
 pub type Stages { pub readonly items: List<Stage> }
+  claim every at, stage in @items {
+    every earlier in 0..at { @items[earlier].start <= stage.start }
+  }
 
 pub fn Stages.new() -> Stages { Stages { items: [] } }
 
-// Gives a name to the terms from `start` on. No earlier stage may start later.
-pub fn Stages.begin(edit self, start: Id, name: Str) { @items.push(Stage { start, name }) }
-
 // The latest name that was given before a term was made.
+pub spec fn Stages.name_of(self, id: Int) -> Text? {
+  at = @items.find_last_where(stage => stage.start <= id) else return none
+  @items[at].name
+}
+
+// Gives a name to the terms from `start` on.
+pub fn Stages.begin(edit self, start: Id, name: Str) {
+  require if @items.last() is some(latest) { latest.start <= start }
+
+  claim @items == old @items + [Stage { start, name }]
+  claim every id: Int {
+    @name_of(id) == if id < start { (old self).name_of(id) } else { name }
+  }
+
+  @items.push(Stage { start, name })
+}
+
 pub fn Stages.name_at(self, id: Id) -> Text? {
+  claim result == @name_of(id)
+
   begun = @items.partition_point(stage => stage.start <= id)
   @items[..begun].last()?.name
 }

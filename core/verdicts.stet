@@ -8,7 +8,8 @@ import ./laws { Laws }
 import ./recording
 import ./report { Report }
 
-// Whether a comparison is between what these two routines return at its size.
+// Whether a comparison is between what these two routines return at its size, and has just the
+// steps and stages of the one that's checked.
 pub spec fn is_comparison_of<E>(
   compared: Comparison,
   intended: readonly fn(edit Context, [Element]) -> List<Element> fails E,
@@ -17,9 +18,9 @@ pub spec fn is_comparison_of<E>(
   opaque
 
   size = compared.outcome.size
-  found = context.outputs_of(size, routine) catch _ { return false }
+  made = context.circuit_of(size, routine) catch _ { return false }
   wanted = context.outputs_of(size, intended) catch _ { return false }
-  compared.found.expressions() == found and compared.intended.expressions() == wanted
+  compared.found.circuit == made and compared.intended.expressions() == wanted
 }
 
 // Whether an outcome is the true one for what these two routines return at its size.
