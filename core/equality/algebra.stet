@@ -36,6 +36,15 @@ pub spec fn spelling(expression: Expression) -> [Int] {
   }
 }
 
+// The same, but under the identity law, the identity isn't a symbol.
+pub spec fn symbols_in(laws: Laws, expression: Expression) -> [Int] {
+  match expression {
+    :identity if laws.identity => []
+    :identity | :input(_) => spelling(expression)
+    :times(left, right) => symbols_in(laws, left) + symbols_in(laws, right)
+  }
+}
+
 pub trait Algebra {
   type Value: Copy + Owned
 

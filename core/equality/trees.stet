@@ -2,12 +2,12 @@
 // they end up with the same id. With it, this is a first step that leaves less to compare.
 part proofs/trees
 
-import ../expressions { Expression }
+import ../expressions { Expression, is_part_of }
 import ../laws { Laws }
 import ../terms { Id, Term, Terms }
 import ./algebra { Algebra, Symbol }
 import ./proofs/identities
-import ./rewriting { Rewrite, equal }
+import ./rewriting { Rewrite, equal, is_repairable }
 
 pub type Trees { pub readonly terms: Terms, pub readonly laws: Laws, ids: Map<Term, Id> }
   claim every term, id in @ids { @terms.items.get(id) == term }

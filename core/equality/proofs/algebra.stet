@@ -77,7 +77,7 @@ spec fn is_in_parts(terms: Terms, side: Side, stack: [Id], id: Id, symbol: Int) 
       or is_in_parts(terms, side, stack[..stack.size - 1], id, symbol))
 }
 
-spec fn listed(symbols: Set<Symbol>) -> [Int] { symbols.items().map(entry => Int(entry.key)) }
+pub spec fn listed(symbols: Set<Symbol>) -> [Int] { symbols.items().map(entry => Int(entry.key)) }
 
 pub proof fn has_real_symbols(terms: Terms, id: Id) {
   decreases id

@@ -124,3 +124,74 @@ pub proof fn more_laws_keep_all_equal(found: [Expression], intended: [Expression
     }
   }
 }
+
+pub proof fn is_repaired_by(laws: Laws, made: Expression, whole: Expression, intended: Expression) {
+  require is_part_of(made, whole), equal(laws, whole, intended)
+
+  claim is_repairable(laws, made, intended)
+
+  unfold is_repairable(laws, made, intended)
+}
+
+// Equal expressions can stand in for each other in a repair.
+pub proof fn are_repaired_alike(
+  laws: Laws,
+  made: Expression,
+  intended: Expression,
+  for_made: Expression,
+  for_intended: Expression,
+) {
+  require equal(laws, for_made, made), equal(laws, for_intended, intended)
+
+  claim is_repairable(laws, made, intended) == is_repairable(laws, for_made, for_intended)
+
+  symmetric(laws, for_made, made)
+  symmetric(laws, for_intended, intended)
+  stays_repairable(laws, made, intended, for_made, for_intended)
+  stays_repairable(laws, for_made, for_intended, made, intended)
+}
+
+proof fn stays_repairable(
+  laws: Laws,
+  made: Expression,
+  intended: Expression,
+  for_made: Expression,
+  for_intended: Expression,
+) {
+  require equal(laws, for_made, made), equal(laws, intended, for_intended)
+
+  claim if is_repairable(laws, made, intended) { is_repairable(laws, for_made, for_intended) }
+
+  prove every whole: Expression {
+    if is_part_of(made, whole) and equal(laws, whole, intended) {
+      is_repairable(laws, for_made, for_intended)
+    }
+  } by {
+    other = replaced(whole, made, for_made)
+    is_replaced(laws, whole, made, for_made)
+    transitive(laws, other, whole, intended)
+    transitive(laws, other, intended, for_intended)
+    is_repaired_by(laws, for_made, other, for_intended)
+  }
+
+  unfold is_repairable(laws, made, intended)
+}
+
+spec fn replaced(whole: Expression, part: Expression, other: Expression) -> Expression {
+  if whole == part { return other }
+  :times(left, right) = whole else return whole
+  :times(replaced(left, part, other), replaced(right, part, other))
+}
+
+proof fn is_replaced(laws: Laws, whole: Expression, part: Expression, other: Expression) {
+  require equal(laws, other, part)
+
+  claim equal(laws, replaced(whole, part, other), whole)
+  claim if is_part_of(part, whole) { is_part_of(other, replaced(whole, part, other)) }
+
+  if whole is :times(left, right) {
+    is_replaced(laws, left, part, other)
+    is_replaced(laws, right, part, other)
+    equal_operands(laws, replaced(left, part, other), replaced(right, part, other), left, right)
+  }
+}

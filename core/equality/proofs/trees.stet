@@ -112,3 +112,88 @@ proof fn is_stripped(terms: Terms, laws: Laws, id: Id) {
     is_stripped(terms, laws, right)
   }
 }
+
+// Without associativity, all that can be repaired is a part of the goal, or an identity that drops.
+pub proof fn only_parts_are_repairable(terms: Terms, laws: Laws, id: Id, goal: Id) {
+  require are_reduced(terms, laws), not laws.associative
+  require id < terms.items.size, goal < terms.items.size
+
+  spec (made, intended) = (terms.expression_of(id), terms.expression_of(goal))
+  spec is_kept = terms.is_part_of(id, goal) or (laws.identity and terms.items[id] is :identity)
+  claim is_repairable(laws, made, intended) == is_kept
+
+  if terms.is_part_of(id, goal) {
+    is_a_written_part(terms, id, goal)
+    rewriting.is_repaired_by(laws, made, intended, intended)
+  } else if is_kept {
+    rewriting.is_shown(laws, :drop_left_identity(intended))
+    rewriting.is_repaired_by(laws, made, :times(made, intended), intended)
+  }
+
+  has_own_place(terms, laws, id)
+  has_own_place(terms, laws, goal)
+  prove every whole: Expression {
+    if is_part_of(made, whole) and equal(laws, whole, intended) { is_kept }
+  } by {
+    equals_share_a_place(terms, laws, whole, intended)
+    parts_have_places(terms, laws, made, whole)
+  }
+
+  unfold is_repairable(laws, made, intended)
+}
+
+proof fn is_a_written_part(terms: Terms, part: Int, whole: Int) {
+  decreases whole
+
+  claim if terms.is_part_of(part, whole) {
+    is_part_of(terms.expression_of(part), terms.expression_of(whole))
+  }
+
+  if terms.items.get(whole) is some(:combined(left, right)) {
+    is_a_written_part(terms, part, left)
+    is_a_written_part(terms, part, right)
+  }
+}
+
+proof fn equals_share_a_place(terms: Terms, laws: Laws, a: Expression, b: Expression) {
+  require not laws.associative, equal(laws, a, b)
+
+  claim place_of(terms, laws, a) == place_of(terms, laws, b)
+
+  prove every rewrite: Rewrite {
+    if rewrite.shows(laws, a, b) { place_of(terms, laws, a) == place_of(terms, laws, b) }
+  } by {
+    keeps_place(terms, laws, rewrite)
+  }
+
+  unfold equal(laws, a, b)
+}
+
+proof fn parts_have_places(terms: Terms, laws: Laws, part: Expression, whole: Expression) {
+  require is_part_of(part, whole), place_of(terms, laws, whole) != -1
+
+  spec place = place_of(terms, laws, part)
+  claim terms.is_part_of(place, place_of(terms, laws, whole))
+    or (laws.identity and place == place_of_identity(terms))
+
+  if part != whole and whole is :times(left, right) {
+    (a, b) = (place_of(terms, laws, left), place_of(terms, laws, right))
+    operands_have_places(terms, laws, a, b, place)
+    if is_part_of(part, left) {
+      parts_have_places(terms, laws, part, left)
+    } else {
+      parts_have_places(terms, laws, part, right)
+    }
+  }
+}
+
+proof fn operands_have_places(terms: Terms, laws: Laws, left: Int, right: Int, part: Int) {
+  spec both = place_of_product(terms, laws, left, right)
+
+  require both != -1
+
+  claim left != -1 and right != -1
+  claim if terms.is_part_of(part, left) or terms.is_part_of(part, right) {
+    terms.is_part_of(part, both) or (laws.identity and part == place_of_identity(terms))
+  }
+}
