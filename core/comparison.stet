@@ -131,6 +131,13 @@ pub fn Comparison.difference(self, output: Size) -> Difference {
 pub fn Comparison.finding(self, output: Size) -> Finding? {
   require output < @found.output_count(), output < @intended.output_count()
 
+  claim if is_wrong(@declared, @found.expressions(), @intended.expressions(), output) {
+    finding.is_finding_of(result, @found, @intended, output, @declared)
+  } else {
+    result is none
+  }
+
+  proof is_among_the_wrong(@declared, @found.expressions(), @intended.expressions(), output)
   if not @wrong_outputs.has(output) { return none }
   finding.of(@found, @intended, output, @declared)
 }

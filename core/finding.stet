@@ -1,7 +1,8 @@
 // Where in a routine one of its outputs went wrong.
+import ./equality/algebra { symbols_in }
 import ./laws { Laws }
 import ./recording { Recording }
-import ./repair
+import ./repair { is_beyond }
 import ./symbols
 import ./terms { Id }
 
@@ -16,8 +17,45 @@ pub type Finding =
   // The intended output has a symbol twice.
   | not_looked_for
 
+// Whether this is the true finding for an output that's wrong.
+pub spec fn is_finding_of(
+  given: Finding?,
+  found: Recording,
+  intended: Recording,
+  output: Size,
+  laws: Laws,
+) -> Bool {
+  root = found.circuit.outputs.get(output) else return false
+  goal = intended.expressions().get(output) else return false
+  terms = found.circuit.terms
+  if terms.items.get(root) is not some(:combined(_, _)) { return given is none }
+  if not symbols_in(laws, goal).all_distinct(symbol => symbol) {
+    return given is some(:not_looked_for)
+  }
+
+  match given {
+    some(:wrong_step(step)) => has_its_stage(step, found)
+      and is_beyond(terms, found.size + step.number, root, goal, laws)
+      and every earlier in 0..found.size + step.number {
+        not is_beyond(terms, earlier, root, goal, laws)
+      }
+    some(:last_step(step)) => has_its_stage(step, found)
+      and found.size + step.number == root
+      and every id in 0..terms.items.size { not is_beyond(terms, id, root, goal, laws) }
+    some(:not_looked_for) | none => false
+  }
+}
+
+spec fn has_its_stage(step: Step, found: Recording) -> Bool {
+  step.stage == found.circuit.stages.name_of(found.size + step.number)
+}
+
 // Returns none if no step made the output.
 pub fn of(found: Recording, intended: Recording, output: Size, laws: Laws) -> Finding? {
+  require output < found.output_count(), output < intended.output_count()
+
+  claim is_finding_of(result, found, intended, output, laws)
+
   (made, wanted) = (found.contents(), intended.contents())
   (terms, root) = (made.circuit.terms, made.circuit.outputs[output])
   if terms.items[root] is not :combined(_, _) { return none }
@@ -31,6 +69,8 @@ pub fn of(found: Recording, intended: Recording, output: Size, laws: Laws) -> Fi
 }
 
 fn step_that_made(recorded: Recording, id: Id) -> Step {
+  claim recorded.size + result.number == id and has_its_stage(result, recorded)
+
   number = id - recorded.size
   Step { number, stage: recorded.stage(number) }
 }

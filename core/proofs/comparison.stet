@@ -51,3 +51,11 @@ proof fn are_wrong_so_far(found: Circuit, intended: Circuit, declared: Laws, fir
     prove range_list(0, first.size) == range_list(0, last) + [last]
   }
 }
+
+proof fn is_among_the_wrong(declared: Laws, found: [Expression], intended: [Expression], at: Int) {
+  require 0 <= at < min(found.size, intended.size)
+
+  claim wrong_among(declared, found, intended).has(at) == is_wrong(declared, found, intended, at)
+
+  prove range_list(0, min(found.size, intended.size))[at] == at
+}
