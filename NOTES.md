@@ -28,9 +28,9 @@ None.
 **The exception for a carried element.** An element can be carried from another run of the same
 size: inside a failure, by a check within a check, or by a test's fake that keeps it, such as a
 cache. It's then taken for whatever has its place in this run, and every rule goes by that. So a
-routine that returns a stale x1 * x0 can pass for x0 * x1, one that sets out to can learn which input
-it holds, and a step can be shown with the operand that the stale one was taken for. Telling such
-runs apart would take a grant, and users need none.
+routine that returns a stale x1 * x0 can pass for x0 * x1, one that sets out to can learn which
+input it holds, and a step can be shown with the operand that the stale one was taken for. Telling
+such runs apart would take a grant, and users need none.
 
 ## Other rules
 - There's one operation, and four laws: associative, commutative, idempotent and identity.
@@ -45,12 +45,12 @@ runs apart would take a grant, and users need none.
 - A report's words explain the first three wrong outputs of the smallest size that failed, and leave
   out what the declared laws always excuse. `Comparison.difference` leaves nothing out.
 - Each combination is a step, numbered from 1 in each run, used or not. It belongs to the latest
-  stage named in its run, if any. Naming isn't work, and changes no verdict. An empty name is a name.
+  stage named in its run, if any. Naming isn't work, and changes no verdict. An empty name counts.
 - A wrong output's finding is its earliest step that's beyond repair, or else its last step. Neither
   is looked for if the intended output, as written, has a symbol twice, even under the idempotent
   law. An output that passed, or that no step made, has no finding.
-- A report cuts a stage's name after 40 characters, which are code points. It writes a space for each
-  line break or other character that's unsafe to print. The data has the name as it was given.
+- A report cuts a stage's name after 40 characters, which are code points. It writes a space for
+  each line break or other character that's unsafe to print. The data has the name as it was given.
 - An operand lists eight items at most. With the identity law it leaves out `e`, unless it has no
   input, and then it lists each `e`.
 - Three or more inputs in a row that rise by one are one item. In the missing, repeated and

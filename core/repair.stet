@@ -49,7 +49,6 @@ pub fn first_beyond(
   steps = steps_of(found, root)
   if not laws.associative { return first_stray_tree(found, steps, intended, goal, laws) }
 
-  proof has_its_places(order)
   prove every step in steps {
     is_repairable(laws, found.expression_of(step), wanted)
       == fits(laws, word_of(found, step, laws), listed(order))
@@ -131,9 +130,8 @@ fn first_stray_word(terms: Terms, steps: [Id], order: Set<Symbol>, laws: Laws) -
   }
 
   var kept = Map<Id, Places>()
-  for at, step in steps {
+  for step in steps {
     invariant are_kept(kept, terms, listed(order), laws)
-    invariant every done in steps[..at] { fits(laws, word_of(terms, done, laws), listed(order)) }
 
     (left, right) = terms.operands(step)
     spec (u, v) = (word_of(terms, left, laws), word_of(terms, right, laws))

@@ -29,8 +29,6 @@ pub proof fn is_found(word: [Int], goal: [Int], start: Int) {
   require starts_at(word, goal, start)
 
   claim is_stretch(word, goal) and has_all(goal, word)
-
-  unfold is_stretch(word, goal)
 }
 
 pub proof fn are_those_that_fit(laws: Laws, made: Expression, intended: Expression) {
@@ -47,8 +45,6 @@ pub proof fn are_those_that_fit(laws: Laws, made: Expression, intended: Expressi
     equals_fit(laws, whole, intended)
     parts_fit(laws, made, whole, goal)
   }
-
-  unfold is_repairable(laws, made, intended)
 }
 
 // What no rewriting can change.
@@ -91,7 +87,6 @@ proof fn equals_fit(laws: Laws, whole: Expression, intended: Expression) {
   unfold equal(laws, whole, intended)
   prove agree(laws, word, goal)
   permutation_distinct(word, goal, symbol => symbol)
-  is_found(goal, goal, 0)
 }
 
 proof fn parts_fit(laws: Laws, part: Expression, whole: Expression, goal: [Int]) {
@@ -116,11 +111,10 @@ pub proof fn halves_fit(laws: Laws, u: [Int], v: [Int], goal: [Int]) {
     if starts_at(u + v, goal, start) { is_stretch(u, goal) and is_stretch(v, goal) }
   } by {
     halves_start(u, v, goal, start)
-    is_found(u, goal, start)
+
+    // The second half starts where the first one ends.
     is_found(v, goal, start + u.size)
   }
-
-  unfold is_stretch(u + v, goal)
 }
 
 pub proof fn halves_start(u: [Int], v: [Int], goal: [Int], start: Int) {
@@ -138,6 +132,8 @@ proof fn can_be_repaired(laws: Laws, made: Expression, intended: Expression) {
   if laws.idempotent {
     absorption.is_absorbed(goal, word)
     stay_alike(absorption.band_laws, word_laws(laws), goal + word + goal, goal)
+
+    // The repair is to put the whole goal on each side.
     is_completed(laws, goal, made, goal, intended)
   } else if laws.commutative {
     rest = goal.filter(symbol => not word.has(symbol))
@@ -145,15 +141,11 @@ proof fn can_be_repaired(laws: Laws, made: Expression, intended: Expression) {
     spellings.order_is_free(word_laws(laws), word + rest, goal)
     is_completed(laws, [], made, rest, intended)
   } else {
-    spellings.reflexive(word_laws(laws), goal)
     prove every start in 0..goal.size + 1 {
       if starts_at(word, goal, start) { is_repairable(laws, made, intended) }
     } by {
-      prove goal[..start] + word + goal[start + word.size..] == goal
       is_completed(laws, goal[..start], made, goal[start + word.size..], intended)
     }
-
-    unfold is_stretch(word, goal)
   }
 }
 
@@ -176,8 +168,6 @@ proof fn makes_up_the_rest(word: [Int], goal: [Int]) {
     (word + rest).count_of(symbol) == goal.count_of(symbol)
   } by {
     appears_once(word, symbol)
-    appears_once(goal, symbol)
-    prove rest.count_of(symbol) == if word.has(symbol) { 0 } else { goal.count_of(symbol) }
   }
 }
 
@@ -210,9 +200,9 @@ proof fn is_completed(
   has_no_identity(laws, intended)
   if not before.is_empty() { product_has_them(laws, before) }
   if not after.is_empty() { product_has_them(laws, after) }
-  prove symbols_in(laws, start) == before + word and is_part_of(made, start)
-  prove symbols_in(laws, whole) == before + word + after and is_part_of(made, whole)
   alike_symbols_are_equal(laws, whole, intended)
+
+  // So `whole` is the expression that a repair calls for.
   rewriting.is_repaired_by(laws, made, whole, intended)
 }
 
@@ -238,7 +228,6 @@ proof fn alike_symbols_are_equal(laws: Laws, a: Expression, b: Expression) {
   is_simplified(laws, a)
   is_simplified(laws, b)
   rewriting.stand_in(laws, x, y, a, b)
-  rewriting.reflexive(laws, x)
   spellings.decide_equality(word_laws(laws), x, y)
   rewriting.more_laws_keep_equality(word_laws(laws), laws, x, y)
 }

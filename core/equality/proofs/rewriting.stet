@@ -129,8 +129,6 @@ pub proof fn is_repaired_by(laws: Laws, made: Expression, whole: Expression, int
   require is_part_of(made, whole), equal(laws, whole, intended)
 
   claim is_repairable(laws, made, intended)
-
-  unfold is_repairable(laws, made, intended)
 }
 
 // Equal expressions can stand in for each other in a repair.
@@ -146,8 +144,9 @@ pub proof fn are_repaired_alike(
   claim is_repairable(laws, made, intended) == is_repairable(laws, for_made, for_intended)
 
   symmetric(laws, for_made, made)
-  symmetric(laws, for_intended, intended)
   stays_repairable(laws, made, intended, for_made, for_intended)
+
+  // The other direction is the same.
   stays_repairable(laws, for_made, for_intended, made, intended)
 }
 
@@ -170,11 +169,10 @@ proof fn stays_repairable(
     other = replaced(whole, made, for_made)
     is_replaced(laws, whole, made, for_made)
     transitive(laws, other, whole, intended)
-    transitive(laws, other, intended, for_intended)
+
+    // The same repair works, with one part swapped for the other.
     is_repaired_by(laws, for_made, other, for_intended)
   }
-
-  unfold is_repairable(laws, made, intended)
 }
 
 spec fn replaced(whole: Expression, part: Expression, other: Expression) -> Expression {

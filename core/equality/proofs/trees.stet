@@ -165,8 +165,6 @@ proof fn equals_share_a_place(terms: Terms, laws: Laws, a: Expression, b: Expres
   } by {
     keeps_place(terms, laws, rewrite)
   }
-
-  unfold equal(laws, a, b)
 }
 
 proof fn parts_have_places(terms: Terms, laws: Laws, part: Expression, whole: Expression) {
@@ -177,23 +175,10 @@ proof fn parts_have_places(terms: Terms, laws: Laws, part: Expression, whole: Ex
     or (laws.identity and place == place_of_identity(terms))
 
   if part != whole and whole is :times(left, right) {
-    (a, b) = (place_of(terms, laws, left), place_of(terms, laws, right))
-    operands_have_places(terms, laws, a, b, place)
     if is_part_of(part, left) {
       parts_have_places(terms, laws, part, left)
     } else {
       parts_have_places(terms, laws, part, right)
     }
-  }
-}
-
-proof fn operands_have_places(terms: Terms, laws: Laws, left: Int, right: Int, part: Int) {
-  spec both = place_of_product(terms, laws, left, right)
-
-  require both != -1
-
-  claim left != -1 and right != -1
-  claim if terms.is_part_of(part, left) or terms.is_part_of(part, right) {
-    terms.is_part_of(part, both) or (laws.identity and part == place_of_identity(terms))
   }
 }
