@@ -1,7 +1,10 @@
 # Notes
 
 ## Open questions
-None.
+- How many stages should a failure's report list? The ticket on each stage's work asks for a line
+  for each, but a routine that names every block has more of them at each size, and rule 7 keeps a
+  failure's report short. For now it lists 40, which is room for every round of an up sweep and a
+  down sweep of a million inputs, and adds up the rest in one line. A pass lists them all.
 
 ## Rules that must always hold
 1. A routine passes only if it gives the intended outputs for every operation that obeys the laws
@@ -16,7 +19,8 @@ None.
 6. A routine can't look inside an element, compare two, or make one up. The one exception is for a
    carried element.
 7. A failure's report stays short at any size, and says what's wrong with an output before it shows
-   that output's expressions. To stay short, it may shorten a huge count, and then says so.
+   that output's expressions. To stay short, it may shorten a huge count or a long list of stages,
+   and then says so.
 8. A shortened expression never looks complete, and never misstates the order or grouping of the
    symbols that it shows. Its length is bounded by the symbol limit.
 9. A step is called wrong only if no further steps could turn its result into the intended output
@@ -24,6 +28,8 @@ None.
    the last step, none is beyond repair.
 10. A step's number, stage and operands are those that my routine really used, and a range names
     exactly the inputs that it stands for.
+11. Each step counts once, toward the stage that it belongs to or toward no stage. So the entries'
+    work adds up to the run's work, and their unused work to its unused work.
 
 **The exception for a carried element.** An element can be carried from another run of the same
 size: inside a failure, by a check within a check, or by a test's fake that keeps it, such as a
@@ -55,3 +61,9 @@ such runs apart would take a grant, and users need none.
   input, and then it lists each `e`.
 - Three or more inputs in a row that rise by one are one item. In the missing, repeated and
   unexpected lines they must also share both counts, and "and 12 more" counts inputs.
+- Wherever the cost line is shown, the checked routine's stages in that run are listed under it, in
+  the order of their first steps. Names share a line only if their whole texts are the same, and a
+  name with no step has none.
+- Steps made before any name are listed as `no stage`. If no step has a stage, a report lists
+  nothing, but a recording's data still has that entry.
+- A report is a failure's if any size failed, even if the size of its cost line passed.
