@@ -11,6 +11,7 @@ import ./core/finding
 import ./core/laws
 import ./core/recording
 import ./core/report
+import ./core/stage_costs
 import ./core/verdicts { is_comparison_of, is_cost_of, is_outcome_of, is_right_at }
 import ./core/wording
 
@@ -18,6 +19,7 @@ pub type Context = context.Context
 pub type Element = context.Element
 pub type Laws = laws.Laws
 pub type Cost = recording.Cost
+pub type StageCost = stage_costs.StageCost
 pub type Recording = recording.Recording
 pub type Comparison = comparison.Comparison
 pub type Outcome = comparison.Outcome

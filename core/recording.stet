@@ -4,6 +4,7 @@ import ./contents { Contents, Purpose, Storage }
 import ./context { Circuit, Context, Element }
 import ./expressions { Expression, inputs_in }
 import ./leaves
+import ./stage_costs { StageCost }
 import ./terms { Id }
 
 const usual_max_leaves = 16
@@ -164,6 +165,15 @@ pub fn Recording.stage(self, step: Size) -> Text? {
   claim result == @circuit.stages.name_of(@size + step)
 
   @contents().circuit.stages.name_at(@size + step)
+}
+
+// Divides the work among the stages that have a step, in the order of their first steps. Any steps
+// with no stage have an entry too. This takes a pass over the whole recording if a stage was named.
+pub fn Recording.stage_costs(self) -> List<StageCost> {
+  made = @contents()
+  if not made.circuit.stages.items.is_empty() { return stage_costs.of(made.circuit) }
+  if @cost.work == 0 { return [] }
+  [StageCost { stage: none, work: @cost.work, unused_work: @cost.unused_work }]
 }
 
 // Writes the left and right operands of a step, as `expression` writes an output.

@@ -1,0 +1,73 @@
+// How much work each stage does, as data.
+import symcheck { Context, Element, StageCost }
+import ./staged
+
+fn entry(stage: Text?, work: Size, unused_work: Size = 0) -> StageCost {
+  StageCost { stage, work, unused_work }
+}
+
+expect symcheck.record(4, staged.fold_with_spare).stage_costs()
+  == [entry(none, 1), entry("spare", 1, unused_work: 1), entry("rest", 2)]
+
+expect symcheck.record(5, staged.fold_that_renames).stage_costs()
+  == [entry("a", 2), entry("b", 1), entry("", 1)]
+
+expect symcheck.record(4, staged.fold_with_long_names).stage_costs()
+  == [entry("a".repeat(40) + "1", 1), entry("a".repeat(40) + "2", 2)]
+
+test "steps with no stage have an entry even if nothing was named" {
+  expect symcheck.record(64, symcheck.fold).stage_costs() == [entry(none, 63)]
+  expect symcheck.record(1, symcheck.fold).stage_costs().is_empty()
+}
+
+// A step's operands are among the last few results, so that some steps are used and some aren't.
+type Action = name(u8) | combine(u8, u8)
+
+const names: List<Text> = ["", "a", "A", "a ", "no stage"]
+
+fn perform(edit context: Context, xs: [Element], actions: [Action]) -> List<Element> {
+  var made = copy xs
+  for action in actions {
+    match action {
+      :name(pick) => context.name_stage(names[Int(pick) % names.size])
+      :combine(a, b) =>
+        made.push(context.combine(made[recent(made.size, a)], made[recent(made.size, b)]))
+    }
+  }
+
+  copy made.last_items(1)
+}
+
+fn recent(count: Size, pick: u8) -> Size { count - 1 - Int(pick) % 3 }
+
+// A slow, plain version, which never looks at a recording.
+fn plain_costs(actions: [Action]) -> List<StageCost> {
+  // Each result has the set of steps that it's made from.
+  var made = List.filled(3, Set<Int>()), stages = List<Text?>(), latest: Text? = none
+  for action in actions {
+    match action {
+      :name(pick) => latest = names[Int(pick) % names.size]
+      :combine(a, b) => {
+        var parts = made[recent(made.size, a)].union(made[recent(made.size, b)])
+        parts.add(stages.size)
+        made.push(parts)
+        stages.push(latest)
+      }
+    }
+  }
+
+  var seen = List<Text?>()
+  for stage in stages { seen.push_unique(stage) }
+  seen.map(stage => {
+    steps = List.filled_by(stages.size, step => step).filter(step => stages[step] == stage)
+    entry(stage, steps.size, steps.count(step => not made[made.size - 1].has(step)))
+  })
+}
+
+test "each step counts once, toward its own stage" (actions: List<Action>) {
+  recording = symcheck.record(3, (edit context, xs) => perform(edit context, xs, actions))
+  costs = recording.stage_costs()
+  expect costs == plain_costs(actions)
+  expect costs.sum(cost => cost.work) == recording.cost.work
+  expect costs.sum(cost => cost.unused_work) == recording.cost.unused_work
+}
