@@ -1,6 +1,7 @@
 // The outcomes of one routine at several sizes.
 import ./comparison { Comparison, Outcome }
 import ./laws { Laws }
+import ./stage_costs { StageCost }
 import ./wording
 
 pub type Report {
@@ -9,6 +10,9 @@ pub type Report {
 
   // The smallest size that failed is kept in full. For any other, call `compare`.
   pub readonly first_failure: Comparison?,
+
+  // These are of the last size, whose cost is the one that's shown.
+  internal readonly stages: List<StageCost>,
 }
   claim (@first_failure is none) == @outcomes.all(outcome => outcome.passed())
   claim if @first_failure is some(failure) {
@@ -24,7 +28,7 @@ pub Report is Shown {
 pub fn empty(declared: Laws) -> Report {
   claim result.outcomes.is_empty() and result.declared == declared and result.first_failure is none
 
-  Report { declared, outcomes: [], first_failure: none }
+  Report { declared, outcomes: [], first_failure: none, stages: [] }
 }
 
 pub fn add(edit results: Report, take compared: Comparison) {
@@ -34,6 +38,7 @@ pub fn add(edit results: Report, take compared: Comparison) {
     or identical(results.first_failure, some(old compared))
 
   results.outcomes.push(compared.outcome)
+  results.stages = compared.found.stage_costs()
   if results.first_failure is none and not compared.outcome.passed() {
     results.first_failure = compared
   }
@@ -53,6 +58,7 @@ pub fn for_failing(results: Report) -> Report {
 pub spec fn Report.is_same_as(self, other: Report) -> Bool {
   @declared == other.declared
     and @outcomes == other.outcomes
+    and @stages == other.stages
     and match (@first_failure, other.first_failure) {
       (some(failure), some(other_failure)) => failure.is_same_as(other_failure)
       (none, none) => true

@@ -7,6 +7,7 @@ import ./finding { Step }
 import ./laws { Laws }
 import ./recording { Cost, Recording }
 import ./report { Report }
+import ./stage_costs { StageCost }
 import ./symbols { Run, Runs }
 import ./terms { Id }
 
@@ -45,16 +46,19 @@ fn of_all_sizes(results: Report) -> List<Text> {
 
   lines.append(of_laws(results.declared, results.required_laws()))
   lines.push(of_cost(largest.size, largest.cost))
+  lines.append(of_stages(results.stages))
   lines
 }
 
-pub fn of_comparison(compared: Comparison) -> Text {
+pub fn of_comparison(stored: Comparison) -> Text {
+  compared = stored.suited_to(:reading)
   outcome = compared.outcome
   var lines: List<Text> = [
     "{if outcome.passed() { "Passed" } else { "FAILED" }} at size {outcome.size}.",
   ]
   lines.append(of_laws(compared.declared, outcome.required_laws))
   lines.push(of_cost(outcome.size, outcome.cost))
+  lines.append(of_stages(compared.found.stage_costs()))
   lines.append(of_faults(compared))
   lines.join("\n")
 }
@@ -69,8 +73,19 @@ fn alternatives(required: [Laws]) -> Text {
 }
 
 fn of_cost(size: Size, cost: Cost) -> Text {
-  unused = if cost.unused_work > 0 { " ({cost.unused_work} unused)" } else { "" }
-  "Cost at size {size}: work {cost.work}{unused}, depth {cost.depth}"
+  "Cost at size {size}: {of_work(cost.work, cost.unused_work)}, depth {cost.depth}"
+}
+
+fn of_stages(costs: [StageCost]) -> List<Text> {
+  if costs.all(cost => cost.stage is none) { return [] }
+  costs.map(cost => {
+    stage = if cost.stage is some(name) { "\"{of_name(name)}\"" } else { "no stage" }
+    "  {stage}: {of_work(cost.work, cost.unused_work)}"
+  })
+}
+
+fn of_work(work: Size, unused: Size) -> Text {
+  if unused > 0 { "work {work} ({unused} unused)" } else { "work {work}" }
 }
 
 fn of_faults(stored: Comparison) -> List<Text> {

@@ -1,0 +1,149 @@
+// The lines under the cost line, which show how much work each stage does.
+import symcheck { Context, Element, Laws }
+import ../demo/routines
+import ./faults
+import ./staged
+
+const monoid = Laws { associative: true, identity: true }
+
+fn from_cost_line(words: Str) -> Text {
+  words[(words.find_bytes("Cost at") else panic("{words}"))..]
+}
+
+// A report and a comparison have the same lines.
+fn fold_lines(size: Size, routine: readonly fn(edit Context, [Element]) -> List<Element>) -> Text {
+  lines = from_cost_line("{symcheck.examine([size], monoid, symcheck.fold, routine)}")
+  expect from_cost_line("{symcheck.compare(size, monoid, symcheck.fold, routine)}") == lines
+  lines
+}
+
+fn block_scan(edit context: Context, xs: [Element]) -> List<Element> {
+  routines.block_scan(xs, context.identity(), edit context, Context.combine, Context.name_stage)
+}
+
+fn swapped_scan(edit context: Context, xs: [Element]) -> List<Element> {
+  faults.block_scan(edit context, xs, :carries_on_the_right)
+}
+
+test "a pass lists the stages of its largest size" {
+  expect "{symcheck.verify(symcheck.sizes_from(1, 64), monoid, symcheck.scan, block_scan)}" == """
+    Passed at sizes 1-64. No other size is covered.
+    Declared: associative + identity
+    Required: associative + identity
+    Cost at size 64: work 126, depth 33
+      "local": work 62
+      "carry": work 64
+    """
+
+  expect from_cost_line("{symcheck.verify([1], monoid, symcheck.scan, block_scan)}") == """
+    Cost at size 1: work 1, depth 1
+      "carry": work 1
+    """
+}
+
+test "a failure lists the stages of its largest size, and not of the one that it explains" {
+  sizes = each([33, 40], [40, 33])
+  words = "{symcheck.examine(sizes, monoid, symcheck.scan, swapped_scan)}"
+  expect from_cost_line(words).starts_with("""
+    Cost at size 40: work 78, depth 33
+      "local": work 38
+      "carry": work 40
+    At size 33, output 32 is wrong:
+      reordered   x32 before x0
+    """)
+
+  compared = symcheck.compare(33, monoid, symcheck.scan, swapped_scan)
+  expect from_cost_line("{compared}").starts_with("""
+    Cost at size 33: work 64, depth 33
+      "local": work 31
+      "carry": work 33
+    At size 33, output 32 is wrong:
+    """)
+}
+
+test "a failed test's words start with what's wrong, and end with the stages" {
+  _ = symcheck.verify([33, 40], monoid, symcheck.scan, swapped_scan) catch failure {
+    expect failure.words.starts_with("At size 33, output 32 is wrong:\n")
+    expect from_cost_line(failure.words) == """
+      Cost at size 40: work 78, depth 33
+        "local": work 38
+        "carry": work 40
+      """
+    expect "{failure}" == "{symcheck.examine([33, 40], monoid, symcheck.scan, swapped_scan)}"
+    return
+  }
+
+  expect false
+}
+
+fn fold_in_rounds(edit context: Context, xs: [Element]) -> List<Element> {
+  var level = copy xs, round = 1
+  while level.size > 1 {
+    context.name_stage("round {round}")
+    level = List.filled_by(level.size / 2, at => context.combine(level[2 * at], level[2 * at + 1]))
+    round += 1
+  }
+
+  level
+}
+
+expect fold_lines(8, fold_in_rounds) == """
+  Cost at size 8: work 7, depth 3
+    "round 1": work 4
+    "round 2": work 2
+    "round 3": work 1
+  """
+
+expect fold_lines(4, staged.fold_with_spare) == """
+  Cost at size 4: work 4 (1 unused), depth 3
+    no stage: work 1
+    "spare": work 1 (1 unused)
+    "rest": work 2
+  """
+
+expect fold_lines(5, staged.fold_that_renames) == """
+  Cost at size 5: work 4, depth 4
+    "a": work 2
+    "b": work 1
+    "": work 1
+  """
+
+expect fold_lines(4, staged.fold_with_long_names) == """
+  Cost at size 4: work 3, depth 3
+    "{"a".repeat(40)}...": work 1
+    "{"a".repeat(40)}...": work 2
+  """
+
+expect fold_lines(3, (edit context, xs) => {
+  staged.fold_in_stages(edit context, xs, ["up\nsweep", "up sweep"])
+}) == """
+  Cost at size 3: work 2, depth 2
+    "up sweep": work 1
+    "up sweep": work 1
+  """
+
+fn named_fold(edit context: Context, xs: [Element]) -> List<Element> {
+  context.name_stage("all")
+  symcheck.fold(edit context, xs)
+}
+
+test "the intended routine's stages aren't listed" {
+  expect "{symcheck.examine([64], monoid, named_fold, symcheck.fold)}" == """
+    Passed at size 64. No other size is covered.
+    Declared: associative + identity
+    Required: no laws
+    Cost at size 64: work 63, depth 63
+    """
+  expect "{symcheck.compare(64, monoid, named_fold, symcheck.fold)}".ends_with("depth 63")
+}
+
+test "there are no lines if no step of the largest size has a stage" {
+  report = symcheck.examine([2, 3], monoid, symcheck.fold, (edit context, xs) => {
+    if xs.size == 2 { context.name_stage("small") }
+    outputs = symcheck.fold(edit context, xs)
+    context.name_stage("too late")
+    outputs
+  })
+
+  expect from_cost_line("{report}") == "Cost at size 3: work 2, depth 2"
+}
