@@ -1,7 +1,7 @@
 // The outcomes of one routine at several sizes.
 import ./comparison { Comparison, Outcome }
 import ./laws { Laws }
-import ./stage_costs { StageCost }
+import ./stage_costs { Listing }
 import ./wording
 
 pub type Report {
@@ -11,8 +11,9 @@ pub type Report {
   // The smallest size that failed is kept in full. For any other, call `compare`.
   pub readonly first_failure: Comparison?,
 
-  // These are of the last size, whose cost is the one that's shown.
-  internal readonly stages: List<StageCost>,
+  // These are of the last size, whose cost is the one that's shown. Only what's shown is kept,
+  // since a failed test prints nothing of a failure that has too many values.
+  internal readonly stages: Listing,
 }
   claim (@first_failure is none) == @outcomes.all(outcome => outcome.passed())
   claim if @first_failure is some(failure) {
@@ -28,7 +29,7 @@ pub Report is Shown {
 pub fn empty(declared: Laws) -> Report {
   claim result.outcomes.is_empty() and result.declared == declared and result.first_failure is none
 
-  Report { declared, outcomes: [], first_failure: none, stages: [] }
+  Report { declared, outcomes: [], first_failure: none, stages: Listing {} }
 }
 
 pub fn add(edit results: Report, take compared: Comparison) {
@@ -37,8 +38,9 @@ pub fn add(edit results: Report, take compared: Comparison) {
   claim identical(results.first_failure, old results.first_failure)
     or identical(results.first_failure, some(old compared))
 
+  has_failed = results.first_failure is not none or not compared.outcome.passed()
+  results.stages = stage_costs.listing(compared.found.stage_costs(), has_failed)
   results.outcomes.push(compared.outcome)
-  results.stages = compared.found.stage_costs()
   if results.first_failure is none and not compared.outcome.passed() {
     results.first_failure = compared
   }

@@ -1,6 +1,9 @@
 // How a run's work is divided among its stages.
 import ./context { Circuit }
 
+// That's room for every round of an up sweep and a down sweep of a million inputs.
+const max_listed_in_failure = 40
+
 // The work of the steps that have one stage's name, or of those that have no stage.
 pub data StageCost {
   stage: Text?,  // The whole name.
@@ -37,4 +40,24 @@ fn place_of(edit costs: List<StageCost>, edit places: Map<Text?, Size>, stage: T
   place = places.get_or_insert(stage, costs.size)
   if place == costs.size { costs.push(StageCost { stage, work: 0, unused_work: 0 }) }
   place
+}
+
+// The stages that a report has lines for, and the totals of any others.
+pub data Listing {
+  listed: List<StageCost> = [],
+  other_count: Size = 0,
+  other_work: Size = 0,
+  other_unused_work: Size = 0,
+}
+
+// A failure's report has to stay short, and a routine may name a stage for each block or each step.
+pub fn listing(take costs: List<StageCost>, has_failed: Bool) -> Listing {
+  if not has_failed or costs.size <= max_listed_in_failure { return Listing { listed: costs } }
+  others = costs[max_listed_in_failure..]
+  Listing {
+    listed: copy costs[..max_listed_in_failure],
+    other_count: others.size,
+    other_work: others.sum(cost => cost.work),
+    other_unused_work: others.sum(cost => cost.unused_work),
+  }
 }

@@ -7,7 +7,7 @@ import ./finding { Step }
 import ./laws { Laws }
 import ./recording { Cost, Recording }
 import ./report { Report }
-import ./stage_costs { StageCost }
+import ./stage_costs { Listing }
 import ./symbols { Run, Runs }
 import ./terms { Id }
 
@@ -58,7 +58,7 @@ pub fn of_comparison(stored: Comparison) -> Text {
   ]
   lines.append(of_laws(compared.declared, outcome.required_laws))
   lines.push(of_cost(outcome.size, outcome.cost))
-  lines.append(of_stages(compared.found.stage_costs()))
+  lines.append(of_stages(stage_costs.listing(compared.found.stage_costs(), not outcome.passed())))
   lines.append(of_faults(compared))
   lines.join("\n")
 }
@@ -76,12 +76,19 @@ fn of_cost(size: Size, cost: Cost) -> Text {
   "Cost at size {size}: {of_work(cost.work, cost.unused_work)}, depth {cost.depth}"
 }
 
-fn of_stages(costs: [StageCost]) -> List<Text> {
-  if costs.all(cost => cost.stage is none) { return [] }
-  costs.map(cost => {
+fn of_stages(stages: Listing) -> List<Text> {
+  if stages.listed.all(cost => cost.stage is none) { return [] }
+  var lines = stages.listed.map(cost => {
     stage = if cost.stage is some(name) { "\"{of_name(name)}\"" } else { "no stage" }
     "  {stage}: {of_work(cost.work, cost.unused_work)}"
   })
+
+  if stages.other_count > 0 {
+    others = "{stages.other_count} more {if stages.other_count == 1 { "stage" } else { "stages" }}"
+    lines.push("  and {others}: {of_work(stages.other_work, stages.other_unused_work)}")
+  }
+
+  lines
 }
 
 fn of_work(work: Size, unused: Size) -> Text {

@@ -14,13 +14,14 @@ fn lossy_scan(edit context: Context, xs: [Element]) -> List<Element> {
 fn answers(report: Report) -> Text {
   compared = report.first_failure else fail Passed {}
   last = size - 1
-  var lines: List<Text> = ["{report}", "{compared.difference(last).missing}"]
+  var lines: List<Text> = ["{report}", "{compared}", "{compared.difference(last).missing}"]
   lines.push("{[compared.finding(4), compared.finding(last)]}")
   for recording in [compared.found, compared.intended] {
     lines.push("{recording.output_count()} {recording.cost} {recording.depth(last)}")
     lines.push("{recording.expression(last)} {recording.order(last, limit: 9)}")
     lines.push("{recording.appearances(last)[..9]}")
     lines.push("{recording.stage(last) else "no stage"} {recording.operands(last)}")
+    lines.push("{recording.stage_costs()}")
   }
 
   lines.join("\n")

@@ -24,4 +24,15 @@ fn main() {
   expect_line("wrong step  500001: [x0-x500000] * [x500000]", like_sum, (edit context, xs) => {
     symcheck.fold(edit context, xs[..=500_000] + xs[500_000..])
   })
+
+  // It names a stage for each step, and forgets the last input.
+  expect_line("and 999958 more stages: work 999958", like_sum, (edit context, xs) => {
+    var sum = xs[0]
+    for at in 1..xs.size - 1 {
+      context.name_stage("add {at}")
+      sum = context.combine(sum, xs[at])
+    }
+
+    [sum]
+  })
 }

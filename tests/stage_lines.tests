@@ -147,3 +147,52 @@ test "there are no lines if no step of the largest size has a stage" {
 
   expect from_cost_line("{report}") == "Cost at size 3: work 2, depth 2"
 }
+
+// Names a stage for each input after the first. Each makes a step, and another that's thrown away.
+fn stage_for_each_input(edit context: Context, xs: [Element], is_right: Bool) -> List<Element> {
+  var sum = xs[0]
+  for at in 1..xs.size {
+    context.name_stage("add {at}")
+    (right, swapped) = (context.combine(sum, xs[at]), context.combine(xs[at], sum))
+    sum = if is_right { right } else { swapped }
+  }
+
+  [sum]
+}
+
+fn first_stages(count: Size) -> Text {
+  List.filled_by(count, at => "\n  \"add {at + 1}\": work 2 (1 unused)").join("")
+}
+
+test "a pass lists every stage, however many there are" {
+  expect fold_lines(1001, (edit context, xs) => stage_for_each_input(edit context, xs, true))
+    == "Cost at size 1001: work 2000 (1000 unused), depth 1000{first_stages(1000)}"
+}
+
+test "a failure lists 40 stages, and adds up the rest" {
+  (size, rest) = each(
+    (41, ""),
+    (42, "\n  and 1 more stage: work 2 (1 unused)"),
+    (1001, "\n  and 960 more stages: work 1920 (960 unused)"),
+  )
+
+  lines = fold_lines(size, (edit context, xs) => stage_for_each_input(edit context, xs, false))
+  expect lines.contains("depth {size - 1}{first_stages(40)}{rest}\nAt size {size}, output 0 is ")
+}
+
+test "a failure's list is short even if its largest size passed" {
+  report = symcheck.examine([2, 101], monoid, symcheck.fold, (edit context, xs) => {
+    stage_for_each_input(edit context, xs, is_right: xs.size > 2)
+  })
+
+  expect report.covers(101)
+  expect "{report}".contains("{first_stages(40)}\n  and 60 more stages: work 120 (60 unused)\nAt ")
+}
+
+test "a failure's data has every stage" {
+  report = symcheck.examine([101], monoid, symcheck.fold, (edit context, xs) => {
+    stage_for_each_input(edit context, xs, false)
+  })
+
+  expect (try report.first_failure).found.stage_costs().size == 100
+}

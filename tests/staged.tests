@@ -1,4 +1,4 @@
-// Folds that name their stages in odd ways. Each is for one size.
+// Folds that name their stages in odd ways.
 import symcheck { Context, Element }
 
 // Of four inputs. It has a step before any name, one that it throws away, and a name with no step.
