@@ -25,7 +25,7 @@ pub spec fn measures(cost: Cost, circuit: Circuit) -> Bool {
     and (cost.depth == 0 or any id in 0..terms.items.size { terms.depth_of(id) == cost.depth })
 }
 
-spec fn is_unused(circuit: Circuit, id: Int) -> Bool {
+pub spec fn is_unused(circuit: Circuit, id: Int) -> Bool {
   circuit.terms.items.get(id) is some(:combined(_, _))
     and not circuit.outputs.any(root => circuit.terms.is_part_of(id, root))
 }
@@ -170,8 +170,15 @@ pub fn Recording.stage(self, step: Size) -> Text? {
 // Divides the work among the stages that have a step, in the order of their first steps. Any steps
 // with no stage have an entry too. This takes a pass over the whole recording if a stage was named.
 pub fn Recording.stage_costs(self) -> List<StageCost> {
+  claim stage_costs.are_costs_of(result, @circuit)
+
+  // No step is lost or counted twice.
+  claim result.sum(entry => entry.work) == @cost.work
+  claim result.sum(entry => entry.unused_work) == @cost.unused_work
+
   made = @contents()
   if not made.circuit.stages.items.is_empty() { return stage_costs.of(made.circuit) }
+  proof stage_costs.with_no_names(@circuit, @circuit.terms.items.size)
   if @cost.work == 0 { return [] }
   [StageCost { stage: none, work: @cost.work, unused_work: @cost.unused_work }]
 }

@@ -35,3 +35,14 @@ pub fn Stages.name_at(self, id: Id) -> Text? {
   begun = @items.partition_point(stage => stage.start <= id)
   @items[..begun].last()?.name
 }
+
+// Where the first name that was given after a term was made starts.
+pub fn Stages.next_start(self, id: Id) -> Id? {
+  claim every later: Int {
+    if id <= later and (if result is some(start) { later < start }) {
+      @name_of(later) == @name_of(id)
+    }
+  }
+
+  @items.get(@items.partition_point(stage => stage.start <= id))?.start
+}
