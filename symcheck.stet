@@ -12,7 +12,7 @@ import ./core/laws
 import ./core/recording
 import ./core/report
 import ./core/stage_costs
-import ./core/verdicts { is_comparison_of, is_cost_of, is_outcome_of, is_right_at }
+import ./core/verdicts { has_stages_of, is_comparison_of, is_cost_of, is_outcome_of, is_right_at }
 import ./core/wording
 
 pub type Context = context.Context
@@ -101,6 +101,8 @@ pub fn examine<E>(
     every outcome in result.outcomes { is_cost_of(outcome, routine) }
   }
 
+  claim if succeeds { has_stages_of(result, routine) }
+
   // Each size is listed once, smallest first, so the failure that's kept is the smallest.
   claim if succeeds {
     every at in 1..result.outcomes.size { result.outcomes[at - 1].size < result.outcomes[at].size }
@@ -142,6 +144,7 @@ pub fn examine<E>(
       failure.declared == declared and is_comparison_of(failure, intended, routine)
     }
 
+    invariant has_stages_of(results, routine)
     invariant every outcome in results.outcomes { is_cost_of(outcome, routine) }
     invariant every outcome in results.outcomes {
       is_outcome_of(outcome, declared, intended, routine)

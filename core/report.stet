@@ -37,9 +37,10 @@ pub fn add(edit results: Report, take compared: Comparison) {
   claim results.declared == old results.declared
   claim identical(results.first_failure, old results.first_failure)
     or identical(results.first_failure, some(old compared))
+  claim results.stages.is_of((old compared).found.circuit, results.first_failure is not none)
 
   has_failed = results.first_failure is not none or not compared.outcome.passed()
-  results.stages = stage_costs.listing(compared.found.stage_costs(), has_failed)
+  results.stages = stage_costs.listing(compared.found, has_failed)
   results.outcomes.push(compared.outcome)
   if results.first_failure is none and not compared.outcome.passed() {
     results.first_failure = compared

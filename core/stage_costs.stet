@@ -2,7 +2,7 @@
 part proofs/stage_costs
 
 import ./context { Circuit }
-import ./recording { is_unused }
+import ./recording { Recording, is_unused }
 
 // That's room for every round of an up sweep and a down sweep of a million inputs.
 const max_listed_in_failure = 40
@@ -120,8 +120,25 @@ pub data Listing {
   other_unused_work: Size = 0,
 }
 
+// Whether this lists a run's first stages, and accounts for all of its work.
+pub spec fn Listing.is_of(self, circuit: Circuit, has_failed: Bool) -> Bool {
+  end = circuit.terms.items.size
+  stages = stages_before(circuit, end)
+  shown = if has_failed { min(stages.size, max_listed_in_failure) } else { stages.size }
+  @listed.map(cost => cost.stage) == stages[..shown]
+    and (every cost in @listed { counts_its_steps(cost, circuit, end) })
+    and @other_count == stages.size - shown
+    and @listed.sum(cost => cost.work) + @other_work
+      == circuit.terms.items.count(term => term is :combined(_, _))
+    and @listed.sum(cost => cost.unused_work) + @other_unused_work
+      == range_list(0, end).count(id => is_unused(circuit, id))
+}
+
 // A failure's report has to stay short, and a routine may name a stage for each block or each step.
-pub fn listing(take costs: List<StageCost>, has_failed: Bool) -> Listing {
+pub fn listing(recorded: Recording, has_failed: Bool) -> Listing {
+  claim result.is_of(recorded.circuit, has_failed)
+
+  costs = recorded.stage_costs()
   if not has_failed or costs.size <= max_listed_in_failure { return Listing { listed: costs } }
   others = costs[max_listed_in_failure..]
   Listing {

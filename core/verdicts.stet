@@ -48,6 +48,18 @@ pub spec fn is_cost_of<E>(
   recording.measures(outcome.cost, circuit)
 }
 
+// Whether a report has the stages of what the routine does at the last of its sizes.
+pub spec fn has_stages_of<E>(
+  results: Report,
+  routine: readonly fn(edit Context, [Element]) -> List<Element> fails E,
+) -> Bool {
+  opaque
+
+  last = results.outcomes.last() else return true
+  circuit = context.circuit_of(last.size, routine) catch _ { return false }
+  results.stages.is_of(circuit, results.first_failure is not none)
+}
+
 // Whether the laws make each of the routine's outputs equal to the intended one, at this size.
 pub spec fn is_right_at<E>(
   size: Int,

@@ -58,7 +58,7 @@ pub fn of_comparison(stored: Comparison) -> Text {
   ]
   lines.append(of_laws(compared.declared, outcome.required_laws))
   lines.push(of_cost(outcome.size, outcome.cost))
-  lines.append(of_stages(stage_costs.listing(compared.found.stage_costs(), not outcome.passed())))
+  lines.append(of_stages(stage_costs.listing(compared.found, not outcome.passed())))
   lines.append(of_faults(compared))
   lines.join("\n")
 }
