@@ -1,5 +1,6 @@
 // Everyday checks whose outputs aren't plain ranges of the inputs. Each report has to have the
 // right lines, and to take under 10 s.
+import random
 import symcheck { Context, Element, Laws }
 import tasks
 
@@ -38,9 +39,15 @@ fn from_identity(edit context: Context, xs: [Element]) -> Element {
   sum
 }
 
-fn block_fold(edit context: Context, xs: [Element], block_size: Size) -> List<Element> {
-  var totals = List<Element>()
-  for block in xs.chunks(block_size) { totals.push(from_identity(edit context, block)) }
+data Blocks { size: Size, is_padded: Bool = false }
+
+fn block_fold(edit context: Context, xs: [Element], blocks: Blocks) -> List<Element> {
+  var items = copy xs, totals = List<Element>()
+  if blocks.is_padded {
+    items.grow_to(xs.size.round_up(blocks.size), context.identity())
+  }
+
+  for block in items.chunks(blocks.size) { totals.push(from_identity(edit context, block)) }
   [from_identity(edit context, totals)]
 }
 
@@ -51,8 +58,8 @@ fn retuned(sizes: [Int], declared: Laws, verdict: Str, cost: Str) {
     sizes,
     declared,
     [verdict, required, cost],
-    (edit context, xs) => block_fold(edit context, xs, 32),
-    (edit context, xs) => block_fold(edit context, xs, 64),
+    (edit context, xs) => block_fold(edit context, xs, Blocks { size: 32 }),
+    (edit context, xs) => block_fold(edit context, xs, Blocks { size: 64 }),
   )
 }
 
@@ -69,4 +76,37 @@ fn check_block_sizes() {
   )
 }
 
-fn main() { check_block_sizes() }
+// How many inputs come before each place where a block fold has the identity.
+fn identity_places(size: Size, blocks: Blocks) -> List<Int> {
+  starts = List.filled_by(size.ceil_div(blocks.size), block => block * blocks.size)
+  if blocks.is_padded and size % blocks.size != 0 { starts + [size] } else { starts }
+}
+
+fn drawn_blocks(edit rng: random.Rng) -> Blocks {
+  Blocks { size: 1 + rng.below(1 << rng.below(18)), is_padded: rng.below(2) == 0 }
+}
+
+// Any two block folds are equal under the identity law. Idempotence only excuses how many
+// identities there are in a row, so with that law they have to be in the same places.
+fn check_drawn_block_sizes(edit rng: random.Rng) {
+  for _ in 0..40 {
+    (size, before, after) = (4000 + rng.below(4000), drawn_blocks(edit rng), drawn_blocks(edit rng))
+    are_alike = identity_places(size, before) == identity_places(size, after)
+    for (declared, is_right) in [(monoid, true), (band, are_alike)] {
+      expect_lines(
+        "{after} for {before}",
+        [size],
+        declared,
+        [if is_right { passed_at("size {size}") } else { "FAILED at size {size}." }],
+        (edit context, xs) => block_fold(edit context, xs, before),
+        (edit context, xs) => block_fold(edit context, xs, after),
+      )
+    }
+  }
+}
+
+fn main() {
+  var rng = random.new(1)
+  check_drawn_block_sizes(edit rng)
+  check_block_sizes()
+}
