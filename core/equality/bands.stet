@@ -6,6 +6,7 @@ import ../expressions { Expression }
 import ../laws { Laws }
 import ../terms { Id, Terms }
 import ./algebra { Algebra, Side, Symbol, first_seen, spelling }
+import ./once
 import ./pool { Pool }
 import ./proofs/absorption { before_first, in_turn, leads, same }
 import ./proofs/spellings { has_all, have_same_symbols }
@@ -41,8 +42,15 @@ pub fn are_equal(terms: Terms, a: Id, b: Id) -> Bool {
 
   if spans.are_equal(found[0], found[1], band_laws) is some(answer) { return answer }
 
-  proof rewriting.more_laws_keep_equality(Laws { associative: true }, band_laws, x, y)
-  if words.are_equal(terms, a, b) { return true }
+  (squeezed, roots) = once.squeezed(terms, [a, b])
+  proof squeezed_words_decide(
+    x,
+    y,
+    squeezed.expression_of(roots[0]),
+    squeezed.expression_of(roots[1]),
+  )
+  if words.are_equal(squeezed, roots[0], roots[1]) { return true }
+  if roots.all(root => once.takes_inputs_once(squeezed, root)) { return false }
   forms = classes(terms, [a, b])
   forms[0] == forms[1]
 }

@@ -54,3 +54,27 @@ expect not words_are_equal("aba", "ab")
 // The symbols first appear in the same order from both sides.
 expect not words_are_equal("abcacbc", "abc")
 expect not words_are_equal("abaca", "abca")
+
+// Each has x0, x1 and x2 in order, with up to two identities at each of the four places around
+// them.
+test "words that take each input once are told apart by where the identity is" {
+  var terms = model.picked_terms(3, [])
+  roots = List.filled_by(81, pattern => {
+    var id: Id? = none
+    for input in 0..4 {
+      identities = List.filled(pattern / 3.pow(input) % 3, 3)
+      for leaf in identities + if input < 3 { [input] } else { [] } {
+        id = if id is some(start) { terms.add(:combined(start, leaf)) } else { leaf }
+      }
+    }
+
+    id else panic("it has three inputs")
+  })
+
+  forms = roots.map(id => model.normal_form(terms, id, band_laws))
+  for a in 0..roots.size {
+    for b in 0..a {
+      expect are_equal(terms, roots[a], roots[b]) == (forms[a] == forms[b])
+    }
+  }
+}

@@ -1,5 +1,26 @@
 part of bands
 
+proof fn squeezed_words_decide(a: Expression, b: Expression, for_a: Expression, for_b: Expression) {
+  spec (u, v) = (spelling(for_a), spelling(for_b))
+
+  require once.is_squeezed(u), same(u, spelling(a)), once.is_squeezed(v), same(v, spelling(b))
+
+  spec are_one_word = equal(Laws { associative: true }, for_a, for_b)
+  claim equal(band_laws, a, b) == equal(band_laws, for_a, for_b)
+  claim if are_one_word { equal(band_laws, a, b) }
+  claim if equal(band_laws, a, b) and once.has_inputs_once(u) and once.has_inputs_once(v) {
+    are_one_word
+  }
+
+  spellings.decide_equality(band_laws, a, b)
+  spellings.decide_equality(band_laws, for_a, for_b)
+  spellings.stand_in(band_laws, spelling(a), spelling(b), u, v)
+  spellings.decide_equality(Laws { associative: true }, for_a, for_b)
+  spellings.reflexive(Laws { associative: true }, u)
+  rewriting.more_laws_keep_equality(Laws { associative: true }, band_laws, for_a, for_b)
+  if same(u, v) and once.has_inputs_once(u) and once.has_inputs_once(v) { once.are_one_word(u, v) }
+}
+
 // One of the words that a form stands for: all up to its front edge, and all from its back one.
 spec fn word_of(forms: [Form], id: Int) -> [Int] {
   decreases id + 1

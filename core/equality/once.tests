@@ -1,0 +1,29 @@
+import ./model
+
+test "a squeezed term has one identity for each run of them" (picks: List<(u8, u8)>) {
+  terms = model.picked_terms(each(1, 3), picks)
+  (own, roots) = squeezed(terms, model.all_ids(terms))
+  for id, root in roots {
+    var expected = List<Text>()
+    for letter in model.word_of(terms, id) {
+      if letter != "e" or expected.last() != "e" { expected.push(letter) }
+    }
+
+    expect model.word_of(own, root) == expected
+  }
+}
+
+test "each term that has no input twice is recognized" (picks: List<(u8, u8)>) {
+  terms = model.picked_terms(6, picks)
+  for id in model.all_ids(terms) {
+    inputs = model.word_of(terms, id).filter(letter => letter != "e")
+    expect takes_inputs_once(terms, id) == (Set.of(inputs).size == inputs.size)
+  }
+}
+
+test "2^64 extra copies of an input aren't taken for none" {
+  var terms = model.picked_terms(1, []), copies = 0
+  for _ in 0..64 { copies = terms.add(:combined(copies, copies)) }
+  root = terms.add(:combined(copies, 0))
+  expect not takes_inputs_once(terms, root)
+}

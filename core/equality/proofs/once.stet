@@ -1,0 +1,91 @@
+part of once
+
+spec fn word_of(terms: Terms, id: Id?) -> [Int] {
+  if id is some(term) { spelling(terms.expression_of(term)) } else { [] }
+}
+
+spec fn rest_of(word: [Int]) -> [Int] {
+  if word.first() == algebra.identity { word[1..] } else { word }
+}
+
+spec fn Squeezed.is_in(self, terms: Terms) -> Bool {
+  word = word_of(terms, @whole)
+  @whole < terms.items.size
+    and (@rest else 0) < terms.items.size
+    and is_squeezed(word)
+    and word_of(terms, @rest) == rest_of(word)
+    and @ends_with_identity == (word.last() == algebra.identity)
+}
+
+proof fn squeezes(u: [Int], v: [Int]) {
+  require u.size > 0, v.size > 0, is_squeezed(u), is_squeezed(v)
+
+  spec both = u + if u.last() == algebra.identity { rest_of(v) } else { v }
+  claim is_squeezed(both) and both.last() == v.last()
+  claim every a: Expression {
+    every b: Expression {
+      if same(u, spelling(a)) and same(v, spelling(b)) { same(both, spelling(:times(a, b))) }
+    }
+  } by {
+    spellings.join(band_laws, u, v, spelling(a), spelling(b))
+    spellings.transitive(band_laws, both, u + v, spelling(a) + spelling(b))
+  }
+
+  spellings.reflexive(band_laws, u + v)
+  if u.last() == algebra.identity and v.first() == algebra.identity {
+    (before, one, after) = (u[..u.size - 1], u[u.size - 1..], v[1..])
+    spellings.merge_parts(band_laws, one)
+    spellings.inside(band_laws, before, one + one, one, after)
+    prove before + (one + one) + after == u + v and before + one + after == both
+    spellings.symmetric(band_laws, u + v, both)
+  }
+
+  prove same(both, u + v)
+}
+
+// Words that are equal are also equal after an input's last appearance. So they can be matched an
+// input at a time, from the front.
+pub proof fn are_one_word(u: [Int], v: [Int]) {
+  require is_squeezed(u), has_inputs_once(u), is_squeezed(v), has_inputs_once(v), same(u, v)
+  decreases u.size
+
+  claim u == v
+
+  spellings.alike_words_agree(band_laws, u, v)
+  if u.is_empty() { return }
+  skipped = if u[0] == algebra.identity { 1 } else { 0 }
+  if u.size == skipped {
+    prove if v.size > 1 { u.has(v[1]) }
+    return
+  }
+
+  (input, start) = (u[skipped], u[..skipped])
+  prove v.has(input) and v.size > skipped and v[..skipped] == start
+  absorption.same_before_first(:front, u, v, input)
+  spellings.alike_words_agree(
+    band_laws,
+    before_first(:front, u, input),
+    before_first(:front, v, input),
+  )
+  is_cut_at(u, skipped)
+  prove v[skipped] == input by { unfold before_first(:front, v, input) 3 }
+  is_cut_at(v, skipped)
+  absorption.same_before_first(:back, u, v, input)
+  are_one_word(u[skipped + 1..], v[skipped + 1..])
+  prove u == start + [input] + u[skipped + 1..] and v == start + [input] + v[skipped + 1..]
+}
+
+proof fn is_cut_at(word: [Int], at: Int) {
+  require has_inputs_once(word), 0 <= at < word.size, word[at] != algebra.identity
+
+  spec (before, input, after) = (word[..at], word[at], word[at + 1..])
+  claim before_first(:front, word, input) == before and before_first(:back, word, input) == after
+  claim has_inputs_once(after)
+
+  prove word == before + [input] + after
+  prove inputs_in(word) == inputs_in(before) + [input] + inputs_in(after)
+  prove not inputs_in(before).has(input) and not inputs_in(after).has(input)
+  prove not before.has(input) and not after.has(input)
+  absorption.before_first_of_both(:front, before, [input] + after, input)
+  absorption.before_first_of_both(:back, after, before + [input], input)
+}
