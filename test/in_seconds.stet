@@ -4,6 +4,8 @@ import random
 import symcheck { Context, Element, Laws }
 import tasks
 
+const regrouping = Laws { associative: true }
+const like_sum = Laws { associative: true, commutative: true }
 const monoid = Laws { associative: true, identity: true }
 const band = Laws { associative: true, idempotent: true }
 
@@ -105,8 +107,57 @@ fn check_drawn_block_sizes(edit rng: random.Rng) {
   }
 }
 
+fn horner(edit context: Context, xs: [Element]) -> List<Element> {
+  var sum = xs[0]
+  for x in xs[1..] { sum = context.combine(context.combine(sum, sum), x) }
+  [sum]
+}
+
+// It makes sum * (sum * item), but sum * (item * sum) at the input `swapped`.
+fn regrouped(edit context: Context, xs: [Element], swapped: Int? = none) -> List<Element> {
+  var sum = xs[0]
+  for at in 1..xs.size {
+    (first, second) = if at == swapped { (xs[at], sum) } else { (sum, xs[at]) }
+    sum = context.combine(sum, context.combine(first, second))
+  }
+
+  [sum]
+}
+
+fn check_doubling() {
+  for declared in [regrouping, like_sum] {
+    for (sizes, verdict, cost) in [
+      (List.filled(1, 16_384), "size 16384", "Cost at size 16384: work 32766, depth 32766"),
+      (symcheck.sizes_from(1, 1024), "sizes 1-1024", "Cost at size 1024: work 2046, depth 2046"),
+    ] {
+      lines = [passed_at(verdict), "Required: associative", cost]
+      expect_lines(
+        "Horner's rule, regrouped",
+        sizes,
+        declared,
+        lines,
+        horner,
+        (edit context, xs) => { regrouped(edit context, xs) },
+      )
+    }
+  }
+
+  required = "Required: associative + commutative"
+  for size in [64, 16_384] {
+    for (declared, line) in [
+      (regrouping, "reordered   repeats of the same inputs"),
+      (like_sum, passed_at("size {size}")),
+    ] {
+      expect_lines("one swap", [size], declared, [required, line], horner, (edit context, xs) => {
+        regrouped(edit context, xs, swapped: 32)
+      })
+    }
+  }
+}
+
 fn main() {
   var rng = random.new(1)
   check_drawn_block_sizes(edit rng)
   check_block_sizes()
+  check_doubling()
 }
