@@ -155,9 +155,57 @@ fn check_doubling() {
   }
 }
 
+type Operand = total | item
+
+// An update lists its operands, and then combines the two neighbors at each of `joins` in turn.
+data Update { operands: List<Operand>, joins: List<Size> }
+
+// Returns the total after each update. It starts from the identity, and reads from the last input.
+fn totals(edit context: Context, xs: [Element], update: Update) -> List<Element> {
+  var sums = List<Element>(), sum = context.identity(), unread = copy xs
+  while not unread.is_empty() {
+    var parts = update.operands.map(operand => match operand {
+      :total => sum
+      :item => unread.pop() else context.identity()
+    })
+
+    for at in update.joins { parts[at] = context.combine(parts[at], parts.remove(at + 1)) }
+    sum = parts[0]
+    sums.push(sum)
+  }
+
+  sums
+}
+
+fn drawn_grouping(edit rng: random.Rng, operands: [Operand]) -> Update {
+  joins = List.filled_by(operands.size - 1, done => Size(rng.below(operands.size - 1 - done)))
+  Update { operands, joins }
+}
+
+// However two updates group the same operands, they're equal under any laws that allow regrouping.
+fn check_drawn_updates(edit rng: random.Rng) {
+  for _ in 0..24 {
+    var operands = List.filled(2 + rng.below(1 << rng.below(5)), Operand.total)
+    operands.grow_by(1 + rng.below(1 << rng.below(7)), :item)
+    rng.shuffle(edit operands)
+    (before, after) = (drawn_grouping(edit rng, operands), drawn_grouping(edit rng, operands))
+    (commutative, idempotent) = (rng.below(2) == 0, rng.below(2) == 0)
+    kept = if rng.below(2) == 0 { 1 } else { 16_384 }
+    expect_lines(
+      "the last {kept} totals of {after} for {before}",
+      [16_384],
+      Laws { associative: true, commutative, idempotent },
+      [passed_at("size 16384")],
+      (edit context, xs) => copy totals(edit context, xs, before).last_items(kept),
+      (edit context, xs) => copy totals(edit context, xs, after).last_items(kept),
+    )
+  }
+}
+
 fn main() {
   var rng = random.new(1)
   check_drawn_block_sizes(edit rng)
   check_block_sizes()
+  check_drawn_updates(edit rng)
   check_doubling()
 }
