@@ -58,6 +58,16 @@ pub fn classes(terms: Terms, roots: [Id], is_idempotent: Bool) -> List<Size>? {
   if bags.is_full() { none } else { found }
 }
 
+// Has a verdict for every pair, unless `classes` returns none.
+pub fn compare(terms: Terms, pairs: [(Id, Id)], is_idempotent: Bool) -> List<Bool?>? {
+  claim if result is some(verdicts) {
+    algebra.are_verdicts(laws_of(is_idempotent), terms, pairs, verdicts)
+  }
+
+  numbers = try classes(terms, algebra.roots_of(pairs), is_idempotent)
+  List.filled_by(pairs.size, at => some(numbers[at] == numbers[pairs.size + at]))
+}
+
 fn Bags.is_full(self) -> Bool { @pool.size() + @unions.size > @room }
 
 Bags is Algebra {

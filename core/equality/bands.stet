@@ -6,6 +6,7 @@ import ../expressions { Expression }
 import ../laws { Laws }
 import ../terms { Id, Terms }
 import ./algebra { Algebra, Side, Symbol, first_seen, spelling }
+import ./bags
 import ./once
 import ./pool { Pool }
 import ./proofs/absorption { before_first, in_turn, leads, same }
@@ -15,6 +16,24 @@ import ./spans { Span }
 import ./words
 
 const band_laws = Laws { associative: true, idempotent: true }
+
+// Shares its work among the pairs, and has a verdict for most. Having the same symbols isn't enough
+// to be equal, but spelling the same word is. It returns none if the bags would take too much room.
+pub fn compare(terms: Terms, pairs: [(Id, Id)]) -> List<Bool?>? {
+  claim if result is some(verdicts) { algebra.are_verdicts(band_laws, terms, pairs, verdicts) }
+
+  same_symbols = try bags.compare(terms, pairs, is_idempotent: true)
+  same_words = words.compare(terms, pairs)
+  prove every pair in pairs {
+    lies_between(terms.expression_of(pair.0), terms.expression_of(pair.1))
+  } by {
+    bounds(terms.expression_of(pair.0), terms.expression_of(pair.1))
+  }
+
+  List.filled_by(pairs.size, at => {
+    if same_words[at] { true } else if same_symbols[at] == false { false } else { none }
+  })
+}
 
 // The general method can take time cubic in the number of symbols, so cheaper ones go first.
 pub fn are_equal(terms: Terms, a: Id, b: Id) -> Bool {

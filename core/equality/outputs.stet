@@ -4,13 +4,13 @@ part proofs/outputs
 import ../context { Circuit }
 import ../laws { Laws }
 import ../terms { Id, Terms }
-import ./algebra
+import ./algebra { are_verdicts }
 import ./bags
 import ./bands
 import ./proofs/identities
 import ./proofs/spellings { word_laws }
 import ./rewriting { equal }
-import ./spans { Spans }
+import ./spans
 import ./trees { Trees }
 import ./words
 
@@ -131,10 +131,19 @@ fn search(
   terms = trees.terms
   prove wrong_among(terms, laws, pairs) == wrong
   var different = List<Size>()
-  pairs = settle_by_spans(terms, pairs, laws, edit different)
+  pairs = settle(
+    pairs,
+    spans.compare(terms, ids_of(pairs), laws),
+    edit different,
+    proof_only(terms),
+    proof_only(laws),
+  )
   if different.size >= enough or pairs.is_empty() { return different }
 
-  if pairs.size > few_pairs { pairs = settle_together(terms, pairs, laws, edit different) }
+  if pairs.size > few_pairs and compare_together(terms, ids_of(pairs), laws) is some(verdicts) {
+    pairs = settle(pairs, verdicts, edit different, proof_only(terms), proof_only(laws))
+  }
+
   for at, pair in pairs {
     invariant is_permutation(different + wrong_among(terms, laws, pairs[at..]), wrong)
 
@@ -157,68 +166,45 @@ fn are_equal(terms: Terms, pair: Pair, laws: Laws) -> Bool {
   words.are_equal(own_terms, a, b)
 }
 
-// Each `settle` function adds the outputs that it finds different, and returns the pairs that are
-// still in doubt. This one shares its work among the pairs, so that a scan isn't quadratic.
-fn settle_together(
-  terms: Terms,
-  pairs: [Pair],
-  laws: Laws,
-  edit different: List<Size>,
-) -> List<Pair> {
-  claim is_permutation(
-    different + wrong_among(terms, laws, result),
-    old different + wrong_among(terms, laws, pairs),
-  )
+// Shares the work among the pairs, so that a scan isn't quadratic. It returns none if it can't.
+fn compare_together(terms: Terms, pairs: [(Id, Id)], laws: Laws) -> List<Bool?>? {
+  claim if result is some(verdicts) { are_verdicts(word_laws(laws), terms, pairs, verdicts) }
 
-  classes = if laws.commutative or laws.idempotent {
-    bags.classes(terms, roots_of(pairs), laws.idempotent) else return pairs
-  } else {
-    words.classes(terms, roots_of(pairs))
-  }
-
-  // Bags ignore the order, even if the laws don't.
-  spec compared_by = Laws { ..word_laws(laws), commutative: laws.commutative or laws.idempotent }
-  Split { alike, unlike } = split(pairs, classes, proof_only(terms), proof_only(compared_by))
-  proof unlike_are_wrong(terms, laws, compared_by, pairs)
-  different.append(unlike.map(pair => pair.output))
-  if laws.commutative or not laws.idempotent { return [] }
-
-  // In a band, having the same symbols isn't enough to be equal, but spelling the same word is.
-  spec regrouping = Laws { associative: true }
-  proof alike_are_right(terms, laws, regrouping, alike)
-  split(
-    alike,
-    words.classes(terms, roots_of(alike)),
-    proof_only(terms),
-    proof_only(regrouping),
-  ).unlike
+  if laws.commutative { return bags.compare(terms, pairs, laws.idempotent) }
+  if laws.idempotent { return bands.compare(terms, pairs) }
+  words.compare(terms, pairs).map(are_alike => some(are_alike))
 }
 
-fn settle_by_spans(
-  terms: Terms,
+fn ids_of(pairs: [Pair]) -> List<(Id, Id)> { pairs.map(pair => (pair.found, pair.intended)) }
+
+// Adds the outputs that were found to differ, and returns the pairs that are still in doubt.
+fn settle(
   pairs: [Pair],
-  laws: Laws,
+  verdicts: [Bool?],
   edit different: List<Size>,
+  terms: ProofOnly<Terms>,
+  laws: ProofOnly<Laws>,
 ) -> List<Pair> {
+  proved require verdicts.size == pairs.size and every at, pair in pairs {
+    if verdicts[at] is some(verdict) { verdict == pair.matches(terms, word_laws(laws)) }
+  }
+
   claim is_permutation(
     different + wrong_among(terms, laws, result),
     old different + wrong_among(terms, laws, pairs),
   )
 
-  var summarizer = Spans { laws }, undecided = List<Pair>()
-  found = algebra.evaluate(edit summarizer, terms, roots_of(pairs))
+  var undecided = List<Pair>()
   for at, pair in pairs {
     invariant is_permutation(
       different + wrong_among(terms, laws, undecided),
       old different + wrong_among(terms, laws, pairs[..at]),
     )
 
-    prove found[at].sums_up(laws, algebra.spelling(terms.expression_of(pair.found)))
-    prove found[pairs.size + at].sums_up(laws, algebra.spelling(terms.expression_of(pair.intended)))
     prove pairs[..at + 1] == pairs[..at] + [pair]
     proof one_more(terms, laws, pairs[..at], pair)
     proof one_more(terms, laws, undecided, pair)
-    match spans.are_equal(found[at], found[pairs.size + at], laws) {
+    match verdicts[at] {
       some(true) => {}
       some(false) => different.push(pair.output)
       none => undecided.push(pair)
@@ -226,33 +212,4 @@ fn settle_by_spans(
   }
 
   undecided
-}
-
-fn roots_of(pairs: [Pair]) -> List<Id> {
-  claim are_roots_of(pairs, result)
-
-  pairs.map(pair => pair.found) + pairs.map(pair => pair.intended)
-}
-
-data Split { alike: List<Pair> = [], unlike: List<Pair> = [] }
-
-// `classes` has a number for each of `roots_of(pairs)`.
-fn split(pairs: [Pair], classes: [Size], terms: ProofOnly<Terms>, laws: ProofOnly<Laws>) -> Split {
-  proved require classes.size == 2 * pairs.size and every at, pair in pairs {
-    (classes[at] == classes[pairs.size + at]) == pair.matches(terms, laws)
-  }
-
-  claim result.alike == pairs.filter(pair => pair.matches(terms, laws))
-  claim result.unlike == pairs.filter(pair => not pair.matches(terms, laws))
-
-  var sides = Split {}
-  for at, pair in pairs {
-    if classes[at] == classes[pairs.size + at] {
-      sides.alike.push(pair)
-    } else {
-      sides.unlike.push(pair)
-    }
-  }
-
-  sides
 }

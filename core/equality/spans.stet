@@ -5,6 +5,7 @@ part proofs/spans
 import splitmix
 import ../expressions { Expression }
 import ../laws { Laws }
+import ../terms { Id, Terms }
 import ./algebra { Algebra, Symbol, spelling }
 import ./proofs/absorption { same }
 import ./proofs/spellings { alike, word_laws }
@@ -94,6 +95,20 @@ fn follows(left: Span, right: Span, laws: Laws) -> Bool {
 // Whether the term is known to equal the symbols from low to high, each once and in order.
 fn Span.is_range(self, laws: Laws) -> Bool {
   @is_unbroken and (laws.commutative or (@first == @low and @last == @high))
+}
+
+// Has a verdict for each pair whose spans can tell.
+pub fn compare(terms: Terms, pairs: [(Id, Id)], laws: Laws) -> List<Bool?> {
+  claim algebra.are_verdicts(word_laws(laws), terms, pairs, result)
+
+  var summarizer = Spans { laws }
+  found = algebra.evaluate(edit summarizer, terms, algebra.roots_of(pairs))
+  prove every at, pair in pairs {
+    found[at].sums_up(laws, spelling(terms.expression_of(pair.0)))
+      and found[pairs.size + at].sums_up(laws, spelling(terms.expression_of(pair.1)))
+  }
+
+  List.filled_by(pairs.size, at => are_equal(found[at], found[pairs.size + at], laws))
 }
 
 // Says whether two terms are equal, or returns none if their spans can't tell.

@@ -1,4 +1,3 @@
-import ../terms { Terms }
 import ./model
 
 fn associative_with(commutative: Bool, idempotent: Bool) -> Laws {

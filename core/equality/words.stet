@@ -115,6 +115,17 @@ fn numbered(words: [List<Item>]) -> List<Size> {
   numbers
 }
 
+// Says of each pair whether its terms spell the same word.
+pub fn compare(terms: Terms, pairs: [(Id, Id)]) -> List<Bool> {
+  claim result.size == pairs.size
+  claim every at, pair in pairs {
+    result[at] == equal(regrouping, terms.expression_of(pair.0), terms.expression_of(pair.1))
+  }
+
+  numbers = classes(terms, algebra.roots_of(pairs))
+  List.filled_by(pairs.size, at => numbers[at] == numbers[pairs.size + at])
+}
+
 pub fn are_equal(terms: Terms, a: Id, b: Id) -> Bool {
   claim result == equal(regrouping, terms.expression_of(a), terms.expression_of(b))
 

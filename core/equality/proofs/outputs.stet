@@ -22,12 +22,6 @@ proof fn one_fewer(terms: Terms, laws: Laws, pairs: [Pair], at: Size) {
     == if pairs[at].matches(terms, word_laws(laws)) { later } else { [pairs[at].output] + later }
 }
 
-spec fn are_roots_of(pairs: [Pair], roots: [Id]) -> Bool {
-  roots.size == 2 * pairs.size and every at, pair in pairs {
-    roots[at] == pair.found and roots[pairs.size + at] == pair.intended
-  }
-}
-
 spec fn stands_for(found: Circuit, intended: Circuit, reduced: Trees, pair: Pair) -> Bool {
   found.expressions().get(pair.output) is some(a)
     and intended.expressions().get(pair.output) is some(b)
@@ -77,63 +71,6 @@ proof fn tree_decides(found: Circuit, intended: Circuit, reduced: Trees, pair: P
   rewriting.stand_in(laws, a, b, x, y)
   trees.need_no_identity(terms, laws, pair.found, pair.intended)
   if not laws.associative { trees.are_distinct(terms, laws, pair.found, pair.intended) }
-}
-
-// Pairs that differ under more laws differ under these too.
-proof fn unlike_are_wrong(terms: Terms, laws: Laws, more: Laws, pairs: [Pair]) {
-  require more.includes(word_laws(laws))
-  decreases pairs.size
-
-  spec alike = pairs.filter(pair => pair.matches(terms, more))
-  spec unlike = pairs.filter(pair => not pair.matches(terms, more))
-  claim is_permutation(
-    unlike.map(pair => pair.output) + wrong_among(terms, laws, alike),
-    wrong_among(terms, laws, pairs),
-  )
-  claim if more == word_laws(laws) { wrong_among(terms, laws, alike).is_empty() }
-
-  if pairs.last() is some(pair) {
-    unlike_are_wrong(terms, laws, more, pairs[..pairs.size - 1])
-    rewriting.more_laws_keep_equality(
-      word_laws(laws),
-      more,
-      terms.expression_of(pair.found),
-      terms.expression_of(pair.intended),
-    )
-    prove pairs == pairs[..pairs.size - 1] + [pair]
-    rest = pairs[..pairs.size - 1]
-    (rest_alike, rest_unlike) = (
-      rest.filter(each => each.matches(terms, more)),
-      rest.filter(each => not each.matches(terms, more)),
-    )
-    one_more(terms, laws, rest, pair)
-    one_more(terms, laws, rest_alike, pair)
-    if pair.matches(terms, more) {
-      prove alike == rest_alike + [pair] and unlike == rest_unlike
-    } else {
-      prove alike == rest_alike
-        and unlike.map(each => each.output) == rest_unlike.map(each => each.output) + [pair.output]
-    }
-  }
-}
-
-// Pairs that are equal under fewer laws are equal under these too.
-proof fn alike_are_right(terms: Terms, laws: Laws, fewer: Laws, pairs: [Pair]) {
-  require word_laws(laws).includes(fewer)
-  decreases pairs.size
-
-  claim wrong_among(terms, laws, pairs.filter(pair => not pair.matches(terms, fewer)))
-    == wrong_among(terms, laws, pairs)
-
-  if pairs.last() is some(pair) {
-    alike_are_right(terms, laws, fewer, pairs[..pairs.size - 1])
-    rewriting.more_laws_keep_equality(
-      fewer,
-      word_laws(laws),
-      terms.expression_of(pair.found),
-      terms.expression_of(pair.intended),
-    )
-  }
 }
 
 proof fn stay_right(found: Circuit, intended: Circuit, fewer: Laws, more: Laws, outputs: [Size]) {
