@@ -13,7 +13,8 @@ import splitmix
 import ../expressions { Expression }
 import ../laws { Laws }
 import ../terms { Id, Terms }
-import ./algebra { Algebra, Symbol, first_seen, spelling }
+import ./algebra { Algebra, Symbol, spelling }
+import ./fingerprints
 import ./pool { Pool }
 import ./proofs/spellings
 import ./rewriting { equal }
@@ -77,8 +78,55 @@ Grammar is Algebra {
   fn combine(edit self, left: Item, right: Item) -> Item { :rule(@add([left, right])) }
 }
 
+// Says of each pair whether its terms spell the same word.
+pub fn compare(terms: Terms, pairs: [(Id, Id)]) -> List<Bool> {
+  claim result.size == pairs.size
+  claim every at, pair in pairs { result[at] == are_one_word(terms, pair) }
+
+  // Words that differ nearly always show it here, in one pass instead of one for each round.
+  prints = fingerprints.of_each(terms)
+  in_doubt = pairs.filter(pair => prints[pair.0] == prints[pair.1])
+  prove every pair in pairs {
+    are_one_word(terms, pair)
+      == (spelling(terms.expression_of(pair.0)) == spelling(terms.expression_of(pair.1)))
+  } by {
+    spell_the_same(terms.expression_of(pair.0), terms.expression_of(pair.1))
+  }
+
+  unequal = unequal_among(terms, in_doubt)
+  pairs.map(pair => prints[pair.0] == prints[pair.1] and not unequal.has(pair))
+}
+
+pub spec fn are_one_word(terms: Terms, pair: (Id, Id)) -> Bool {
+  equal(regrouping, terms.expression_of(pair.0), terms.expression_of(pair.1))
+}
+
+pub fn are_equal(terms: Terms, a: Id, b: Id) -> Bool {
+  claim result == equal(regrouping, terms.expression_of(a), terms.expression_of(b))
+
+  compare(terms, [(a, b)])[0]
+}
+
+fn unequal_among(terms: Terms, pairs: [(Id, Id)]) -> Set<(Id, Id)> {
+  claim every pair: (Id, Id) {
+    result.has(pair) == (pairs.has(pair) and not are_one_word(terms, pair))
+  }
+
+  numbers = classes(terms, algebra.roots_of(pairs))
+  var unequal = Set<(Id, Id)>()
+  for at, pair in pairs {
+    invariant every each: (Id, Id) {
+      unequal.has(each) == (pairs[..at].has(each) and not are_one_word(terms, each))
+    }
+
+    if numbers[at] != numbers[pairs.size + at] { unequal.add(pair) }
+  }
+
+  unequal
+}
+
 // Returns a number for each root, which is the same exactly for those that spell the same word.
-pub fn classes(terms: Terms, roots: [Id]) -> List<Size> {
+fn classes(terms: Terms, roots: [Id]) -> List<Size> {
   claim algebra.are_classes(regrouping, terms, roots, result)
 
   spec wanted = roots.map(root => spelling(terms.expression_of(root)))
@@ -113,32 +161,6 @@ fn numbered(words: [List<Item>]) -> List<Size> {
   }
 
   numbers
-}
-
-// Says of each pair whether its terms spell the same word.
-pub fn compare(terms: Terms, pairs: [(Id, Id)]) -> List<Bool> {
-  claim result.size == pairs.size
-  claim every at, pair in pairs {
-    result[at] == equal(regrouping, terms.expression_of(pair.0), terms.expression_of(pair.1))
-  }
-
-  numbers = classes(terms, algebra.roots_of(pairs))
-  List.filled_by(pairs.size, at => numbers[at] == numbers[pairs.size + at])
-}
-
-pub fn are_equal(terms: Terms, a: Id, b: Id) -> Bool {
-  claim result == equal(regrouping, terms.expression_of(a), terms.expression_of(b))
-
-  proof {
-    spell_the_same(terms.expression_of(a), terms.expression_of(b))
-    algebra.reads_all(:front, terms.expression_of(a))
-    algebra.reads_all(:front, terms.expression_of(b))
-  }
-
-  // Most words that differ show it here, which takes one pass instead of one for each round.
-  if first_seen(terms, a, :front) != first_seen(terms, b, :front) { return false }
-  found = classes(terms, [a, b])
-  found[0] == found[1]
 }
 
 // What a new letter stands for.

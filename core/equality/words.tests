@@ -71,3 +71,13 @@ test "Fibonacci words of 10^41 letters that differ in two are told apart" {
   found = classes(terms, roots)
   expect found[0] != found[1] and found[2] == found[3]
 }
+
+// These two inputs differ by the modulus.
+test "words with the same fingerprint are still told apart" {
+  var terms = Terms()
+  (a, b) = (terms.add(:input(0)), terms.add(:input(2_147_483_579)))
+  (ab, ba) = (terms.add(:combined(a, b)), terms.add(:combined(b, a)))
+  prints = fingerprints.of_each(terms)
+  expect prints[a] == prints[b] and prints[ab] == prints[ba]
+  expect compare(terms, [(a, b), (ab, ab), (ab, ba)]) == [false, true, false]
+}
