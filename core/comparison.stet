@@ -78,16 +78,23 @@ pub fn new(take found: Recording, take intended: Recording, declared: Laws) -> C
   shared: List<Size> =
     List.filled_by(min(found.output_count(), intended.output_count()), output => output)
   (made, wanted) = (found.contents(), intended.contents())
-  wrong_outputs = outputs.unequal(made.circuit, wanted.circuit, shared, declared)
-  proof are_the_wrong_ones(found.circuit, intended.circuit, declared, shared, wrong_outputs)
-  proof cover_all(found.circuit, intended.circuit, shared)
-  proof rewriting.more_laws_keep_all_equal(found.expressions(), intended.expressions())
-  required_laws = if found.output_count() == intended.output_count() {
-    laws.minimal(outputs.sufficient_laws(made.circuit, wanted.circuit, shared))
+  sufficient = if found.output_count() == intended.output_count() {
+    outputs.sufficient_laws(made.circuit, wanted.circuit, shared)
   } else {
     List<Laws>()
   }
 
+  // If fewer laws are enough, comparing under all of the declared ones could take far longer.
+  wrong_outputs = if sufficient.has(declared) {
+    List<Size>()
+  } else {
+    outputs.unequal(made.circuit, wanted.circuit, shared, declared)
+  }
+
+  proof are_the_wrong_ones(found.circuit, intended.circuit, declared, shared, wrong_outputs)
+  proof cover_all(found.circuit, intended.circuit, shared)
+  proof rewriting.more_laws_keep_all_equal(found.expressions(), intended.expressions())
+  required_laws = laws.minimal(sufficient)
   prove are_required(required_laws, found.expressions(), intended.expressions())
   outcome = Outcome {
     size: found.size,

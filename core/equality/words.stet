@@ -18,6 +18,7 @@ import ./fingerprints
 import ./pool { Pool }
 import ./proofs/spellings
 import ./rewriting { equal }
+import ./stand_ins
 
 const regrouping = Laws { associative: true }
 
@@ -83,9 +84,11 @@ pub fn compare(terms: Terms, pairs: [(Id, Id)]) -> List<Bool> {
   claim result.size == pairs.size
   claim every at, pair in pairs { result[at] == are_one_word(terms, pair) }
 
-  // Words that differ nearly always show it here, in one pass instead of one for each round.
+  // A word that doubles at each input takes as many rounds as inputs, so two shortcuts go first.
   prints = fingerprints.of_each(terms)
-  in_doubt = pairs.filter(pair => prints[pair.0] == prints[pair.1])
+  likely = pairs.filter(pair => prints[pair.0] == prints[pair.1])
+  stand_in = stand_ins.find(terms, algebra.roots_of(likely), prints)
+  in_doubt = likely.filter(pair => stand_in[pair.0] != stand_in[pair.1])
   prove every pair in pairs {
     are_one_word(terms, pair)
       == (spelling(terms.expression_of(pair.0)) == spelling(terms.expression_of(pair.1)))
