@@ -202,10 +202,30 @@ fn check_drawn_updates(edit rng: random.Rng) {
   }
 }
 
+fn check_swapped_scan() {
+  lines: List<Str> = [
+    "Required: no set of laws is enough",
+    "At size 32768, output 31 is wrong:",
+    "missing     x31",
+    "unexpected  x32",
+    "wrong step  31: [x0-x30] * [x32]",
+    "At size 32768, output 32 is wrong:",
+    "reordered   x32 before x31",
+    "last step   32: [x0-x30, x32] * [x31]",
+    "Also wrong at size 32768: outputs 34-32767.",
+  ]
+  expect_lines("x32 before x31", [32_768], band, lines, symcheck.scan, (edit context, xs) => {
+    var items = copy xs
+    items.swap(31, 32)
+    symcheck.scan(edit context, items)
+  })
+}
+
 fn main() {
   var rng = random.new(1)
   check_drawn_block_sizes(edit rng)
   check_block_sizes()
   check_drawn_updates(edit rng)
   check_doubling()
+  check_swapped_scan()
 }
