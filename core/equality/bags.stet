@@ -12,6 +12,7 @@ import ../laws { Laws }
 import ../leaves
 import ../terms { Id, Terms }
 import ./algebra { Algebra, Symbol, first_seen, spelling }
+import ./once
 import ./pool { Pool }
 import ./proofs/spellings
 import ./rewriting { equal }
@@ -47,15 +48,71 @@ pub fn classes(terms: Terms, roots: [Id], is_idempotent: Bool) -> List<Size>? {
     algebra.are_classes(laws_of(is_idempotent), terms, roots, numbers)
   }
 
-  var bags = Bags { is_idempotent, room: max_entries_per_term * terms.items.size }
-  found = algebra.evaluate(edit bags, terms, roots)
-  prove if not bags.is_full() {
+  (_, found) = try filled(terms, roots, is_idempotent)
+  found
+}
+
+fn filled(terms: Terms, roots: [Id], is_idempotent: Bool) -> (Bags, List<BagId>)? {
+  claim if result is some((bags, found)) {
     algebra.are_classes(laws_of(is_idempotent), terms, roots, found)
-  } by {
-    tell_apart(bags, terms, roots, found)
+      and bags.is_idempotent == is_idempotent
+      and every at, root in roots {
+        holds(bags.pool.items(), is_idempotent, found[at], spelling(terms.expression_of(root)))
+      }
   }
 
-  if bags.is_full() { none } else { found }
+  var bags = Bags { is_idempotent, room: max_entries_per_term * terms.items.size }
+  found = algebra.evaluate(edit bags, terms, roots)
+  if bags.is_full() { return none }
+  proof tell_apart(bags, terms, roots, found)
+  (bags, found)
+}
+
+// Terms have the same class exactly when they have the same symbols.
+pub data Symbols { class: Size, has_inputs_once: Bool }
+
+// Like `classes` under the idempotent law, but also says which roots have no input twice.
+pub fn symbols_of(terms: Terms, roots: [Id]) -> List<Symbols>? {
+  claim if result is some(found) {
+    algebra.are_classes(laws_of(true), terms, roots, found.map(each => each.class))
+      and every at, root in roots {
+        if found[at].has_inputs_once { once.has_inputs_once(spelling(terms.expression_of(root))) }
+      }
+  }
+
+  (bags, ids) = try filled(terms, roots, is_idempotent: true)
+  (distinct, all) = (bags.distinct_input_counts(), once.input_counts(terms, roots))
+  prove every at, root in roots {
+    if all[at] == distinct[ids[at]] { once.has_inputs_once(spelling(terms.expression_of(root))) }
+  } by {
+    has_no_repeats(bags.pool.items(), ids[at], spelling(terms.expression_of(root)))
+  }
+
+  List.filled_by(roots.size, at => Symbols {
+    class: ids[at],
+    has_inputs_once: all[at] == distinct[ids[at]],
+  })
+}
+
+// How many different inputs each bag has.
+fn Bags.distinct_input_counts(self) -> List<Size> {
+  spec bags = @pool.items()
+  claim result.size == bags.size and every id, count in result { count == inputs_of(bags, id).size }
+
+  var counts = List<Size>()
+  for id in 0..@pool.size() {
+    invariant counts.size == id
+      and every done, count in counts { count == inputs_of(bags, done).size }
+
+    bag = @pool.at(id)
+    prove is_trie(bags[..id], @is_idempotent, bag)
+    counts.push(match bag.contents {
+      :count(_) => if bag.start == algebra.identity { 0 } else { 1 }
+      :halves(low, high) => counts[low] + counts[high]
+    })
+  }
+
+  counts
 }
 
 // Has a verdict for every pair, unless `classes` returns none.

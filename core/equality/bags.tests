@@ -27,6 +27,14 @@ test "a bag is the same in whatever order it's filled" (inputs: List<u8>, idempo
   expect found[0] == found[1]
 }
 
+test "each term that has no input twice is recognized" (picks: List<(u8, u8)>) {
+  terms = model.picked_terms(6, picks)
+  for id, symbols in try symbols_of(terms, model.all_ids(terms)) {
+    inputs = model.word_of(terms, id).filter(letter => letter != "e")
+    expect symbols.has_inputs_once == (Set.of(inputs).size == inputs.size)
+  }
+}
+
 test "counts that differ by 2^64 are told apart" {
   var terms = model.picked_terms(1, []), doubled = 0
   for _ in 0..64 { doubled = terms.add(:combined(doubled, doubled)) }

@@ -17,22 +17,29 @@ import ./words
 
 const band_laws = Laws { associative: true, idempotent: true }
 
-// Shares its work among the pairs, and has a verdict for most. Having the same symbols isn't enough
-// to be equal, but spelling the same word is. It returns none if the bags would take too much room.
+// Shares its work among the pairs, and has a verdict for all but those that have the same symbols,
+// spell different words and repeat an input. It returns none if the bags would take too much room.
 pub fn compare(terms: Terms, pairs: [(Id, Id)]) -> List<Bool?>? {
   claim if result is some(verdicts) { algebra.are_verdicts(band_laws, terms, pairs, verdicts) }
 
-  same_symbols = try bags.compare(terms, pairs, is_idempotent: true)
-  same_words = words.compare(terms, pairs)
-  prove every pair in pairs {
-    lies_between(terms.expression_of(pair.0), terms.expression_of(pair.1))
-  } by {
-    bounds(terms.expression_of(pair.0), terms.expression_of(pair.1))
+  count = pairs.size
+  (squeezed, roots) = once.squeezed(terms, algebra.roots_of(pairs))
+  symbols = try bags.symbols_of(squeezed, roots)
+  same_words = words.compare(squeezed, List.filled_by(count, at => (roots[at], roots[count + at])))
+  var verdicts = List<Bool?>()
+  for at, pair in pairs {
+    invariant algebra.are_verdicts(band_laws, terms, pairs[..at], verdicts)
+
+    (a, b) = (symbols[at], symbols[count + at])
+    spec (x, y) = (squeezed.expression_of(roots[at]), squeezed.expression_of(roots[count + at]))
+    proof squeezed_words_decide(terms.expression_of(pair.0), terms.expression_of(pair.1), x, y)
+    proof rewriting.more_laws_keep_equality(band_laws, bags.laws_of(true), x, y)
+    prove (a.class == b.class) == equal(bags.laws_of(true), x, y)
+    is_decided = same_words[at] or a.class != b.class or (a.has_inputs_once and b.has_inputs_once)
+    verdicts.push(if is_decided { same_words[at] } else { none })
   }
 
-  List.filled_by(pairs.size, at => {
-    if same_words[at] { true } else if same_symbols[at] == false { false } else { none }
-  })
+  verdicts
 }
 
 // The general method can take time cubic in the number of symbols, so cheaper ones go first.

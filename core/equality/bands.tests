@@ -76,5 +76,9 @@ test "words that take each input once are told apart by where the identity is" {
     for b in 0..a {
       expect are_equal(terms, roots[a], roots[b]) == (forms[a] == forms[b])
     }
+
+    // Comparing them together leaves none in doubt.
+    verdicts = try compare(terms, roots.map(root => (roots[a], root)))
+    expect verdicts == forms.map(form => some(form == forms[a]))
   }
 }

@@ -83,7 +83,7 @@ pub fn takes_inputs_once(terms: Terms, root: Id) -> Bool {
 }
 
 // How many inputs each root has, counting repeats. It's none if that's too many for a Size.
-fn input_counts(terms: Terms, roots: [Id]) -> List<Size?> {
+pub fn input_counts(terms: Terms, roots: [Id]) -> List<Size?> {
   claim result.size == roots.size
   claim every at, root in roots {
     if result[at] is some(count) { count == inputs_in(spelling(terms.expression_of(root))).size }

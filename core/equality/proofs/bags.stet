@@ -281,6 +281,48 @@ proof fn is_in_range(
   }
 }
 
+// A bag's symbols other than the identity, once each.
+spec fn inputs_of(bags: [Bag], id: Int) -> [Int] {
+  decreases id
+
+  bag = bags.get(id) else return []
+  match bag.contents {
+    :count(_) if bag.start != algebra.identity => [bag.start]
+    :halves(low, high) if low < id and high < id => inputs_of(bags, low) + inputs_of(bags, high)
+    else => []
+  }
+}
+
+proof fn lists_its_inputs(bags: [Bag], id: BagId) {
+  require are_tries(bags, true), id < bags.size
+  decreases id
+
+  claim inputs_of(bags, id).all_distinct(symbol => symbol)
+  claim every symbol in inputs_of(bags, id) {
+    symbol != algebra.identity and times(bags, true, id, symbol) > 0
+  }
+
+  bag = bags[id]
+  if bag.contents is :halves(low, high) {
+    lists_its_inputs(bags, low)
+    lists_its_inputs(bags, high)
+    prove every symbol in inputs_of(bags, low) { not inputs_of(bags, high).has(symbol) } by {
+      (level, block) = (bag.level - 1, 2 * (bag.start >> bag.level))
+      is_in_range(bags, true, low, level, block, symbol)
+      is_in_range(bags, true, high, level, block + 1, symbol)
+    }
+  }
+}
+
+proof fn has_no_repeats(bags: [Bag], id: BagId, word: [Int]) {
+  require are_tries(bags, true), holds(bags, true, id, word)
+
+  claim if once.inputs_in(word).size == inputs_of(bags, id).size { once.has_inputs_once(word) }
+
+  lists_its_inputs(bags, id)
+  pigeonhole(inputs_of(bags, id), symbol => symbol, once.inputs_in(word))
+}
+
 spec fn some_symbol(bags: [Bag], id: Int) -> Symbol {
   decreases id
 

@@ -1,17 +1,5 @@
 part of bands
 
-spec fn lies_between(a: Expression, b: Expression) -> Bool {
-  (if equal(Laws { associative: true }, a, b) { equal(band_laws, a, b) })
-    and if equal(band_laws, a, b) { equal(bags.laws_of(true), a, b) }
-}
-
-proof fn bounds(a: Expression, b: Expression) {
-  claim lies_between(a, b)
-
-  rewriting.more_laws_keep_equality(Laws { associative: true }, band_laws, a, b)
-  rewriting.more_laws_keep_equality(band_laws, bags.laws_of(true), a, b)
-}
-
 proof fn squeezed_words_decide(a: Expression, b: Expression, for_a: Expression, for_b: Expression) {
   spec (u, v) = (spelling(for_a), spelling(for_b))
 
