@@ -203,6 +203,37 @@ fn check_drawn_updates(edit rng: random.Rng) {
   }
 }
 
+// Makes `copies` copies of x, by doubling either before or after it halves that number.
+fn multiple(edit context: Context, x: Element, copies: Size, doubles_first: Bool) -> Element {
+  if copies == 1 { return x }
+  base = if doubles_first { context.combine(x, x) } else { x }
+  half = multiple(edit context, base, copies / 2, doubles_first)
+  even = if doubles_first { half } else { context.combine(half, half) }
+  if copies % 2 == 1 { context.combine(even, x) } else { even }
+}
+
+fn digits(edit context: Context, xs: [Element], radix: Size, doubles_first: Bool) -> List<Element> {
+  var sum = xs[0]
+  for x in xs[1..] {
+    sum = context.combine(multiple(edit context, sum, radix, doubles_first), x)
+  }
+
+  [sum]
+}
+
+fn check_radixes() {
+  for radix in [10, 1000, 1_000_000_007] {
+    expect_lines(
+      "Horner's rule in base {radix}",
+      [16_384],
+      regrouping,
+      [passed_at("size 16384")],
+      (edit context, xs) => digits(edit context, xs, radix, doubles_first: false),
+      (edit context, xs) => digits(edit context, xs, radix, doubles_first: true),
+    )
+  }
+}
+
 fn check_swapped_scan() {
   lines: List<Str> = [
     "Required: no set of laws is enough",
@@ -278,6 +309,7 @@ fn main() {
   check_block_sizes()
   check_drawn_updates(edit rng)
   check_doubling()
+  check_radixes()
   check_drawn_orders(edit rng)
   check_swapped_scan()
 }

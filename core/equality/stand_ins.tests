@@ -1,13 +1,22 @@
 import ./model
 
-fn of_all(terms: Terms) -> List<Id> {
+fn of_all(terms: Terms) -> List<Power> {
   find(terms, model.all_ids(terms), fingerprints.of_each(terms))
 }
 
-test "a small term's stand-in is the first that spells its word" (picks: List<(u8, u8)>) {
+fn expect_same_words(terms: Terms, stand_ins: [Power]) {
+  for id, power in stand_ins {
+    copies = List.filled(power.copies, model.word_of(terms, power.base))
+    expect copies.flat_map(word => word) == model.word_of(terms, id)
+  }
+}
+
+test "small terms share a stand-in just when they spell the same word" (picks: List<(u8, u8)>) {
   terms = model.picked_terms(each(1, 3), picks)
   words = model.all_ids(terms).map(id => model.word_of(terms, id))
-  expect of_all(terms).map(id => some(Int(id))) == words.map(word => words.find(word))
+  found = of_all(terms)
+  expect_same_words(terms, found)
+  expect found.map(power => found.find(power)) == words.map(word => words.find(word))
 }
 
 test "misleading fingerprints give no wrong stand-in" (picks: List<(u8, u8)>) {
@@ -15,9 +24,7 @@ test "misleading fingerprints give no wrong stand-in" (picks: List<(u8, u8)>) {
   prints = List.filled(terms.items.size, Fingerprint { value: 0, scale: 0 })
   last = terms.items.size - 1
   for roots in [model.all_ids(terms), [last, last - 1]] {
-    for id, other in find(terms, roots, prints) {
-      expect model.word_of(terms, other) == model.word_of(terms, id)
-    }
+    expect_same_words(terms, find(terms, roots, prints))
   }
 }
 
@@ -28,13 +35,21 @@ test "totals that double at each input are matched an update at a time" {
     regrouped = terms.add(:combined(regrouped, terms.add(:combined(regrouped, input))))
   }
 
-  expect of_all(terms)[regrouped] == plain
+  found = of_all(terms)
+  expect found[regrouped] == found[plain]
+}
+
+fn doubled(edit terms: Terms, id: Id) -> Id {
+  var copies = id
+  for _ in 0..300 { copies = terms.add(:combined(copies, copies)) }
+  copies
 }
 
 test "it gives up on long words whose parts never line up" {
-  var terms = model.picked_terms(1, []), copies = 0
-  for _ in 0..300 { copies = terms.add(:combined(copies, copies)) }
-  _ = terms.add(:combined(copies, 0))
-  shifted = terms.add(:combined(0, copies))
-  expect of_all(terms)[shifted] == shifted
+  var terms = model.picked_terms(2, [])
+  abs = doubled(edit terms, terms.add(:combined(0, 1)))
+  bas = doubled(edit terms, terms.add(:combined(1, 0)))
+  (a, b) = (terms.add(:combined(abs, 0)), terms.add(:combined(0, bas)))
+  found = of_all(terms)
+  expect found[a] != found[b]
 }
