@@ -1,0 +1,48 @@
+#!/bin/sh
+# A failed test's message starts with what's wrong, however much the failure holds.
+set -e
+package=$PWD
+project=$(mktemp -d)
+trap 'rm -rf "$project"' EXIT
+cd "$project"
+mkdir src
+head -n 1 "$package/package.stet" > package.stet
+echo 'fn main() {}' > src/main.stet
+stet add "$package" local/symcheck > /dev/null
+
+# Runs a test whose body is the standard input, and expects it to fail with these first two lines.
+starts_with() {
+  cat > src/main.tests <<END
+import local/symcheck { Laws }
+
+test "a wrong routine" {
+  set_time_limit(300s)
+$(cat)
+}
+END
+  if stet test > log 2>&1 || ! grep -qF "NotVerified { words: \"$1\\n  $2" log; then
+    echo "expected this test to fail with: $1 $2"
+    cat src/main.tests log
+    exit 1
+  fi
+}
+
+starts_with 'At size 1500, output 1 is wrong:' 'missing     x1\n' <<END
+  n = 1500
+  symcheck.verify(
+    [n],
+    Laws {},
+    (edit _, xs) => symcheck.route(xs, n * n, at => at % n),
+    (edit _, xs) => symcheck.route(xs, n * n, at => at / n),
+  )
+END
+
+starts_with 'At size 2097152, output 0 is wrong:' 'missing     x1\n' <<END
+  n = 2_097_152
+  symcheck.verify(
+    [n],
+    Laws {},
+    (edit _, xs) => symcheck.route(xs, n, at => (at + 1) % n),
+    (edit _, xs) => symcheck.route(xs, n, at => (at + n - 1) % n),
+  )
+END
