@@ -46,3 +46,28 @@ starts_with 'At size 2097152, output 0 is wrong:' 'missing     x1\n' <<END
     (edit _, xs) => symcheck.route(xs, n, at => (at + n - 1) % n),
   )
 END
+
+# Both routines take $2 steps on $1 inputs, and return $3 outputs. One in every $4 of those is wrong.
+with_shape() {
+  starts_with "At size $1, output 0 is wrong:" 'missing     x0\n' <<END
+  symcheck.verify(
+    [$1],
+    Laws {},
+    (edit context, xs) => {
+      for _ in 0..$2 { _ = context.combine(xs[0], xs[1]) }
+      symcheck.route(xs, $3, _ => 0)
+    },
+    (edit context, xs) => {
+      for _ in 0..$2 { _ = context.combine(xs[0], xs[1]) }
+      symcheck.route(xs, $3, at => if at % $4 == 0 { 1 } else { 0 })
+    },
+  )
+END
+}
+
+# Each list in a report has over two million items in turn, with the wrong outputs in a row or apart.
+with_shape 2200000 0 1 1
+with_shape 2 2200000 1 1
+with_shape 2 0 2200000 2200000
+with_shape 2 0 2200000 1
+with_shape 2 0 4400000 2
