@@ -153,16 +153,24 @@ pub fn examine<E>(
     report.add(edit results, compare(size, declared, intended, routine))
   }
 
+  proof verdicts.has_each_size(results.outcomes, rising, sizes)
   proof verdicts.speaks_for(results, sizes, intended, routine)
   results
 }
 
 // A test that fails prints only the start of a failure's fields. So `words` comes first, and has
 // the report's lines with what's wrong at the top.
-pub data NotVerified { words: Text, report: Report }
+pub type NotVerified { pub readonly words: Text, packed: report.Packed }
+
+// Unpacks the report, which takes a pass over the two runs at the smallest size that failed.
+pub fn NotVerified.report(self) -> Report {
+  claim identical(result, @packed.original)
+
+  @packed.unpacked()
+}
 
 pub NotVerified is Shown {
-  fn text(self) -> Text { "{@report}" }
+  fn text(self) -> Text { "{@report()}" }
 }
 
 // Like `examine`, but fails unless the report is a pass. This is the one to call in a test.
@@ -185,15 +193,12 @@ pub fn verify<E>(
   // Either way, the report is the one that `examine` makes, so all of its claims hold here too.
   claim if succeeds { is_report_of(result, sizes, declared, intended, routine) }
   claim if fails NotVerified(failure) {
-    is_report_of(failure.report, sizes, declared, intended, routine)
+    is_report_of(failure.packed.original, sizes, declared, intended, routine)
   }
 
   results = examine(sizes, declared, intended, routine)
   if not results.passed() {
-    fail NotVerified {
-      words: wording.for_failed_test(results),
-      report: report.for_failing(results),
-    }
+    fail NotVerified { words: wording.for_failed_test(results), packed: report.packed(results) }
   }
 
   results
@@ -209,7 +214,7 @@ spec fn is_report_of<E>(
   routine: readonly fn(edit Context, [Element]) -> List<Element> fails E,
 ) -> Bool {
   examined = examine(sizes, declared, intended, routine) catch _ { return true }
-  results.is_same_as(examined)
+  identical(results, examined)
 }
 
 // The sizes from `first` to `last`, including both.

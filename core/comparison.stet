@@ -1,7 +1,7 @@
 // Compares what a routine did at one size with what was intended.
 part proofs/comparison
 
-import ./contents { Purpose }
+import bytes
 import ./context { Circuit }
 import ./difference { Difference }
 import ./equality/outputs
@@ -9,6 +9,7 @@ import ./equality/rewriting { all_equal, are_required, equal }
 import ./expressions { Expression }
 import ./finding { Finding }
 import ./laws { Laws }
+import ./packing
 import ./recording { Cost, Recording }
 import ./wording
 
@@ -77,7 +78,7 @@ pub fn new(take found: Recording, take intended: Recording, declared: Laws) -> C
 
   shared: List<Size> =
     List.filled_by(min(found.output_count(), intended.output_count()), output => output)
-  (made, wanted) = (found.contents(), intended.contents())
+  (made, wanted) = (found.contents, intended.contents)
   sufficient = if found.output_count() == intended.output_count() {
     outputs.sufficient_laws(made.circuit, wanted.circuit, shared)
   } else {
@@ -91,8 +92,8 @@ pub fn new(take found: Recording, take intended: Recording, declared: Laws) -> C
     outputs.unequal(made.circuit, wanted.circuit, shared, declared)
   }
 
-  proof are_the_wrong_ones(found.circuit, intended.circuit, declared, shared, wrong_outputs)
-  proof cover_all(found.circuit, intended.circuit, shared)
+  proof are_the_wrong_ones(made.circuit, wanted.circuit, declared, shared, wrong_outputs)
+  proof cover_all(made.circuit, wanted.circuit, shared)
   proof rewriting.more_laws_keep_all_equal(found.expressions(), intended.expressions())
   required_laws = laws.minimal(sufficient)
   prove are_required(required_laws, found.expressions(), intended.expressions())
@@ -108,19 +109,43 @@ pub fn new(take found: Recording, take intended: Recording, declared: Laws) -> C
   Comparison { found, intended, declared, outcome, wrong_outputs }
 }
 
-internal fn Comparison.suited_to(self, purpose: Purpose) -> Comparison {
-  claim result.is_same_as(self)
+// A comparison whose long lists have been turned into bytes.
+pub type Packed {
+  found: List<u8>,
+  intended: List<u8>,
+  declared: Laws,
+  outcome: Outcome,
+  wrong_outputs: List<u8>,
+  pub readonly original: ProofOnly<Comparison>,
+}
+  claim packing.holds(@found, @original.found) and packing.holds(@intended, @original.intended)
+  claim @declared == @original.declared and @outcome == @original.outcome
+  claim bytes.spells(@wrong_outputs, @original.wrong_outputs)
 
-  Comparison { ..self, found: @found.suited_to(purpose), intended: @intended.suited_to(purpose) }
+pub fn packed(compared: Comparison) -> Packed {
+  claim identical(result.original, compared)
+
+  Packed {
+    found: packing.packed(compared.found),
+    intended: packing.packed(compared.intended),
+    declared: compared.declared,
+    outcome: compared.outcome,
+    wrong_outputs: bytes.encode(compared.wrong_outputs),
+    original: proof_only(compared),
+  }
 }
 
-// Whether two comparisons differ only in how their recordings are kept.
-pub spec fn Comparison.is_same_as(self, other: Comparison) -> Bool {
-  @found.is_same_as(other.found)
-    and @intended.is_same_as(other.intended)
-    and @declared == other.declared
-    and @outcome == other.outcome
-    and @wrong_outputs == other.wrong_outputs
+pub fn Packed.unpacked(self) -> Comparison {
+  claim identical(result, @original)
+
+  Comparison {
+    found: packing.unpacked(@found, proof_only(@original.found)),
+    intended: packing.unpacked(@intended, proof_only(@original.intended)),
+    declared: @declared,
+    outcome: @outcome,
+    wrong_outputs: bytes.try_decode<List<Size>>(@wrong_outputs)
+      else panic("what was packed can be read back"),
+  }
 }
 
 // Says which inputs an output lacks, repeats or reorders. It can be asked about an output that

@@ -1,6 +1,6 @@
 // What one routine did at one size.
 import big { Nat }
-import ./contents { Contents, Purpose, Storage }
+import ./contents { Contents }
 import ./context { Circuit, Context, Element }
 import ./expressions { Expression, inputs_in }
 import ./leaves
@@ -33,18 +33,15 @@ pub spec fn is_unused(circuit: Circuit, id: Int) -> Bool {
 pub type Recording {
   pub readonly size: Size,
   pub readonly cost: Cost,
-  internal readonly circuit: ProofOnly<Circuit>,
-  returned_count: Size,
-  storage: Storage,
+  internal readonly contents: Frozen<Contents>,
 }
-  claim @storage.holds(@circuit) and @returned_count == @circuit.outputs.size
-  claim measures(@cost, @circuit)
-  claim context.numbers_its_steps(@circuit.terms, @size)
+  claim measures(@cost, @contents.circuit)
+  claim context.numbers_its_steps(@contents.circuit.terms, @size)
 
 pub fn new(size: Size, take circuit: Circuit) -> Recording {
   proved require context.numbers_its_steps(circuit.terms, size)
 
-  claim result.size == size and result.circuit == old circuit
+  claim result.size == size and result.contents.circuit == old circuit
 
   made = Contents(circuit)
   cost = Cost {
@@ -53,30 +50,13 @@ pub fn new(size: Size, take circuit: Circuit) -> Recording {
     depth: made.depths.max() else 0,
   }
 
-  Recording {
-    size,
-    cost,
-    circuit: proof_only(made.circuit),
-    returned_count: made.circuit.outputs.size,
-    storage: :open(Frozen.of(made)),
-  }
+  Recording { size, cost, contents: Frozen.of(made) }
 }
 
-internal fn Recording.contents(self) -> Frozen<Contents> {
-  claim result.circuit == @circuit
+pub proof fn is_settled_by_its_circuit(a: Recording, b: Recording) {
+  require a.size == b.size, a.contents.circuit == b.contents.circuit
 
-  @storage.contents(@circuit)
-}
-
-internal fn Recording.suited_to(self, purpose: Purpose) -> Recording {
-  claim result.is_same_as(self)
-
-  Recording { ..self, storage: contents.storage_for(@contents(), purpose) }
-}
-
-// Whether two recordings differ only in how they're kept.
-pub spec fn Recording.is_same_as(self, other: Recording) -> Bool {
-  @size == other.size and @cost == other.cost and @circuit == other.circuit
+  claim identical(a, b)
 }
 
 fn unused_work(circuit: Circuit) -> Size {
@@ -97,12 +77,12 @@ pub spec fn Recording.is_run_of<E>(
   routine: readonly fn(edit Context, [Element]) -> List<Element> fails E,
 ) -> Bool {
   made = context.circuit_of(@size, routine) catch _ { return false }
-  @circuit == made
+  @contents.circuit == made
 }
 
-pub spec fn Recording.expressions(self) -> [Expression] { @circuit.expressions() }
+pub spec fn Recording.expressions(self) -> [Expression] { @contents.circuit.expressions() }
 
-pub fn Recording.output_count(self) -> Size { @returned_count }
+pub fn Recording.output_count(self) -> Size { @contents.circuit.outputs.size }
 
 // Returns how many times each input appears in an output, indexed by the input. This takes a pass
 // over the whole recording.
@@ -114,8 +94,7 @@ pub fn Recording.appearances(self, output: Size) -> List<Nat> {
     count.value() == @inputs_of(output).count(each => each == input)
   }
 
-  made = @contents()
-  leaves.appearances(made.circuit.terms, made.circuit.outputs[output], @size)
+  leaves.appearances(@contents.circuit.terms, @contents.circuit.outputs[output], @size)
 }
 
 // Lists the inputs in an output from left to right, with any repeats, and without identities. A
@@ -125,27 +104,30 @@ pub fn Recording.order(self, output: Size, limit: Size = Size.max_items()) -> Li
 
   claim result == @inputs_of(output)[..min(limit, @inputs_of(output).size)]
 
-  made = @contents()
-  leaves.in_order(made.circuit.terms, made.is_blank, made.circuit.outputs[output], limit)
+  leaves.in_order(
+    @contents.circuit.terms,
+    @contents.is_blank,
+    @contents.circuit.outputs[output],
+    limit,
+  )
 }
 
 pub spec fn Recording.inputs_of(self, output: Int) -> [Int] {
   claim if @expressions().get(output) is some(expression) { result == inputs_in(expression) } by {
-    leaves.are_the_expressions(@circuit.terms, @circuit.outputs[output])
+    leaves.are_the_expressions(@contents.circuit.terms, @contents.circuit.outputs[output])
   }
 
-  root = @circuit.outputs.get(output) else return []
-  leaves.inputs_of(@circuit.terms, root)
+  root = @contents.circuit.outputs.get(output) else return []
+  leaves.inputs_of(@contents.circuit.terms, root)
 }
 
 // The longest chain of combinations that an output waits for.
 pub fn Recording.depth(self, output: Size) -> Size {
   require output < @output_count()
 
-  claim result == @circuit.terms.depth_of(@circuit.outputs[output])
+  claim result == @contents.circuit.terms.depth_of(@contents.circuit.outputs[output])
 
-  made = @contents()
-  made.depths[made.circuit.outputs[output]]
+  @contents.depths[@contents.circuit.outputs[output]]
 }
 
 // Writes an output just as it was grouped, as in "(x0 * x1) * e". If it has more than `max_leaves`
@@ -153,8 +135,7 @@ pub fn Recording.depth(self, output: Size) -> Size {
 pub fn Recording.expression(self, output: Size, max_leaves: Size = usual_max_leaves) -> Text {
   require output < @output_count()
 
-  made = @contents()
-  made.circuit.terms.write(made.circuit.outputs[output], max_leaves)
+  @contents.circuit.terms.write(@contents.circuit.outputs[output], max_leaves)
 }
 
 // The stage that a step belongs to, if one had been named. Each combination is a step, whether or
@@ -162,23 +143,22 @@ pub fn Recording.expression(self, output: Size, max_leaves: Size = usual_max_lea
 pub fn Recording.stage(self, step: Size) -> Text? {
   require 1 <= step <= @cost.work
 
-  claim result == @circuit.stages.name_of(@size + step)
+  claim result == @contents.circuit.stages.name_of(@size + step)
 
-  @contents().circuit.stages.name_at(@size + step)
+  @contents.circuit.stages.name_at(@size + step)
 }
 
 // Divides the work among the stages that have a step, in the order of their first steps. Any steps
 // with no stage have an entry too. This takes a pass over the whole recording if a stage was named.
 pub fn Recording.stage_costs(self) -> List<StageCost> {
-  claim stage_costs.are_costs_of(result, @circuit)
+  claim stage_costs.are_costs_of(result, @contents.circuit)
 
   // No step is lost or counted twice.
   claim result.sum(entry => entry.work) == @cost.work
   claim result.sum(entry => entry.unused_work) == @cost.unused_work
 
-  made = @contents()
-  if not made.circuit.stages.items.is_empty() { return stage_costs.of(made.circuit) }
-  proof stage_costs.with_no_names(@circuit, @circuit.terms.items.size)
+  if not @contents.circuit.stages.items.is_empty() { return stage_costs.of(@contents.circuit) }
+  proof stage_costs.with_no_names(@contents.circuit, @contents.circuit.terms.items.size)
   if @cost.work == 0 { return [] }
   [StageCost { stage: none, work: @cost.work, unused_work: @cost.unused_work }]
 }
@@ -188,12 +168,12 @@ pub fn Recording.operands(self, step: Size) -> (Text, Text) {
   require 1 <= step <= @cost.work
 
   (left, right) = @operand_ids(step)
-  terms = @contents().circuit.terms
+  terms = @contents.circuit.terms
   (terms.write(left, usual_max_leaves), terms.write(right, usual_max_leaves))
 }
 
 internal fn Recording.operand_ids(self, step: Size) -> (Id, Id) {
-  claim @circuit.terms.items.get(@size + step) == :combined(result.0, result.1)
+  claim @contents.circuit.terms.items.get(@size + step) == :combined(result.0, result.1)
 
-  @contents().circuit.terms.operands(@size + step)
+  @contents.circuit.terms.operands(@size + step)
 }

@@ -25,7 +25,7 @@ pub Report is Shown {
   fn text(self) -> Text { wording.of_report(self) }
 }
 
-// These three aren't methods, so that the package's users can't call them.
+// `empty`, `add` and `packed` aren't methods, so that the package's users can't call them.
 pub fn empty(declared: Laws) -> Report {
   claim result.outcomes.is_empty() and result.declared == declared and result.first_failure is none
 
@@ -37,7 +37,10 @@ pub fn add(edit results: Report, take compared: Comparison) {
   claim results.declared == old results.declared
   claim identical(results.first_failure, old results.first_failure)
     or identical(results.first_failure, some(old compared))
-  claim results.stages.is_of((old compared).found.circuit, results.first_failure is not none)
+  claim results.stages.is_of(
+    (old compared).found.contents.circuit,
+    results.first_failure is not none,
+  )
 
   has_failed = results.first_failure is not none or not compared.outcome.passed()
   results.stages = stage_costs.listing(compared.found, has_failed)
@@ -47,26 +50,42 @@ pub fn add(edit results: Report, take compared: Comparison) {
   }
 }
 
-// Packs any large recording, so that a failed test can print a failure that holds the report.
-pub fn for_failing(results: Report) -> Report {
-  claim result.is_same_as(results)
+// A report that a failed test can print, however large the run that failed.
+pub type Packed {
+  declared: Laws,
+  outcomes: List<Outcome>,
+  first_failure: comparison.Packed?,
+  stages: Listing,
+  pub readonly original: ProofOnly<Report>,
+}
+  claim @declared == @original.declared and @outcomes == @original.outcomes
+  claim @stages == @original.stages
+  claim match @first_failure {
+    some(failure) => identical(@original.first_failure, some(failure.original))
+    none => @original.first_failure is none
+  }
 
-  Report {
-    ..results,
-    first_failure: results.first_failure.map(failure => failure.suited_to(:failing)),
+pub fn packed(results: Report) -> Packed {
+  claim identical(result.original, results)
+
+  Packed {
+    declared: results.declared,
+    outcomes: results.outcomes,
+    first_failure: results.first_failure.map(comparison.packed),
+    stages: results.stages,
+    original: proof_only(results),
   }
 }
 
-// Whether two reports differ only in how their recordings are kept.
-pub spec fn Report.is_same_as(self, other: Report) -> Bool {
-  @declared == other.declared
-    and @outcomes == other.outcomes
-    and @stages == other.stages
-    and match (@first_failure, other.first_failure) {
-      (some(failure), some(other_failure)) => failure.is_same_as(other_failure)
-      (none, none) => true
-      else => false
-    }
+pub fn Packed.unpacked(self) -> Report {
+  claim identical(result, @original)
+
+  Report {
+    declared: @declared,
+    outcomes: @outcomes,
+    first_failure: @first_failure.map(failure => failure.unpacked()),
+    stages: @stages,
+  }
 }
 
 // Whether at least one size was run, and all that were run passed. It says nothing of other sizes.

@@ -50,8 +50,7 @@ fn of_all_sizes(results: Report) -> List<Text> {
   lines
 }
 
-pub fn of_comparison(stored: Comparison) -> Text {
-  compared = stored.suited_to(:reading)
+pub fn of_comparison(compared: Comparison) -> Text {
   outcome = compared.outcome
   var lines: List<Text> = [
     "{if outcome.passed() { "Passed" } else { "FAILED" }} at size {outcome.size}.",
@@ -95,8 +94,7 @@ fn of_work(work: Size, unused: Size) -> Text {
   if unused > 0 { "work {work} ({unused} unused)" } else { "work {work}" }
 }
 
-fn of_faults(stored: Comparison) -> List<Text> {
-  compared = stored.suited_to(:reading)
+fn of_faults(compared: Comparison) -> List<Text> {
   outcome = compared.outcome
   var lines = List<Text>()
   if outcome.output_count != outcome.intended_output_count {
@@ -189,7 +187,7 @@ fn of_name(name: Str) -> Text {
 
 fn of_operand(found: Recording, id: Id, declared: Laws) -> Text {
   // An operand that has no input shows its identities, whatever the laws.
-  made = found.contents()
+  made = found.contents
   shown_under = if made.is_blank[id] { Laws {} } else { declared }
   Runs { leading, has_more } = symbols.runs(made, id, shown_under, max_items_shown)
   items = leading.flat_map(of_run)

@@ -1,4 +1,4 @@
-// A large run is packed when `verify` fails, and has to give the same answers afterward.
+// A report is packed when `verify` fails, and has to give the same answers afterward.
 import symcheck { Context, Element, Laws, Report }
 
 data Changed { before: Text, after: Text }
@@ -31,7 +31,7 @@ fn main() {
   laws = Laws { associative: true }
   before = answers(symcheck.examine([size], laws, symcheck.scan, lossy_scan))
   _ = symcheck.verify([size], laws, symcheck.scan, lossy_scan) catch failure {
-    after = answers(failure.report)
+    after = answers(failure.report())
     if after != before { fail Changed { before, after } }
     return
   }

@@ -204,6 +204,7 @@ fn check_drawn_updates(edit rng: random.Rng) {
 }
 
 // Makes `copies` copies of x, by doubling either before or after it halves that number.
+// allow(may-not-terminate): each call halves the copies.
 fn multiple(edit context: Context, x: Element, copies: Size, doubles_first: Bool) -> Element {
   if copies == 1 { return x }
   base = if doubles_first { context.combine(x, x) } else { x }

@@ -73,7 +73,7 @@ test "a failed test says what's wrong first, whichever sizes fail" (faults: List
     }
 
     expect failure.words.starts_with("At size {at + 1}, {what_is_wrong}")
-    expect failure.words.lines().sorted() == "{failure.report}".lines().sorted()
+    expect failure.words.lines().sorted() == "{failure.report()}".lines().sorted()
     return
   }
 

@@ -25,7 +25,7 @@ test "a pass names its sizes" {
 test "verify fails with the report, which explains the smallest failure" {
   expect symcheck.verify([], associative, symcheck.scan, kogge_stone) fails NotVerified { .. }
   _ = symcheck.verify([1, 5, 6], associative, symcheck.scan, backward) catch failure {
-    expect failure.report.covers(1)
+    expect failure.report().covers(1)
     expect "{failure}" == """
       FAILED at sizes 5-6.
       Passed at size 1. No other size is covered.

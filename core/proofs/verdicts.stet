@@ -1,5 +1,15 @@
 part of verdicts
 
+pub proof fn has_each_size(outcomes: [Outcome], rising: [Int], sizes: [Int]) {
+  require outcomes.size == rising.size, every at, size in rising { outcomes[at].size == size }
+  require rising.all(size => sizes.has(size)), sizes.all(size => rising.has(size))
+
+  claim every outcome in outcomes { sizes.has(outcome.size) }
+  claim every size in sizes {
+    any outcome in outcomes { outcome.size == size }
+  }
+}
+
 // What a report says of the routine, given that each of its outcomes is the true one.
 pub proof fn speaks_for<E>(
   results: Report,
@@ -21,6 +31,10 @@ pub proof fn speaks_for<E>(
     outcome.passed() == is_right_at(outcome.size, declared, intended, routine)
   } by {
     tells_truth(outcome, declared, declared, intended, routine)
+  }
+
+  claim every size: Int {
+    results.covers(size) == (sizes.has(size) and is_right_at(size, declared, intended, routine))
   }
 
   claim every candidate: Laws {
