@@ -27,14 +27,58 @@ fn answers(report: Report) -> Text {
   lines.join("\n")
 }
 
-fn main() {
-  laws = Laws { associative: true }
-  before = answers(symcheck.examine([size], laws, symcheck.scan, lossy_scan))
-  _ = symcheck.verify([size], laws, symcheck.scan, lossy_scan) catch failure {
-    after = answers(failure.report())
-    if after != before { fail Changed { before, after } }
-    return
+// Runs a routine that's wrong at one size, and returns what `verify` failed with.
+fn caught(
+  input_count: Size,
+  laws: Laws,
+  intended: readonly fn(edit Context, [Element]) -> List<Element>,
+  routine: readonly fn(edit Context, [Element]) -> List<Element>,
+) -> Report {
+  _ = symcheck.verify([input_count], laws, intended, routine) catch failure {
+    return failure.report()
   }
 
   fail Passed {}
+}
+
+fn expect_same(before: Str, after: Str) {
+  if after != before { fail Changed { before, after } }
+}
+
+fn check_many_wrong_outputs() {
+  n = 1500
+  report = caught(
+    n,
+    Laws {},
+    (edit _, xs) => symcheck.route(xs, n * n, at => at % n),
+    (edit _, xs) => symcheck.route(xs, n * n, at => at / n),
+  )
+
+  wrong = (report.first_failure else fail Passed {}).wrong_outputs
+  expect_same("2248500, 1 to 2249998", "{wrong.size}, {wrong[0]} to {wrong[wrong.size - 1]}")
+}
+
+fn check_many_names() {
+  report = caught(1_000_000, Laws { associative: true }, symcheck.fold, (edit context, xs) => {
+    var sum = xs[0]
+    for at in 1..xs.size - 1 {
+      context.name_stage("adding in the item at position {at}")
+      sum = context.combine(sum, xs[at])
+    }
+
+    [sum]
+  })
+
+  found = (report.first_failure else fail Passed {}).found
+  expect_same("adding in the item at position 500000", found.stage(500_000) else "no stage")
+}
+
+fn main() {
+  laws = Laws { associative: true }
+  expect_same(
+    answers(symcheck.examine([size], laws, symcheck.scan, lossy_scan)),
+    answers(caught(size, laws, symcheck.scan, lossy_scan)),
+  )
+  check_many_wrong_outputs()
+  check_many_names()
 }

@@ -47,6 +47,20 @@ starts_with 'At size 2097152, output 0 is wrong:' 'missing     x1\n' <<END
   )
 END
 
+for name in 'add the item to the running total' 'adding in the item at position {at}'; do
+  starts_with 'At size 1000000, output 0 is wrong:' 'missing     x999999\n' <<END
+  symcheck.verify([1_000_000], Laws { associative: true }, symcheck.fold, (edit context, xs) => {
+    var sum = xs[0]
+    for at in 1..xs.size - 1 {
+      context.name_stage("$name")
+      sum = context.combine(sum, xs[at])
+    }
+
+    [sum]
+  })
+END
+done
+
 # Both routines take $2 steps on $1 inputs, and return $3 outputs. One in every $4 of those is wrong.
 with_shape() {
   starts_with "At size $1, output 0 is wrong:" 'missing     x0\n' <<END
