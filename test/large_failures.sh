@@ -85,3 +85,31 @@ with_shape 2 2200000 1 1
 with_shape 2 0 2200000 2200000
 with_shape 2 0 2200000 1
 with_shape 2 0 4400000 2
+
+# The routine takes $1 steps, and names its stage $2 before each. `long` has $3 bytes.
+with_names() {
+  starts_with 'At size 70000, output 0 is wrong:' 'missing     x0\n' <<END
+  symcheck.verify([70_000], Laws {}, (edit _, xs) => [xs[0]], (edit context, xs) => {
+    long = "x".repeat($3)
+    for step in 0..$1 {
+      context.name_stage("$2")
+      _ = context.combine(xs[69_998], xs[69_999])
+    }
+
+    [xs[1]]
+  })
+END
+}
+
+# By the README's count, each of these is within a few percent of the limit. The widest numbers are
+# needed from 65,536 inputs on.
+with_names 4080000 '{long}{step % 70_000}' 0
+with_names 2400000 '{long}{step}' 0
+with_names 1000 '{long}{step}' 63000
+with_names 1 '{long}{step}' 32900000
+
+# A name only counts once, whether or not it's given twice in a row.
+with_names 500000 '{long}{step % 3}' 300
+
+# Inputs don't count at all.
+with_shape 12000000 0 1 1
