@@ -15,12 +15,12 @@ pub unique type Context {
   stages: Stages = Stages(),
   no_copy: NoCopy<Text>? = none,
 }
-  claim @terms.items.get(@size) is some(:identity)
   claim numbers_its_steps(@terms, @size)
 
 // Whether the inputs and the identity are the first terms, so that step n has the id size + n.
 pub spec fn numbers_its_steps(terms: Terms, size: Size) -> Bool {
-  terms.items.size > size
+  terms.items.get(size) is some(:identity)
+    and (every input in 0..size { terms.items[input] == :input(input) })
     and every id, term in terms.items { (term is :combined(_, _)) == (id > size) }
 }
 
@@ -164,15 +164,21 @@ fn call_routine<E>(
   routine(edit context, inputs)
 }
 
-// The inputs are the first terms, and the identity follows them.
 fn fresh(size: Size) -> Context {
   claim result.size == size and result.terms.items.size == size + 1
   claim every input in 0..size { result.terms.items[input] == :input(input) }
 
+  Context { size, terms: first_terms(size) }
+}
+
+// The inputs are the first terms, and the identity follows them.
+pub fn first_terms(size: Size) -> Terms {
+  claim result.items.size == size + 1 and numbers_its_steps(result, size)
+
   var terms = Terms()
   for input in 0..size { _ = terms.add(:input(input)) }
   _ = terms.add(:identity)
-  Context { size, terms }
+  terms
 }
 
 fn symbols(size: Size) -> List<Element> {
