@@ -113,6 +113,26 @@ fn main() {
     )
   }
 
+  // These two can't be matched a step at a time, so they take recompression and tries.
+  run(
+    "scattered Kogge-Stone",
+    n,
+    monoid,
+    0,
+    (edit context, xs) => symcheck.scan(edit context, scattered(xs)),
+    (edit context, xs) => routines.kogge_stone(scattered(xs), (a, b) => context.combine(a, b)),
+  )
+  run(
+    "scattered scan with swapped operands",
+    n,
+    like_sum,
+    0,
+    (edit context, xs) => symcheck.exclusive_scan(edit context, scattered(xs)),
+    (edit context, xs) => {
+      routines.blelloch(scattered(xs), context.identity(), (a, b) => context.combine(b, a))
+    },
+  )
+
   // A sum's wrong step is hardest to find when the steps before it share their parts, or take the
   // same inputs in another order.
   run("sum of a scattered scan", n, like_sum, 1, symcheck.fold, (edit context, xs) => {

@@ -1,31 +1,6 @@
 #!/bin/sh
 # A failed test's message starts with what's wrong, however much the failure holds.
-set -e
-package=$PWD
-project=$(mktemp -d)
-trap 'rm -rf "$project"' EXIT
-cd "$project"
-mkdir src
-head -n 1 "$package/package.stet" > package.stet
-echo 'fn main() {}' > src/main.stet
-stet add "$package" local/symcheck > /dev/null
-
-# Runs a test whose body is the standard input, and expects it to fail with these first two lines.
-starts_with() {
-  cat > src/main.tests <<END
-import local/symcheck { Laws }
-
-test "a wrong routine" {
-  set_time_limit(300s)
-$(cat)
-}
-END
-  if stet test > log 2>&1 || ! grep -qF "NotVerified { words: \"$1\\n  $2" log; then
-    echo "expected this test to fail with: $1 $2"
-    cat src/main.tests log
-    exit 1
-  fi
-}
+. test/starts_with.inc
 
 starts_with 'At size 1500, output 1 is wrong:' 'missing     x1\n' <<END
   n = 1500
@@ -46,20 +21,6 @@ starts_with 'At size 2097152, output 0 is wrong:' 'missing     x1\n' <<END
     (edit _, xs) => symcheck.route(xs, n, at => (at + n - 1) % n),
   )
 END
-
-for name in 'add the item to the running total' 'adding in the item at position {at}'; do
-  starts_with 'At size 1000000, output 0 is wrong:' 'missing     x999999\n' <<END
-  symcheck.verify([1_000_000], Laws { associative: true }, symcheck.fold, (edit context, xs) => {
-    var sum = xs[0]
-    for at in 1..xs.size - 1 {
-      context.name_stage("$name")
-      sum = context.combine(sum, xs[at])
-    }
-
-    [sum]
-  })
-END
-done
 
 # Both routines take $2 steps on $1 inputs, and return $3 outputs. One in every $4 of those is wrong.
 with_shape() {
