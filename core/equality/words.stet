@@ -87,6 +87,7 @@ pub fn compare(terms: Terms, pairs: [(Id, Id)]) -> List<Bool> {
   // A word that doubles at each input takes as many rounds as inputs, so two shortcuts go first.
   prints = fingerprints.of_each(terms)
   likely = pairs.filter(pair => prints[pair.0] == prints[pair.1])
+  if likely.is_empty() { return List.filled(pairs.size, false) }
   stand_in = stand_ins.find(terms, algebra.roots_of(likely), prints)
   in_doubt = likely.filter(pair => stand_in[pair.0] != stand_in[pair.1])
   prove every pair in pairs {
