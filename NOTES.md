@@ -1,10 +1,7 @@
 # Notes
 
 ## Open questions
-- How many stages should a failure's report list? The ticket on each stage's work asks for a line
-  for each, but a routine that names every block has more of them at each size, and rule 7 keeps a
-  failure's report short. For now it lists 40, which is room for every round of an up sweep and a
-  down sweep of a million inputs, and adds up the rest in one line. A pass lists them all.
+None.
 
 ## Rules that must always hold
 1. A routine passes only if it gives the intended outputs for every operation that obeys the laws
@@ -30,6 +27,11 @@
     exactly the inputs that it stands for.
 11. Each step counts once, toward the stage that it belongs to or toward no stage. So the entries'
     work adds up to the run's work, and their unused work to its unused work.
+12. Within the limit that README.md gives, a failed test's message starts with what's wrong, however
+    many outputs are wrong and however the stages are named. A program that catches the failure gets
+    the whole report, at any size.
+13. Nothing is guessed to save time. A shortcut settles only what it shows exactly, and leaves the
+    rest to a slower method.
 
 **The exception for a carried element.** An element can be carried from another run of the same
 size: inside a failure, by a check within a check, or by a test's fake that keeps it, such as a
