@@ -133,11 +133,6 @@ fn stages_from(named: FlatStages, original: ProofOnly<Stages>) -> Stages {
 
   (starts, numbers, names) = named
   var stages = Stages()
-  for at, start in starts {
-    invariant stages.items == original.items[..at]
-
-    stages.begin(start, names[numbers[at]])
-  }
-
+  for at, start in starts { stages.begin(start, names[numbers[at]]) }
   stages
 }

@@ -105,7 +105,6 @@ fn Bags.distinct_input_counts(self) -> List<Size> {
       and every done, count in counts { count == inputs_of(bags, done).size }
 
     bag = @pool.at(id)
-    prove is_trie(bags[..id], @is_idempotent, bag)
     counts.push(match bag.contents {
       :count(_) => if bag.start == algebra.identity { 0 } else { 1 }
       :halves(low, high) => counts[low] + counts[high]

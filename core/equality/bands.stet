@@ -28,13 +28,10 @@ pub fn compare(terms: Terms, pairs: [(Id, Id)]) -> List<Bool?>? {
   same_words = words.compare(squeezed, List.filled_by(count, at => (roots[at], roots[count + at])))
   var verdicts = List<Bool?>()
   for at, pair in pairs {
-    invariant algebra.are_verdicts(band_laws, terms, pairs[..at], verdicts)
-
     (a, b) = (symbols[at], symbols[count + at])
     spec (x, y) = (squeezed.expression_of(roots[at]), squeezed.expression_of(roots[count + at]))
     proof squeezed_words_decide(terms.expression_of(pair.0), terms.expression_of(pair.1), x, y)
     proof rewriting.more_laws_keep_equality(band_laws, bags.laws_of(true), x, y)
-    prove (a.class == b.class) == equal(bags.laws_of(true), x, y)
     is_decided = same_words[at] or a.class != b.class or (a.has_inputs_once and b.has_inputs_once)
     verdicts.push(if is_decided { same_words[at] } else { none })
   }

@@ -27,6 +27,7 @@ pub fn of_each(terms: Terms) -> List<Fingerprint> {
 
   var prints = List<Fingerprint>()
   for id, term in terms.items {
+    // Each term's operands come before it, so theirs are already known.
     invariant prints.size == id
     invariant every done, print in prints { print.is_of(spelling(terms.expression_of(done))) }
 

@@ -40,7 +40,6 @@ Squeezer is Algebra {
   }
 
   fn leaf(edit self, symbol: Symbol) -> Squeezed {
-    proof spellings.reflexive(band_laws, [symbol])
     if algebra.input_of(symbol) is some(input) {
       whole = @terms.add(:input(input))
       Squeezed { whole, rest: whole, ends_with_identity: false }

@@ -119,10 +119,6 @@ fn unequal_among(terms: Terms, pairs: [(Id, Id)]) -> Set<(Id, Id)> {
   numbers = classes(terms, algebra.roots_of(pairs))
   var unequal = Set<(Id, Id)>()
   for at, pair in pairs {
-    invariant every each: (Id, Id) {
-      unequal.has(each) == (pairs[..at].has(each) and not are_one_word(terms, each))
-    }
-
     if numbers[at] != numbers[pairs.size + at] { unequal.add(pair) }
   }
 

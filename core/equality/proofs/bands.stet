@@ -13,10 +13,7 @@ proof fn squeezed_words_decide(a: Expression, b: Expression, for_a: Expression, 
   }
 
   spellings.decide_equality(band_laws, a, b)
-  spellings.decide_equality(band_laws, for_a, for_b)
   spellings.stand_in(band_laws, spelling(a), spelling(b), u, v)
-  spellings.decide_equality(Laws { associative: true }, for_a, for_b)
-  spellings.reflexive(Laws { associative: true }, u)
   rewriting.more_laws_keep_equality(Laws { associative: true }, band_laws, for_a, for_b)
   if same(u, v) and once.has_inputs_once(u) and once.has_inputs_once(v) { once.are_one_word(u, v) }
 }

@@ -19,20 +19,7 @@ proof fn digits_join(u: [Int], v: [Int]) {
   claim value_of(u + v) == value_of(u) * scale_of(v) + value_of(v)
   claim scale_of(u + v) == scale_of(u) * scale_of(v)
 
-  if v.size > 0 {
-    digits_join(u, v[..v.size - 1])
-    prove (u + v)[..u.size + v.size - 1] == u + v[..v.size - 1]
-  }
-}
-
-proof fn keeps_remainder(a: Int, b: Int, c: Int) {
-  require a >= 0, b >= 0, c >= 0
-
-  claim (a * b + c) % modulus == (a % modulus * (b % modulus) + c % modulus) % modulus
-
-  prove a * b + c
-    == (a / modulus * b + a % modulus * (b / modulus) + c / modulus) * modulus
-      + (a % modulus * (b % modulus) + c % modulus)
+  if v.size > 0 { digits_join(u, v[..v.size - 1]) }
 }
 
 proof fn are_joined(left: Fingerprint, right: Fingerprint, both: Fingerprint, u: [Int], v: [Int]) {
@@ -43,6 +30,4 @@ proof fn are_joined(left: Fingerprint, right: Fingerprint, both: Fingerprint, u:
   claim both.is_of(u + v)
 
   digits_join(u, v)
-  keeps_remainder(value_of(u), scale_of(v), value_of(v))
-  keeps_remainder(scale_of(u), scale_of(v), 0)
 }

@@ -31,16 +31,14 @@ proof fn squeezes(u: [Int], v: [Int]) {
     spellings.transitive(band_laws, both, u + v, spelling(a) + spelling(b))
   }
 
-  spellings.reflexive(band_laws, u + v)
   if u.last() == algebra.identity and v.first() == algebra.identity {
     (before, one, after) = (u[..u.size - 1], u[u.size - 1..], v[1..])
+
+    // The two identities that meet are merged into one.
     spellings.merge_parts(band_laws, one)
     spellings.inside(band_laws, before, one + one, one, after)
-    prove before + (one + one) + after == u + v and before + one + after == both
     spellings.symmetric(band_laws, u + v, both)
   }
-
-  prove same(both, u + v)
 }
 
 // Words that are equal are also equal after an input's last appearance. So they can be matched an
@@ -82,10 +80,7 @@ proof fn is_cut_at(word: [Int], at: Int) {
   claim before_first(:front, word, input) == before and before_first(:back, word, input) == after
   claim has_inputs_once(after)
 
-  prove word == before + [input] + after
-  prove inputs_in(word) == inputs_in(before) + [input] + inputs_in(after)
   prove not inputs_in(before).has(input) and not inputs_in(after).has(input)
-  prove not before.has(input) and not after.has(input)
   absorption.before_first_of_both(:front, before, [input] + after, input)
   absorption.before_first_of_both(:back, after, before + [input], input)
 }
