@@ -66,3 +66,20 @@ test "something is reported exactly when the inputs differ" (a: List<Input>, b: 
     miscounts.is_empty() and reported.reordered.is_empty() and not reported.has_moved_repeats
   expect is_clean == (found == intended)
 }
+
+test "an output that passed still has the difference that its laws excused" {
+  like_sum = Laws { associative: true, commutative: true }
+  compared = symcheck.compare(3, like_sum, symcheck.fold, (edit context, xs) => {
+    spell(edit context, xs, [0, 2, 1])
+  })
+
+  expect compared.outcome.passed()
+  expect compared.difference(0) == Difference {
+    missing: [],
+    repeated: [],
+    unexpected: [],
+    reordered: [Reordering { early: 2, late: 1 }],
+    has_moved_repeats: false,
+    required_laws: [like_sum],
+  }
+}

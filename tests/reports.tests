@@ -1,4 +1,6 @@
+import sim
 import symcheck { Context, Element, Laws }
+import tasks
 import ../demo/routines
 
 const associative = Laws { associative: true }
@@ -52,4 +54,51 @@ test "the required laws are enough for all of the sizes together" {
   expect report.outcomes.map(outcome => "{outcome.required_laws[0]}")
     == ["no laws", "commutative", "associative"]
   expect report.required_laws() == [Laws { associative: true, commutative: true }]
+}
+
+test "a law that's enough at one size isn't required if another size needs a different one" {
+  report = symcheck.examine(
+    [1, 2],
+    Laws { identity: true },
+    (edit context, xs) => [context.combine(xs[0], xs.get(1) else context.identity())],
+    (edit context, xs) => [context.combine(xs.get(1) else context.identity(), xs[0])],
+  )
+
+  words = "{report}"
+  expect words.lines().has("FAILED at size 2.")
+  expect words.lines().has("Passed at size 1. No other size is covered.")
+  expect words.lines().has("Required: commutative")
+  expect report.outcomes[0].required_laws == [Laws { commutative: true }, Laws { identity: true }]
+}
+
+test "verify fails with an empty report if it's given no sizes" {
+  _ = symcheck.verify([], associative, symcheck.fold, symcheck.fold) catch failure {
+    report = failure.report()
+    expect failure.words == "FAILED: no sizes were run."
+    expect not report.passed() and report.outcomes.is_empty()
+    expect report.first_failure is none and report.required_laws().is_empty()
+    return
+  }
+
+  expect false
+}
+
+data TooLarge { size: Size }
+
+fn fold_of_up_to_two(edit context: Context, xs: [Element]) -> List<Element> {
+  if xs.size > 2 { fail TooLarge { size: xs.size } }
+  symcheck.fold(edit context, xs)
+}
+
+test "the intended routine's own failure reaches the caller, even after a size was wrong" {
+  expect symcheck.verify([1, 2, 3], Laws {}, fold_of_up_to_two, (edit _, xs) => [
+    xs[0],
+  ]) fails TooLarge { size: 3 }
+}
+
+test "a negative size is refused" {
+  sim.allow_panics(1)
+  expect tasks.isolated(
+    () => symcheck.examine([2, -1], Laws {}, symcheck.fold, symcheck.fold)
+  ) fails tasks.StopReport { reason: :panic, .. }
 }

@@ -162,3 +162,45 @@ test "a count is written in full up to 80 digits" {
   whole = Nat.from_u64(1).shl(times)
   expect "{compared}".contains("missing     x0 (count {whole}, not 1185710993... of 81 digits)\n")
 }
+
+test "too many outputs are reported first, and those that both routines have are still compared" {
+  words = "{symcheck.examine([3], associative, symcheck.fold, symcheck.scan)}"
+  expect words.lines().has("Required: no set of laws is enough")
+  expect words.ends_with("""
+
+    At size 3, it returns 3 outputs instead of 1.
+    At size 3, output 0 is wrong:
+      missing     x1, x2
+      found       x0
+      intended    (x0 * x1) * x2
+    """)
+}
+
+fn identity_twice(edit context: Context, _xs: [Element]) -> List<Element> {
+  [context.combine(context.identity(), context.identity())]
+}
+
+test "a routine with no inputs can have a wrong step, which either of two laws excuses" {
+  report = symcheck.examine([0], Laws {}, symcheck.fold, identity_twice)
+  words = "{report}"
+  expect not report.passed()
+  expect words.lines().has("Required: idempotent, or identity")
+  expect words.lines().has("Cost at size 0: work 1, depth 1")
+  expect words.lines().has("  wrong step  1: [e] * [e]")
+  for declared in [Laws { idempotent: true }, Laws { identity: true }] {
+    expect symcheck.examine([0], declared, symcheck.fold, identity_twice).passed()
+  }
+}
+
+test "folding each suffix afresh groups the longest one the wrong way" {
+  report = symcheck.examine([3], Laws {}, symcheck.suffix_scan, (edit context, xs) => {
+    List.filled_by(xs.size, at => symcheck.fold(edit context, xs[at..])[0])
+  })
+
+  words = "{report}"
+  expect (try report.first_failure).wrong_outputs == [0]
+  expect words.lines().has("Required: associative")
+  expect words.lines().has("Cost at size 3: work 3, depth 2")
+  expect words.lines().has("  wrong step  1: [x0] * [x1]")
+  expect words.lines().has("  intended    x0 * (x1 * x2)")
+}
