@@ -9,6 +9,7 @@ import ./equality/rewriting { are_required }
 import ./expressions { inputs_in }
 import ./laws { Laws }
 import ./recording { Recording }
+import ./symbols { as_inputs, word_of }
 import ./terms { Id, Terms }
 
 // An input that doesn't appear as many times as it should.
@@ -168,17 +169,17 @@ fn first_appearances(recorded: Recording, output: Size) -> List<Int> {
   claim result == noted([], recorded.inputs_of(output)) and result.all_distinct(input => input)
 
   circuit = recorded.contents.circuit
-  symbols = algebra.first_seen(circuit.terms, circuit.outputs[output], :front)
+  firsts = algebra.first_seen(circuit.terms, circuit.outputs[output], :front)
   spec expression = recorded.expressions()[output]
   proof {
     algebra.reads_all(:front, expression)
     algebra.notes_all([], inputs_in(expression))
     spells_its_inputs(recorded.contents.circuit.terms, recorded.contents.circuit.outputs[output])
-    are_noted_alike(algebra.spelling(expression))
-    are_kept(symbols)
+    are_noted_alike(symbols.spelling(expression))
+    are_kept(firsts)
   }
 
-  symbols.filter_map(algebra.input_of)
+  firsts.filter_map(symbols.input_of)
 }
 
 fn reorderings(found: [Int], intended: [Int]) -> List<Reordering> {

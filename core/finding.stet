@@ -1,9 +1,9 @@
 // Where in a routine one of its outputs went wrong.
-import ./equality/algebra { symbols_in }
 import ./laws { Laws }
+import ./reader
 import ./recording { Recording }
 import ./repair { is_beyond }
-import ./symbols
+import ./symbols { symbols_in }
 import ./terms { Id }
 
 // A combination, numbered from 1 in its run, and the whole name of its stage, if it has one.
@@ -61,7 +61,7 @@ pub fn of(found: Recording, intended: Recording, output: Size, laws: Laws) -> Fi
   if terms.items[root] is not :combined(_, _) { return none }
 
   goal = wanted.circuit.outputs[output]
-  order = symbols.if_distinct(wanted, goal, laws) else return :not_looked_for
+  order = reader.if_distinct(wanted, goal, laws) else return :not_looked_for
   match repair.first_beyond(terms, root, wanted.circuit.terms, goal, order, laws) {
     some(id) => :wrong_step(step_that_made(found, id))
     none => :last_step(step_that_made(found, root))

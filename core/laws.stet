@@ -8,6 +8,9 @@ pub data Laws {
   identity: Bool = false,     // e * a = a * e = a
 }
 
+// Algebra calls an operation with just these two laws a band.
+pub const band_laws = Laws { associative: true, idempotent: true }
+
 pub fn Laws.includes(self, other: Laws) -> Bool {
   claim result
     == ((if other.associative { @associative })

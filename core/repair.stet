@@ -8,7 +8,7 @@
 //   b's.
 part proofs/repair
 
-import ./equality/algebra { Symbol, listed }
+import ./equality/algebra
 import ./equality/proofs/repairs { fits }
 import ./equality/proofs/spellings { have_same_symbols }
 import ./equality/rewriting { is_repairable }
@@ -16,7 +16,8 @@ import ./equality/trees { Trees }
 import ./expressions { Expression }
 import ./laws { Laws }
 import ./places { Places }
-import ./symbols { word_of }
+import ./reader { word_under }
+import ./symbols { Symbol, listed }
 import ./terms { Id, Terms }
 
 // Whether a term is one of the combinations that `root` is made of, and is beyond repair.
@@ -39,7 +40,7 @@ pub fn first_beyond(
   laws: Laws,
 ) -> Id? {
   spec wanted = intended.expression_of(goal)
-  proved require listed(order) == word_of(intended, goal, laws)
+  proved require listed(order) == word_under(intended, goal, laws)
 
   claim if result is some(id) { is_beyond(found, id, root, wanted, laws) }
   claim every id in 0..(result else found.items.size) {
@@ -51,7 +52,7 @@ pub fn first_beyond(
 
   prove every step in steps {
     is_repairable(laws, found.expression_of(step), wanted)
-      == fits(laws, word_of(found, step, laws), listed(order))
+      == fits(laws, word_under(found, step, laws), listed(order))
   } by {
     repairs.are_those_that_fit(laws, found.expression_of(step), wanted)
   }
@@ -119,7 +120,11 @@ fn as_met(found: Terms, root: Id, wanted: Set<Symbol>) -> Set<Symbol> {
 fn first_stray_word(terms: Terms, steps: [Id], order: Set<Symbol>, laws: Laws) -> Id? {
   proved require are_rising(steps)
 
-  claim is_first_not(result, steps, step => fits(laws, word_of(terms, step, laws), listed(order)))
+  claim is_first_not(
+    result,
+    steps,
+    step => fits(laws, word_under(terms, step, laws), listed(order)),
+  )
 
   // A broken set takes memory, so a step's is only kept until its last use.
   var last_uses = List<Id>.filled(steps.last() else 0, 0)
@@ -134,8 +139,8 @@ fn first_stray_word(terms: Terms, steps: [Id], order: Set<Symbol>, laws: Laws) -
     invariant are_kept(kept, terms, listed(order), laws)
 
     (left, right) = terms.operands(step)
-    spec (u, v) = (word_of(terms, left, laws), word_of(terms, right, laws))
-    prove word_of(terms, step, laws) == u + v
+    spec (u, v) = (word_under(terms, left, laws), word_under(terms, right, laws))
+    prove word_under(terms, step, laws) == u + v
     proof repairs.halves_fit(laws, u, v, listed(order))
     a = places_of(terms, left, kept, order, laws) else return step
     b = places_of(terms, right, kept, order, laws) else return step
@@ -158,13 +163,13 @@ fn places_of(
 ) -> Places? {
   proved require are_kept(kept, terms, listed(order), laws)
 
-  claim stands_for(result, word_of(terms, id, laws), listed(order), laws)
+  claim stands_for(result, word_under(terms, id, laws), listed(order), laws)
 
   proof has_its_places(order)
   match terms.items[id] {
     :identity if laws.identity => places.empty()
-    :identity => places.single(try order.position(algebra.identity))
-    :input(input) => places.single(try order.position(input + 1))
+    :identity => places.single(try order.position(symbols.identity))
+    :input(input) => places.single(try order.position(symbols.symbol_of(input)))
     :combined(_, _) => kept.get(id) else panic("a step's places are kept until its last use")
   }
 }

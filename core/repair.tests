@@ -26,8 +26,8 @@ fn can_be_repaired(terms: Terms, id: Id, goal: Id, declared: Laws) -> Bool {
 }
 
 fn order_of(terms: Terms, goal: Id, declared: Laws) -> Set<Symbol> {
-  symbols = algebra.first_seen(terms, goal, :front)
-  Set.of(symbols.filter(symbol => symbol != algebra.identity or not declared.identity))
+  firsts = algebra.first_seen(terms, goal, :front)
+  Set.of(firsts.filter(symbol => symbol != symbols.identity or not declared.identity))
 }
 
 // Makes a goal from some of the terms so far, each once, in any order and grouping.
@@ -109,7 +109,7 @@ test "a repeated symbol is found among steps that share their parts" (
 }
 
 fn is_within_goal(terms: Terms, id: Id, goal: Id, declared: Laws) -> Bool {
-  (word, wanted) = (model.word_of(terms, id), model.word_of(terms, goal))
+  (word, wanted) = (model.written_out(terms, id), model.written_out(terms, goal))
   word.all(
     letter => (letter == "e" and declared.identity)
       or word.count(each => each == letter) <= wanted.count(each => each == letter)

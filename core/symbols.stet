@@ -1,111 +1,72 @@
-// Reads a term's symbols from left to right, and only as far as they're needed, since there may be
-// far more of them than memory holds. Under the identity law, the identity isn't one of them.
-import ./contents { Contents }
-import ./equality/algebra { Symbol, listed, symbols_in }
+// Numbers the leaves of terms, so that the identity and the inputs can be handled alike. Only this
+// module knows how a symbol's number differs from its input's.
+import ./expressions { Expression }
 import ./laws { Laws }
-import ./leaves
 import ./terms { Id, Terms }
 
-pub spec fn word_of(terms: Terms, id: Int, laws: Laws) -> [Int] {
-  symbols_in(laws, terms.expression_of(id))
+// A leaf of a term. The identity is 0, and the inputs follow it in order.
+pub type Symbol = Size
+
+pub const identity: Symbol = 0
+
+pub fn symbol_of(input: Size) -> Symbol { input + 1 }
+
+pub fn input_of(symbol: Symbol) -> Int? {
+  if symbol == identity { none } else { symbol - 1 }
 }
 
-// Returns a term's symbols in order, or none if it has one twice.
-pub fn if_distinct(made: Contents, root: Id, laws: Laws) -> Set<Symbol>? {
-  spec word = word_of(made.circuit.terms, root, laws)
-  claim (result is none) == not word.all_distinct(symbol => symbol)
-  claim if result is some(distinct) { listed(distinct) == word }
+// How many inputs have this symbol or a smaller one.
+pub fn input_count_up_to(symbol: Symbol) -> Size { symbol }
 
-  var symbols = Set<Symbol>(), pending: List<Id> = [root]
-  while next(made, laws, edit pending) is some(symbol) {
-    invariant listed(symbols) + unread(made.circuit.terms, pending, laws) == word
-
-    if not symbols.add(symbol) { return none }
+// No real input or symbol is negative. Those stand for themselves, so that proofs needn't rule them
+// out.
+pub spec fn leaf_of(symbol: Int) -> Expression {
+  if symbol == identity {
+    :identity
+  } else {
+    :input(if symbol < 0 { symbol } else { symbol - 1 })
   }
-
-  symbols
 }
 
-// The identity, or some inputs in a row that rise by one.
-pub data Run { first: Symbol, size: Size }
+// An expression's symbols, from left to right.
+pub spec fn spelling(expression: Expression) -> [Int] {
+  claim result.size > 0
 
-pub data Runs { leading: List<Run>, has_more: Bool }
-
-pub spec fn spelled(runs: [Run]) -> [Int] {
-  last = runs.last() else return []
-  spelled(runs[..runs.size - 1]) + range_list(last.first, last.first + last.size)
-}
-
-// Returns the first few runs in a term, each as long as it can be.
-pub fn runs(made: Contents, root: Id, laws: Laws, limit: Size) -> Runs {
-  spec word = word_of(made.circuit.terms, root, laws)
-  claim spelled(result.leading).is_prefix_of(word)
-  claim result.has_more == (spelled(result.leading).size < word.size)
-  claim if result.has_more { result.leading.size == limit } else { result.leading.size <= limit }
-  claim every run in result.leading {
-    run.size == 1 or (run.size > 1 and run.first != algebra.identity)
+  match expression {
+    :identity => [identity]
+    :input(input) => [if input < 0 { input } else { input + 1 }]
+    :times(left, right) => spelling(left) + spelling(right)
   }
+}
 
-  var leading = List<Run>(), pending: List<Id> = [root]
-  while next(made, laws, edit pending) is some(symbol) {
-    invariant spelled(leading) + unread(made.circuit.terms, pending, laws) == word
+// The word that a term spells.
+pub spec fn word_of(terms: Terms, id: Int) -> [Int] { spelling(terms.expression_of(id)) }
 
-    if edit leading.last() is some(run) and run.goes_on_with(symbol) {
-      run.size += 1
-    } else if leading.size < limit {
-      leading.push(Run { first: symbol, size: 1 })
-    } else {
-      return Runs { leading, has_more: true }
-    }
+// An expression's symbols, where the identity is one only if its law isn't declared.
+pub spec fn symbols_in(laws: Laws, expression: Expression) -> [Int] {
+  match expression {
+    :identity if laws.identity => []
+    :identity | :input(_) => spelling(expression)
+    :times(left, right) => symbols_in(laws, left) + symbols_in(laws, right)
   }
-
-  Runs { leading, has_more: false }
 }
 
-fn Run.goes_on_with(self, symbol: Symbol) -> Bool {
-  @first != algebra.identity and symbol == @first + @size
+pub spec fn without_identity(word: [Int]) -> [Int] { word.filter(symbol => symbol != identity) }
+
+// The inputs that some symbols stand for.
+pub spec fn as_inputs(symbols: [Int]) -> [Int] {
+  symbols.filter(symbol => symbol != identity).map(symbol => symbol - 1)
 }
 
-// Takes the first symbol from a stack of terms.
-fn next(made: Contents, laws: Laws, edit pending: List<Id>) -> Symbol? {
-  spec all = unread(made.circuit.terms, old pending, laws)
-  claim match result {
-    some(symbol) => all == [Int(symbol)] + unread(made.circuit.terms, pending, laws)
-    none => all.is_empty()
-  }
+pub spec fn listed(symbols: Set<Symbol>) -> [Int] { symbols.items().map(entry => Int(entry.key)) }
 
-  while pending.pop() is some(id) {
-    invariant unread(made.circuit.terms, pending, laws) == all
-
-    proof blanks_are_empty(made.circuit.terms, id, laws)
-    if laws.identity and made.is_blank[id] { continue }
-    match made.circuit.terms.items[id] {
-      :identity => return algebra.identity
-      :input(input) => return input + 1
-      :combined(left, right) => {
-        pending.push(right)
-        pending.push(left)
-      }
-    }
-  }
-
-  none
-}
-
-spec fn unread(terms: Terms, stack: [Id], laws: Laws) -> [Int] {
-  top = stack.last() else return []
-  word_of(terms, top, laws) + unread(terms, stack[..stack.size - 1], laws)
-}
-
-proof fn blanks_are_empty(terms: Terms, id: Id, laws: Laws) {
+pub proof fn has_real_symbols(terms: Terms, id: Id) {
   decreases id
 
-  claim if laws.identity and leaves.inputs_of(terms, id).is_empty() {
-    word_of(terms, id, laws).is_empty()
-  }
+  claim every symbol in spelling(terms.expression_of(id)) { 0 <= symbol <= Size.largest() + 1 }
 
   if terms.items.get(id) is some(:combined(left, right)) {
-    blanks_are_empty(terms, left, laws)
-    blanks_are_empty(terms, right, laws)
+    has_real_symbols(terms, left)
+    has_real_symbols(terms, right)
   }
 }

@@ -2,13 +2,13 @@
 import big { Nat }
 import ./comparison { Comparison }
 import ./difference { Difference, Miscount }
-import ./equality/algebra
 import ./finding { Step }
 import ./laws { Laws }
+import ./reader { Run, Runs }
 import ./recording { Cost, Recording }
 import ./report { Report }
 import ./stage_costs { Listing }
-import ./symbols { Run, Runs }
+import ./symbols
 import ./terms { Id }
 
 const max_outputs_shown = 3
@@ -189,14 +189,14 @@ fn of_operand(found: Recording, id: Id, declared: Laws) -> Text {
   // An operand that has no input shows its identities, whatever the laws.
   made = found.contents
   shown_under = if made.is_blank[id] { Laws {} } else { declared }
-  Runs { leading, has_more } = symbols.runs(made, id, shown_under, max_items_shown)
+  Runs { leading, has_more } = reader.runs(made, id, shown_under, max_items_shown)
   items = leading.flat_map(of_run)
   rest = if has_more or items.size > max_items_shown { ", ..." } else { "" }
   "[{items.first_items(max_items_shown).join(", ")}{rest}]"
 }
 
 fn of_run(run: Run) -> List<Text> {
-  first = algebra.input_of(run.first) else return ["e"]
+  first = symbols.input_of(run.first) else return ["e"]
   if run.size >= min_range_size { return [of_inputs(first, run.size)] }
   List.filled_by(run.size, offset => of_inputs(first + offset, 1))
 }

@@ -3,47 +3,9 @@ part proofs/algebra
 
 import ../expressions { Expression }
 import ../laws { Laws }
+import ../symbols { Symbol, leaf_of, listed, spelling }
 import ../terms { Id, Terms }
 import ./rewriting { equal }
-
-// A leaf of a term. The identity is 0, and the inputs follow it in order.
-pub type Symbol = Size
-
-pub const identity: Symbol = 0
-
-pub fn input_of(symbol: Symbol) -> Int? {
-  if symbol == identity { none } else { symbol - 1 }
-}
-
-// No real input or symbol is negative. Those stand for themselves, so that proofs needn't rule them
-// out.
-pub spec fn leaf_of(symbol: Int) -> Expression {
-  if symbol == identity {
-    :identity
-  } else {
-    :input(if symbol < 0 { symbol } else { symbol - 1 })
-  }
-}
-
-// An expression's symbols, from left to right.
-pub spec fn spelling(expression: Expression) -> [Int] {
-  claim result.size > 0
-
-  match expression {
-    :identity => [identity]
-    :input(input) => [if input < 0 { input } else { input + 1 }]
-    :times(left, right) => spelling(left) + spelling(right)
-  }
-}
-
-// The same, but under the identity law, the identity isn't a symbol.
-pub spec fn symbols_in(laws: Laws, expression: Expression) -> [Int] {
-  match expression {
-    :identity if laws.identity => []
-    :identity | :input(_) => spelling(expression)
-    :times(left, right) => symbols_in(laws, left) + symbols_in(laws, right)
-  }
-}
 
 pub trait Algebra {
   type Value: Copy + Owned
@@ -91,8 +53,8 @@ pub fn evaluate<A: Algebra>(edit algebra: A, terms: Terms, roots: [Id]) -> List<
     if not is_needed[id] { continue }
     spec earlier = algebra
     value = match term {
-      :identity => algebra.leaf(identity)
-      :input(input) => algebra.leaf(input + 1)
+      :identity => algebra.leaf(symbols.identity)
+      :input(input) => algebra.leaf(symbols.symbol_of(input))
       :combined(left, right) => algebra.combine(values[places[left]], values[places[right]])
     }
 
@@ -157,12 +119,12 @@ pub fn first_seen(terms: Terms, root: Id, side: Side) -> List<Symbol> {
   spec all = noted([], reading(side, terms.expression_of(root)))
   claim result == all
 
-  var symbols = Set<Symbol>(), visited = Set<Id>(), pending: List<Id> = [root]
+  var firsts = Set<Symbol>(), visited = Set<Id>(), pending: List<Id> = [root]
   while pending.pop() is some(id) {
-    invariant noted(listed(symbols), unread(terms, side, pending)) == all
-    invariant every done in visited { is_covered(terms, side, listed(symbols), pending, done) }
+    invariant noted(listed(firsts), unread(terms, side, pending)) == all
+    invariant every done in visited { is_covered(terms, side, listed(firsts), pending, done) }
 
-    spec seen = listed(symbols)
+    spec seen = listed(firsts)
     spec word = reading(side, terms.expression_of(id))
     spec below = pending
     proof notes_in_turn(seen, word, unread(terms, side, pending))
@@ -170,21 +132,21 @@ pub fn first_seen(terms: Terms, root: Id, side: Side) -> List<Symbol> {
     prove noted(noted(seen, word), unread(terms, side, pending)) == all
     if not visited.add(id) { continue }
     match terms.items[id] {
-      :identity => symbols.add(identity)
-      :input(input) => symbols.add(input + 1)
+      :identity => firsts.add(symbols.identity)
+      :input(input) => firsts.add(symbols.symbol_of(input))
       :combined(left, right) =>
         pending.extend(if side is :front { [right, left] } else { [left, right] })
     }
 
     spec is_leaf = terms.items[id] is not :combined(_, _)
-    prove listed(symbols) == if is_leaf { noted(seen, word) } else { seen }
+    prove listed(firsts) == if is_leaf { noted(seen, word) } else { seen }
     prove if not is_leaf { pending[..pending.size - 1][..pending.size - 2] == below }
     prove if not is_leaf {
       unread(terms, side, pending) == word + unread(terms, side, below)
     }
 
-    prove is_covered(terms, side, listed(symbols), pending, id)
+    prove is_covered(terms, side, listed(firsts), pending, id)
   }
 
-  symbols.into_list()
+  firsts.into_list()
 }

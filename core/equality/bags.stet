@@ -10,8 +10,9 @@ import big { Nat }
 import ../expressions { Expression }
 import ../laws { Laws }
 import ../leaves
+import ../symbols { Symbol, spelling, word_of }
 import ../terms { Id, Terms }
-import ./algebra { Algebra, Symbol, first_seen, spelling }
+import ./algebra { Algebra, first_seen }
 import ./once
 import ./pool { Pool }
 import ./proofs/spellings
@@ -57,7 +58,7 @@ fn filled(terms: Terms, roots: [Id], is_idempotent: Bool) -> (Bags, List<BagId>)
     algebra.are_classes(laws_of(is_idempotent), terms, roots, found)
       and bags.is_idempotent == is_idempotent
       and every at, root in roots {
-        holds(bags.pool.items(), is_idempotent, found[at], spelling(terms.expression_of(root)))
+        holds(bags.pool.items(), is_idempotent, found[at], word_of(terms, root))
       }
   }
 
@@ -76,16 +77,16 @@ pub fn symbols_of(terms: Terms, roots: [Id]) -> List<Symbols>? {
   claim if result is some(found) {
     algebra.are_classes(laws_of(true), terms, roots, found.map(each => each.class))
       and every at, root in roots {
-        if found[at].has_inputs_once { once.has_inputs_once(spelling(terms.expression_of(root))) }
+        if found[at].has_inputs_once { once.has_inputs_once(word_of(terms, root)) }
       }
   }
 
   (bags, ids) = try filled(terms, roots, is_idempotent: true)
   (distinct, all) = (bags.distinct_input_counts(), once.input_counts(terms, roots))
   prove every at, root in roots {
-    if all[at] == distinct[ids[at]] { once.has_inputs_once(spelling(terms.expression_of(root))) }
+    if all[at] == distinct[ids[at]] { once.has_inputs_once(word_of(terms, root)) }
   } by {
-    has_no_repeats(bags.pool.items(), ids[at], spelling(terms.expression_of(root)))
+    has_no_repeats(bags.pool.items(), ids[at], word_of(terms, root))
   }
 
   List.filled_by(roots.size, at => Symbols {
@@ -106,7 +107,7 @@ fn Bags.distinct_input_counts(self) -> List<Size> {
 
     bag = @pool.at(id)
     counts.push(match bag.contents {
-      :count(_) => if bag.start == algebra.identity { 0 } else { 1 }
+      :count(_) => if bag.start == symbols.identity { 0 } else { 1 }
       :halves(low, high) => counts[low] + counts[high]
     })
   }
@@ -227,31 +228,32 @@ fn Bags.union(edit self, a: BagId, b: BagId) -> BagId {
 pub fn are_equal(terms: Terms, a: Id, b: Id, is_idempotent: Bool) -> Bool {
   claim result == equal(laws_of(is_idempotent), terms.expression_of(a), terms.expression_of(b))
 
-  spec (u, v) = (spelling(terms.expression_of(a)), spelling(terms.expression_of(b)))
+  spec (u, v) = (word_of(terms, a), word_of(terms, b))
   proof spellings.decide_equality(
     laws_of(is_idempotent),
     terms.expression_of(a),
     terms.expression_of(b),
   )
   proof spellings.order_is_free(laws_of(is_idempotent), u, v)
-  symbols = first_seen(terms, a, :front).sorted()
+  distinct = first_seen(terms, a, :front).sorted()
   others = first_seen(terms, b, :front).sorted()
-  proof are_the_symbols(terms.expression_of(a), symbols)
+  proof are_the_symbols(terms.expression_of(a), distinct)
   proof are_the_symbols(terms.expression_of(b), others)
   proof if spellings.have_same_symbols(u, v) {
-    same_members_sorted(symbols, others, (x, y) => x < y)
+    same_members_sorted(distinct, others, (x, y) => x < y)
   }
 
-  prove (symbols == others) == spellings.have_same_symbols(u, v)
-  if symbols != others { return false }
+  prove (distinct == others) == spellings.have_same_symbols(u, v)
+  if distinct != others { return false }
   if is_idempotent { return true }
 
   var counter = IdentityCounter {}
   identities = algebra.evaluate(edit counter, terms, [a, b])
-  input_count = symbols[symbols.size - 1]
   proof identities[0].equals_by_value(identities[1])
   if identities[0] != identities[1] { return false }
 
+  // Neither term has an input past that of its largest symbol, so the counts can stop there.
+  input_count = symbols.input_count_up_to(distinct[distinct.size - 1])
   counts = leaves.appearances(terms, a, input_count)
   other_counts = leaves.appearances(terms, b, input_count)
   proof counts_decide(terms, a, b, counts, other_counts)
@@ -262,11 +264,11 @@ type IdentityCounter {}
 
 IdentityCounter is Algebra {
   spec fn describes(self, count: Nat, expression: Expression) -> Bool {
-    count.value() == spelling(expression).count_of(algebra.identity)
+    count.value() == spelling(expression).count_of(symbols.identity)
   }
 
   fn leaf(edit self, symbol: Symbol) -> Nat {
-    Nat.from_u64(if symbol == algebra.identity { 1 } else { 0 })
+    Nat.from_u64(if symbol == symbols.identity { 1 } else { 0 })
   }
 
   fn combine(edit self, left: Nat, right: Nat) -> Nat { left.add(right) }

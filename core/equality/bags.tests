@@ -29,9 +29,9 @@ test "a bag is the same in whatever order it's filled" (inputs: List<u8>, idempo
 
 test "each term that has no input twice is recognized" (picks: List<(u8, u8)>) {
   terms = model.picked_terms(6, picks)
-  for id, symbols in try symbols_of(terms, model.all_ids(terms)) {
-    inputs = model.word_of(terms, id).filter(letter => letter != "e")
-    expect symbols.has_inputs_once == (Set.of(inputs).size == inputs.size)
+  for id, found in try symbols_of(terms, model.all_ids(terms)) {
+    inputs = model.written_out(terms, id).filter(letter => letter != "e")
+    expect found.has_inputs_once == (Set.of(inputs).size == inputs.size)
   }
 }
 

@@ -3,9 +3,10 @@
 part proofs/bands
 
 import ../expressions { Expression }
-import ../laws { Laws }
+import ../laws { Laws, band_laws }
+import ../symbols { Symbol, spelling }
 import ../terms { Id, Terms }
-import ./algebra { Algebra, Side, Symbol, first_seen, spelling }
+import ./algebra { Algebra, Side, first_seen }
 import ./bags
 import ./once
 import ./pool { Pool }
@@ -15,8 +16,6 @@ import ./rewriting { Rewrite, equal }
 import ./spans { Span }
 import ./words
 
-const band_laws = Laws { associative: true, idempotent: true }
-
 // Shares its work among the pairs, and has a verdict for all but those that have the same symbols,
 // spell different words and repeat an input. It returns none if the bags would take too much room.
 pub fn compare(terms: Terms, pairs: [(Id, Id)]) -> List<Bool?>? {
@@ -24,11 +23,11 @@ pub fn compare(terms: Terms, pairs: [(Id, Id)]) -> List<Bool?>? {
 
   count = pairs.size
   (squeezed, roots) = once.squeezed(terms, algebra.roots_of(pairs))
-  symbols = try bags.symbols_of(squeezed, roots)
+  sets = try bags.symbols_of(squeezed, roots)
   same_words = words.compare(squeezed, List.filled_by(count, at => (roots[at], roots[count + at])))
   var verdicts = List<Bool?>()
   for at, pair in pairs {
-    (a, b) = (symbols[at], symbols[count + at])
+    (a, b) = (sets[at], sets[count + at])
     spec (x, y) = (squeezed.expression_of(roots[at]), squeezed.expression_of(roots[count + at]))
     proof squeezed_words_decide(terms.expression_of(pair.0), terms.expression_of(pair.1), x, y)
     proof rewriting.more_laws_keep_equality(band_laws, bags.laws_of(true), x, y)
@@ -119,7 +118,7 @@ fn classes(terms: Terms, roots: [Id]) -> List<Size> {
 
 Forms is Algebra {
   spec fn describes(self, id: FormId, expression: Expression) -> Bool {
-    id < @pool.items().size and same(word_of(@pool.items(), id), spelling(expression))
+    id < @pool.items().size and same(form_word(@pool.items(), id), spelling(expression))
   }
 
   fn leaf(edit self, symbol: Symbol) -> FormId {
@@ -129,9 +128,9 @@ Forms is Algebra {
   }
 
   fn combine(edit self, left: FormId, right: FormId) -> FormId {
-    spec (u, v) = (word_of(@pool.items(), left), word_of(@pool.items(), right))
+    spec (u, v) = (form_word(@pool.items(), left), form_word(@pool.items(), right))
     product = @product(left, right)
-    proof stands_for_product(word_of(@pool.items(), product), u, v)
+    proof stands_for_product(form_word(@pool.items(), product), u, v)
     product
   }
 }
@@ -141,7 +140,7 @@ fn Forms.id_of(edit self, form: Form) -> FormId {
 
   spec before = (old self).pool.items()
   claim keeps(before, @pool.items()) and result < @pool.items().size
-  claim word_of(@pool.items(), result)
+  claim form_word(@pool.items(), result)
     == up_to(before, :front, form.front) + up_to(before, :back, form.back)
 
   id = @pool.id_of(form)
@@ -162,7 +161,7 @@ fn Forms.product(edit self, left: FormId, right: FormId) -> FormId {
     back: @edge_of_product(right, left, :back),
   }
 
-  spec (u, v) = (word_of(@pool.items(), left), word_of(@pool.items(), right))
+  spec (u, v) = (form_word(@pool.items(), left), form_word(@pool.items(), right))
   proof absorption.is_its_ends(
     u + v,
     up_to(@pool.items(), :front, form.front),
@@ -176,8 +175,8 @@ fn Forms.product(edit self, left: FormId, right: FormId) -> FormId {
 // `near` is the operand that's read first from this side.
 fn Forms.edge_of_product(edit self, near: FormId, far: FormId, side: Side) -> Edge {
   spec forms = (old self).pool.items()
-  spec u = word_of(forms, near)
-  spec v = word_of(forms, far)
+  spec u = form_word(forms, near)
+  spec v = form_word(forms, far)
 
   claim keeps(forms, @pool.items()) and is_edge_of(@pool.items(), side, result, in_turn(side, u, v))
 
@@ -205,7 +204,7 @@ fn Forms.edge_of_product(edit self, near: FormId, far: FormId, side: Side) -> Ed
 // An edge for each of a word's symbols, starting with the last to appear.
 fn Forms.edges(self, form: FormId, side: Side) -> List<Edge> {
   spec forms = @pool.items()
-  spec word = word_of(forms, form)
+  spec word = form_word(forms, form)
 
   claim form < forms.size and are_edges(forms, side, result, word)
   claim every symbol in word { result.any(edge => edge.symbol == symbol) }

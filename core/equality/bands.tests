@@ -17,11 +17,11 @@ test "larger words are told apart as in the model" (picks: List<(u8, u8)>) {
 
 // These sizes are published, as sequence A030449 in the OEIS.
 test "there are 1, 6 and 159 different words on one, two and three symbols" {
-  (symbols, expected) = each((1, 1), (2, 6), (3, 159))
+  (symbol_count, expected) = each((1, 1), (2, 6), (3, 159))
   var forms = Forms {}
-  var found = Set.of(List.filled_by(symbols, symbol => forms.leaf(symbol))), next = 0
+  var found = Set.of(List.filled_by(symbol_count, symbol => forms.leaf(symbol))), next = 0
   while next < found.size {
-    for symbol in 0..symbols {
+    for symbol in 0..symbol_count {
       found.add(forms.product(found.key_at(next), forms.leaf(symbol)))
     }
 

@@ -4,8 +4,8 @@
 part proofs/fingerprints
 
 import ../expressions { Expression }
+import ../symbols { Symbol, spelling, word_of }
 import ../terms { Terms }
-import ./algebra { Symbol, spelling }
 
 // Half of one less than this prime is prime too, so that doubling a word doesn't wear its
 // fingerprint down to zero, as it would with a power of two.
@@ -23,17 +23,17 @@ pub spec fn Fingerprint.is_of(self, word: [Int]) -> Bool {
 
 pub fn of_each(terms: Terms) -> List<Fingerprint> {
   claim result.size == terms.items.size
-  claim every id, print in result { print.is_of(spelling(terms.expression_of(id))) }
+  claim every id, print in result { print.is_of(word_of(terms, id)) }
 
   var prints = List<Fingerprint>()
   for id, term in terms.items {
     // Each term's operands come before it, so theirs are already known.
     invariant prints.size == id
-    invariant every done, print in prints { print.is_of(spelling(terms.expression_of(done))) }
+    invariant every done, print in prints { print.is_of(word_of(terms, done)) }
 
     prints.push(match term {
-      :identity => single(algebra.identity)
-      :input(input) => single(input + 1)
+      :identity => single(symbols.identity)
+      :input(input) => single(symbols.symbol_of(input))
       :combined(left, right) => joined(prints[left], prints[right])
     })
   }

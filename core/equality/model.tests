@@ -6,7 +6,7 @@ import ../terms { Id, Terms }
 pub fn normal_form(terms: Terms, id: Id, laws: Laws) -> Text {
   if not laws.associative { return tree_form(terms, id, laws) }
 
-  var word = word_of(terms, id)
+  var word = written_out(terms, id)
   if laws.identity { word.retain(letter => letter != "e") }
   if laws.commutative { word.sort() }
   if laws.commutative and laws.idempotent { word.dedup() }
@@ -14,7 +14,7 @@ pub fn normal_form(terms: Terms, id: Id, laws: Laws) -> Text {
 }
 
 fn tree_form(terms: Terms, id: Id, laws: Laws) -> Text {
-  :combined(left, right) = terms.items[id] else return word_of(terms, id)[0]
+  :combined(left, right) = terms.items[id] else return written_out(terms, id)[0]
   var operands: List<Text> = [tree_form(terms, left, laws), tree_form(terms, right, laws)]
   if laws.identity { operands.retain(operand => operand != "e") }
   if laws.commutative { operands.sort() }
@@ -26,11 +26,11 @@ fn tree_form(terms: Terms, id: Id, laws: Laws) -> Text {
   }
 }
 
-pub fn word_of(terms: Terms, id: Id) -> List<Text> {
+pub fn written_out(terms: Terms, id: Id) -> List<Text> {
   match terms.items[id] {
     :identity => ["e"]
     :input(input) => ["x{input}"]
-    :combined(left, right) => word_of(terms, left) + word_of(terms, right)
+    :combined(left, right) => written_out(terms, left) + written_out(terms, right)
   }
 }
 
@@ -53,7 +53,7 @@ pub fn picked_terms(input_count: Size, picks: [(u8, u8)]) -> Terms {
   _ = terms.add(:identity)
   for (a, b) in picks.first_items(24) {
     (left, right) = (Int(a) % terms.items.size, Int(b) % terms.items.size)
-    if word_of(terms, left).size + word_of(terms, right).size <= 40 {
+    if written_out(terms, left).size + written_out(terms, right).size <= 40 {
       _ = terms.add(:combined(left, right))
     }
   }

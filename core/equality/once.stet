@@ -4,15 +4,17 @@
 part proofs/once
 
 import ../expressions { Expression }
+import ../laws { band_laws }
+import ../symbols { Symbol, spelling, word_of }
 import ../terms { Id, Terms }
-import ./algebra { Algebra, Symbol, first_seen, noted, spelling }
-import ./proofs/absorption { band_laws, before_first, same }
+import ./algebra { Algebra, first_seen, noted }
+import ./proofs/absorption { before_first, same }
 import ./proofs/spellings
 
 // Whether no identity comes just after another.
 pub spec fn is_squeezed(word: [Int]) -> Bool {
   every at in 1..word.size {
-    word[at - 1] != algebra.identity or word[at] != algebra.identity
+    word[at - 1] != symbols.identity or word[at] != symbols.identity
   }
 }
 
@@ -20,8 +22,8 @@ pub spec fn is_squeezed(word: [Int]) -> Bool {
 pub fn squeezed(terms: Terms, roots: [Id]) -> (Terms, List<Id>) {
   claim result.1.size == roots.size
   claim every at, root in roots {
-    word = spelling(result.0.expression_of(result.1[at]))
-    is_squeezed(word) and same(word, spelling(terms.expression_of(root)))
+    word = word_of(result.0, result.1[at])
+    is_squeezed(word) and same(word, word_of(terms, root))
   }
 
   var squeezer = Squeezer {}
@@ -40,7 +42,7 @@ Squeezer is Algebra {
   }
 
   fn leaf(edit self, symbol: Symbol) -> Squeezed {
-    if algebra.input_of(symbol) is some(input) {
+    if symbols.input_of(symbol) is some(input) {
       whole = @terms.add(:input(input))
       Squeezed { whole, rest: whole, ends_with_identity: false }
     } else {
@@ -62,20 +64,20 @@ Squeezer is Algebra {
   }
 }
 
-pub spec fn inputs_in(word: [Int]) -> [Int] { word.filter(symbol => symbol != algebra.identity) }
-
-pub spec fn has_inputs_once(word: [Int]) -> Bool { inputs_in(word).all_distinct(symbol => symbol) }
+pub spec fn has_inputs_once(word: [Int]) -> Bool {
+  symbols.without_identity(word).all_distinct(symbol => symbol)
+}
 
 // Whether a term has no input twice.
 pub fn takes_inputs_once(terms: Terms, root: Id) -> Bool {
-  spec word = spelling(terms.expression_of(root))
+  spec word = word_of(terms, root)
   claim if result { has_inputs_once(word) }
 
-  inputs = first_seen(terms, root, :front).filter(symbol => symbol != algebra.identity)
+  inputs = first_seen(terms, root, :front).filter(symbol => symbol != symbols.identity)
   proof {
     algebra.reads_all(:front, terms.expression_of(root))
     algebra.notes_all([], word)
-    pigeonhole(inputs, symbol => Int(symbol), inputs_in(word))
+    pigeonhole(inputs, symbol => Int(symbol), symbols.without_identity(word))
   }
 
   input_counts(terms, [root])[0] == inputs.size
@@ -85,7 +87,7 @@ pub fn takes_inputs_once(terms: Terms, root: Id) -> Bool {
 pub fn input_counts(terms: Terms, roots: [Id]) -> List<Size?> {
   claim result.size == roots.size
   claim every at, root in roots {
-    if result[at] is some(count) { count == inputs_in(spelling(terms.expression_of(root))).size }
+    if result[at] is some(count) { count == symbols.without_identity(word_of(terms, root)).size }
   }
 
   var counter = InputCounter {}
@@ -96,11 +98,11 @@ type InputCounter {}
 
 InputCounter is Algebra {
   spec fn describes(self, count: Size?, expression: Expression) -> Bool {
-    if count is some(known) { known == inputs_in(spelling(expression)).size }
+    if count is some(known) { known == symbols.without_identity(spelling(expression)).size }
   }
 
   fn leaf(edit self, symbol: Symbol) -> Size? {
-    if symbol == algebra.identity { 0 } else { 1 }
+    if symbol == symbols.identity { 0 } else { 1 }
   }
 
   fn combine(edit self, left: Size?, right: Size?) -> Size? { Size.of((try left) + (try right)) }

@@ -5,18 +5,18 @@ test "a squeezed term has one identity for each run of them" (picks: List<(u8, u
   (own, roots) = squeezed(terms, model.all_ids(terms))
   for id, root in roots {
     var expected = List<Text>()
-    for letter in model.word_of(terms, id) {
+    for letter in model.written_out(terms, id) {
       if letter != "e" or expected.last() != "e" { expected.push(letter) }
     }
 
-    expect model.word_of(own, root) == expected
+    expect model.written_out(own, root) == expected
   }
 }
 
 test "each term that has no input twice is recognized" (picks: List<(u8, u8)>) {
   terms = model.picked_terms(6, picks)
   for id in model.all_ids(terms) {
-    inputs = model.word_of(terms, id).filter(letter => letter != "e")
+    inputs = model.written_out(terms, id).filter(letter => letter != "e")
     expect takes_inputs_once(terms, id) == (Set.of(inputs).size == inputs.size)
   }
 }

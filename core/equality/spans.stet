@@ -4,9 +4,10 @@ part proofs/spans
 
 import splitmix
 import ../expressions { Expression }
-import ../laws { Laws }
+import ../laws { Laws, band_laws }
+import ../symbols { Symbol, spelling }
 import ../terms { Id, Terms }
-import ./algebra { Algebra, Symbol, spelling }
+import ./algebra { Algebra }
 import ./proofs/absorption { same }
 import ./proofs/spellings { alike, word_laws }
 import ./rewriting { equal }

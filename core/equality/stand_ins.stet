@@ -3,8 +3,8 @@
 // compared by opening just that update, however long their words have grown.
 part proofs/stand_ins
 
+import ../symbols { word_of }
 import ../terms { Id, Terms }
-import ./algebra { spelling }
 import ./fingerprints { Fingerprint }
 
 // Terms that don't line up could take exponentially many moves. This many cost far less than the
@@ -18,7 +18,7 @@ pub data Power { base: Id, copies: Size }
 pub spec fn Power.word(self, terms: Terms) -> [Int] { repeated(word_of(terms, @base), @copies) }
 
 pub spec fn are_for(terms: Terms, stand_ins: [Power]) -> Bool {
-  every id, stand_in in stand_ins { stand_in.word(terms) == spelling(terms.expression_of(id)) }
+  every id, stand_in in stand_ins { stand_in.word(terms) == word_of(terms, id) }
 }
 
 // Gives each term a Power that spells its word. Parts of the roots that spell the same word get the

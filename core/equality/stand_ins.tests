@@ -6,14 +6,14 @@ fn of_all(terms: Terms) -> List<Power> {
 
 fn expect_same_words(terms: Terms, stand_ins: [Power]) {
   for id, power in stand_ins {
-    copies = List.filled(power.copies, model.word_of(terms, power.base))
-    expect copies.flat_map(word => word) == model.word_of(terms, id)
+    copies = List.filled(power.copies, model.written_out(terms, power.base))
+    expect copies.flat_map(word => word) == model.written_out(terms, id)
   }
 }
 
 test "small terms share a stand-in just when they spell the same word" (picks: List<(u8, u8)>) {
   terms = model.picked_terms(each(1, 3), picks)
-  words = model.all_ids(terms).map(id => model.word_of(terms, id))
+  words = model.all_ids(terms).map(id => model.written_out(terms, id))
   found = of_all(terms)
   expect_same_words(terms, found)
   expect found.map(power => found.find(power)) == words.map(word => words.find(word))

@@ -4,8 +4,9 @@ part proofs/trees
 
 import ../expressions { Expression, is_part_of }
 import ../laws { Laws }
+import ../symbols { Symbol }
 import ../terms { Id, Term, Terms }
-import ./algebra { Algebra, Symbol }
+import ./algebra { Algebra }
 import ./proofs/identities
 import ./rewriting { Rewrite, equal, is_repairable }
 
@@ -42,8 +43,8 @@ pub Trees is Algebra {
   }
 
   fn leaf(edit self, symbol: Symbol) -> Id {
-    proof rewriting.reflexive(@laws, algebra.leaf_of(symbol))
-    @id_of(if algebra.input_of(symbol) is some(input) { :input(input) } else { :identity })
+    proof rewriting.reflexive(@laws, symbols.leaf_of(symbol))
+    @id_of(if symbols.input_of(symbol) is some(input) { :input(input) } else { :identity })
   }
 
   fn combine(edit self, left: Id, right: Id) -> Id {

@@ -12,8 +12,9 @@ import big { Nat }
 import splitmix
 import ../expressions { Expression }
 import ../laws { Laws }
+import ../symbols { Symbol, spelling, word_of }
 import ../terms { Id, Terms }
-import ./algebra { Algebra, Symbol, spelling }
+import ./algebra { Algebra }
 import ./fingerprints
 import ./pool { Pool }
 import ./proofs/spellings
@@ -68,7 +69,7 @@ fn Grammar.add(edit self, body: [Item]) -> RuleId {
 
 Grammar is Algebra {
   spec fn describes(self, item: Item, expression: Expression) -> Bool {
-    @has([item]) and word_of(@words, item) == spelling(expression)
+    @has([item]) and item_word(@words, item) == spelling(expression)
   }
 
   fn leaf(edit self, symbol: Symbol) -> Item {
@@ -91,8 +92,7 @@ pub fn compare(terms: Terms, pairs: [(Id, Id)]) -> List<Bool> {
   stand_in = stand_ins.find(terms, algebra.roots_of(likely), prints)
   in_doubt = likely.filter(pair => stand_in[pair.0] != stand_in[pair.1])
   prove every pair in pairs {
-    are_one_word(terms, pair)
-      == (spelling(terms.expression_of(pair.0)) == spelling(terms.expression_of(pair.1)))
+    are_one_word(terms, pair) == (word_of(terms, pair.0) == word_of(terms, pair.1))
   } by {
     spell_the_same(terms.expression_of(pair.0), terms.expression_of(pair.1))
   }
@@ -129,7 +129,7 @@ fn unequal_among(terms: Terms, pairs: [(Id, Id)]) -> Set<(Id, Id)> {
 fn classes(terms: Terms, roots: [Id]) -> List<Size> {
   claim algebra.are_classes(regrouping, terms, roots, result)
 
-  spec wanted = roots.map(root => spelling(terms.expression_of(root)))
+  spec wanted = roots.map(root => word_of(terms, root))
   var grammar = Grammar {}
   var words = algebra.evaluate(edit grammar, terms, roots).map(item => List.filled(1, item))
   var number = 0
@@ -249,7 +249,7 @@ fn Round.rewrite(
     invariant is_within(body, after.size, @alphabet().size()) and body.last() is not some(:rule(_))
     invariant @alphabet().turns(spelled(before, items[..at]), spelled(after, body))
 
-    prove spelled(before, items[..at + 1]) == spelled(before, items[..at]) + word_of(before, item)
+    prove spelled(before, items[..at + 1]) == spelled(before, items[..at]) + item_word(before, item)
     match item {
       :letter(letter) => @append(letter, edit body, after)
       :rule(rule) => {

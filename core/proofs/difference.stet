@@ -1,13 +1,9 @@
 part of difference
 
-spec fn as_inputs(symbols: [Int]) -> [Int] {
-  symbols.filter(symbol => symbol != algebra.identity).map(symbol => symbol - 1)
-}
-
 proof fn spells_its_inputs(terms: Terms, id: Id) {
   decreases id
 
-  claim as_inputs(algebra.spelling(terms.expression_of(id))) == inputs_in(terms.expression_of(id))
+  claim as_inputs(word_of(terms, id)) == inputs_in(terms.expression_of(id))
 
   if terms.items.get(id) is some(:combined(left, right)) {
     spells_its_inputs(terms, left)
@@ -15,26 +11,26 @@ proof fn spells_its_inputs(terms: Terms, id: Id) {
   }
 }
 
-proof fn are_noted_alike(symbols: [Int]) {
-  decreases symbols.size
+proof fn are_noted_alike(word: [Int]) {
+  decreases word.size
 
-  claim as_inputs(noted([], symbols)) == noted([], as_inputs(symbols))
+  claim as_inputs(noted([], word)) == noted([], as_inputs(word))
 
-  if symbols.last() is some(last) {
-    rest = symbols[..symbols.size - 1]
+  if word.last() is some(last) {
+    rest = word[..word.size - 1]
     are_noted_alike(rest)
     takes_one_more(noted([], rest), last)
   }
 }
 
-proof fn takes_one_more(symbols: [Int], last: Int) {
-  claim as_inputs(symbols + [last])
-    == if last == algebra.identity { as_inputs(symbols) } else { as_inputs(symbols) + [last - 1] }
-  claim last == algebra.identity or as_inputs(symbols).has(last - 1) == symbols.has(last)
+proof fn takes_one_more(word: [Int], last: Int) {
+  claim as_inputs(word + [last])
+    == if last == symbols.identity { as_inputs(word) } else { as_inputs(word) + [last - 1] }
+  claim last == symbols.identity or as_inputs(word).has(last - 1) == word.has(last)
 }
 
-proof fn are_kept(symbols: [algebra.Symbol]) {
-  claim symbols.filter_map(algebra.input_of) == as_inputs(symbols)
+proof fn are_kept(word: [symbols.Symbol]) {
+  claim word.filter_map(symbols.input_of) == as_inputs(word)
 }
 
 proof fn are_placed(found: [Int], intended: [Int], wanted: Set<Int>) {

@@ -72,5 +72,5 @@ spec fn is_run_of(held: Places, word: [Int], goal: [Int]) -> Bool {
 }
 
 spec fn are_kept(kept: Map<Id, Places>, terms: Terms, goal: [Int], laws: Laws) -> Bool {
-  every id, held in kept { stands_for(held, word_of(terms, id, laws), goal, laws) }
+  every id, held in kept { stands_for(held, word_under(terms, id, laws), goal, laws) }
 }

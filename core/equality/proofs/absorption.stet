@@ -1,11 +1,10 @@
 // The theorem of Green and Rees, for an operation that's associative and idempotent.
 import ../../expressions { Expression }
-import ../../laws { Laws }
-import ../algebra { Side, noted, reading, spelling }
+import ../../laws { band_laws }
+import ../../symbols { spelling }
+import ../algebra { Side, noted, reading }
 import ../rewriting { Rewrite, equal }
 import ./spellings { alike, has_all, have_same_symbols }
-
-pub const band_laws = Laws { associative: true, idempotent: true }
 
 pub spec fn same(u: [Int], v: [Int]) -> Bool { alike(band_laws, u, v) }
 

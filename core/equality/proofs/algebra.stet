@@ -76,16 +76,3 @@ spec fn is_in_parts(terms: Terms, side: Side, stack: [Id], id: Id, symbol: Int) 
     and (reading(side, terms.expression_of(top)).has(symbol)
       or is_in_parts(terms, side, stack[..stack.size - 1], id, symbol))
 }
-
-pub spec fn listed(symbols: Set<Symbol>) -> [Int] { symbols.items().map(entry => Int(entry.key)) }
-
-pub proof fn has_real_symbols(terms: Terms, id: Id) {
-  decreases id
-
-  claim every symbol in spelling(terms.expression_of(id)) { 0 <= symbol <= Size.largest() + 1 }
-
-  if terms.items.get(id) is some(:combined(left, right)) {
-    has_real_symbols(terms, left)
-    has_real_symbols(terms, right)
-  }
-}

@@ -176,9 +176,7 @@ proof fn tell_apart(bags: Bags, terms: Terms, roots: [Id], ids: [BagId]) {
   spec (tries, is_idempotent) = (bags.pool.items(), bags.is_idempotent)
 
   require ids.size == roots.size
-  require every at, root in roots {
-    holds(tries, is_idempotent, ids[at], spelling(terms.expression_of(root)))
-  }
+  require every at, root in roots { holds(tries, is_idempotent, ids[at], word_of(terms, root)) }
 
   claim algebra.are_classes(laws_of(is_idempotent), terms, roots, ids)
 
@@ -188,8 +186,8 @@ proof fn tell_apart(bags: Bags, terms: Terms, roots: [Id], ids: [BagId]) {
         == equal(laws_of(is_idempotent), terms.expression_of(a), terms.expression_of(b))
     }
   } by {
-    (u, v) = (spelling(terms.expression_of(a)), spelling(terms.expression_of(b)))
-    algebra.has_real_symbols(terms, a)
+    (u, v) = (word_of(terms, a), word_of(terms, b))
+    symbols.has_real_symbols(terms, a)
     spellings.decide_equality(
       laws_of(is_idempotent),
       terms.expression_of(a),
@@ -287,7 +285,7 @@ spec fn inputs_of(bags: [Bag], id: Int) -> [Int] {
 
   bag = bags.get(id) else return []
   match bag.contents {
-    :count(_) if bag.start != algebra.identity => [bag.start]
+    :count(_) if bag.start != symbols.identity => [bag.start]
     :halves(low, high) if low < id and high < id => inputs_of(bags, low) + inputs_of(bags, high)
     else => []
   }
@@ -299,7 +297,7 @@ proof fn lists_its_inputs(bags: [Bag], id: BagId) {
 
   claim inputs_of(bags, id).all_distinct(symbol => symbol)
   claim every symbol in inputs_of(bags, id) {
-    symbol != algebra.identity and times(bags, true, id, symbol) > 0
+    symbol != symbols.identity and times(bags, true, id, symbol) > 0
   }
 
   bag = bags[id]
@@ -317,10 +315,12 @@ proof fn lists_its_inputs(bags: [Bag], id: BagId) {
 proof fn has_no_repeats(bags: [Bag], id: BagId, word: [Int]) {
   require are_tries(bags, true), holds(bags, true, id, word)
 
-  claim if once.inputs_in(word).size == inputs_of(bags, id).size { once.has_inputs_once(word) }
+  claim if symbols.without_identity(word).size == inputs_of(bags, id).size {
+    once.has_inputs_once(word)
+  }
 
   lists_its_inputs(bags, id)
-  pigeonhole(inputs_of(bags, id), symbol => symbol, once.inputs_in(word))
+  pigeonhole(inputs_of(bags, id), symbol => symbol, symbols.without_identity(word))
 }
 
 spec fn some_symbol(bags: [Bag], id: Int) -> Symbol {
@@ -383,7 +383,7 @@ proof fn counts_input(terms: Terms, id: Id, input: Int) {
   require input >= 0
   decreases id
 
-  claim leaves.times_in(terms, id, input) == spelling(terms.expression_of(id)).count_of(input + 1)
+  claim leaves.times_in(terms, id, input) == word_of(terms, id).count_of(input + 1)
 
   if terms.items.get(id) is some(:combined(left, right)) {
     counts_input(terms, left, input)
@@ -403,17 +403,17 @@ proof fn are_the_symbols(expression: Expression, sorted: [Symbol]) {
 }
 
 proof fn counts_decide(terms: Terms, a: Id, b: Id, counts: [Nat], others: [Nat]) {
-  spec (u, v) = (spelling(terms.expression_of(a)), spelling(terms.expression_of(b)))
+  spec (u, v) = (word_of(terms, a), word_of(terms, b))
 
-  require counts.size == others.size, u.count_of(0) == v.count_of(0)
+  require counts.size == others.size, u.count_of(symbols.identity) == v.count_of(symbols.identity)
   require every symbol in u + v { symbol <= counts.size }
   require every input, count in counts { count.value() == leaves.times_in(terms, a, input) }
   require every input, count in others { count.value() == leaves.times_in(terms, b, input) }
 
   claim (counts == others) == is_permutation(u, v)
 
-  algebra.has_real_symbols(terms, a)
-  algebra.has_real_symbols(terms, b)
+  symbols.has_real_symbols(terms, a)
+  symbols.has_real_symbols(terms, b)
   if is_permutation(u, v) {
     prove every input, count in counts { count == others[input] } by {
       compares_input(terms, a, b, input, count, others[input])
@@ -434,7 +434,7 @@ proof fn compares_input(terms: Terms, a: Id, b: Id, input: Int, count: Nat, othe
   require count.value() == leaves.times_in(terms, a, input),
     other.value() == leaves.times_in(terms, b, input)
 
-  spec (u, v) = (spelling(terms.expression_of(a)), spelling(terms.expression_of(b)))
+  spec (u, v) = (word_of(terms, a), word_of(terms, b))
   claim (count == other) == (u.count_of(input + 1) == v.count_of(input + 1))
   claim if is_permutation(u, v) { count == other }
 

@@ -19,18 +19,18 @@ proof fn squeezed_words_decide(a: Expression, b: Expression, for_a: Expression, 
 }
 
 // One of the words that a form stands for: all up to its front edge, and all from its back one.
-spec fn word_of(forms: [Form], id: Int) -> [Int] {
+spec fn form_word(forms: [Form], id: Int) -> [Int] {
   decreases id + 1
 
   form = forms.get(id) else return []
   first: Int = form.front.before else -1
   last: Int = form.back.before else -1
   if first >= id or last >= id { return [] }
-  word_of(forms, first) + [form.front.symbol] + [form.back.symbol] + word_of(forms, last)
+  form_word(forms, first) + [form.front.symbol] + [form.back.symbol] + form_word(forms, last)
 }
 
 spec fn word_before(forms: [Form], before: FormId?) -> [Int] {
-  if before is some(id) { word_of(forms, id) } else { [] }
+  if before is some(id) { form_word(forms, id) } else { [] }
 }
 
 spec fn up_to(forms: [Form], side: Side, edge: Edge) -> [Int] {
@@ -58,7 +58,7 @@ spec fn is_product(forms: [Form], left: FormId, right: FormId, product: FormId) 
   left < forms.size
     and right < forms.size
     and product < forms.size
-    and same(word_of(forms, product), word_of(forms, left) + word_of(forms, right))
+    and same(form_word(forms, product), form_word(forms, left) + form_word(forms, right))
 }
 
 spec fn is_edge_of(forms: [Form], side: Side, edge: Edge, word: [Int]) -> Bool {
@@ -82,7 +82,7 @@ spec fn are_edges(forms: [Form], side: Side, edges: [Edge], word: [Int]) -> Bool
 
 spec fn keeps(earlier: [Form], later: [Form]) -> Bool {
   earlier.is_prefix_of(later)
-    and every id in 0..earlier.size { word_of(later, id) == word_of(earlier, id) }
+    and every id in 0..earlier.size { form_word(later, id) == form_word(earlier, id) }
 }
 
 proof fn stay_as_they_were(earlier: [Form], later: [Form]) {
@@ -118,16 +118,16 @@ proof fn starts_with_edge(forms: [Form], side: Side, id: FormId) {
   require are_forms(forms), id < forms.size
 
   spec edge = forms[id].edge(side)
-  claim word_of(forms, id) == in_turn(side, up_to(forms, side, edge), beyond(forms, side, id))
-  claim is_edge(forms, edge) and have_same_symbols(up_to(forms, side, edge), word_of(forms, id))
+  claim form_word(forms, id) == in_turn(side, up_to(forms, side, edge), beyond(forms, side, id))
+  claim is_edge(forms, edge) and have_same_symbols(up_to(forms, side, edge), form_word(forms, id))
 }
 
 proof fn edge_leads(forms: [Form], side: Side, id: FormId, word: [Int]) {
-  require are_forms(forms), id < forms.size, leads(side, word_of(forms, id), word)
+  require are_forms(forms), id < forms.size, leads(side, form_word(forms, id), word)
 
   spec edge = forms[id].edge(side)
   spec part = up_to(forms, side, edge)
-  claim is_edge(forms, edge) and has_all(part, word_of(forms, id)) and word.has(edge.symbol)
+  claim is_edge(forms, edge) and has_all(part, form_word(forms, id)) and word.has(edge.symbol)
   claim leads(side, part, word) and leads(side, word_before(forms, edge.before), word)
 
   starts_with_edge(forms, side, id)
@@ -142,9 +142,9 @@ proof fn edge_leads(forms: [Form], side: Side, id: FormId, word: [Int]) {
 }
 
 proof fn keeps_its_edge(forms: [Form], side: Side, near: FormId, far: [Int]) {
-  require are_forms(forms), near < forms.size, has_all(word_of(forms, near), far)
+  require are_forms(forms), near < forms.size, has_all(form_word(forms, near), far)
 
-  spec word = in_turn(side, word_of(forms, near), far)
+  spec word = in_turn(side, form_word(forms, near), far)
   spec edge = forms[near].edge(side)
   claim is_edge_of(forms, side, edge, word)
 
@@ -171,23 +171,23 @@ proof fn takes_new_edge(
 
   require is_edge(forms, edge), leads(side, part, far), not near.has(edge.symbol)
   require every symbol in far { near.has(symbol) or part.has(symbol) }
-  require before < forms.size, same(word_of(forms, before), joined)
+  require before < forms.size, same(form_word(forms, before), joined)
 
   spec word = in_turn(side, near, far)
   spec new_edge = Edge { symbol: edge.symbol, before }
   claim is_edge_of(forms, side, new_edge, word)
 
   rest = in_turn(side, [edge.symbol], far)
-  spellings.alike_words_agree(band_laws, word_of(forms, before), joined)
+  spellings.alike_words_agree(band_laws, form_word(forms, before), joined)
   spellings.alike_words_agree(band_laws, in_turn(side, part, far), far)
   spellings.reflexive(band_laws, near)
   spellings.reflexive(band_laws, rest)
-  absorption.join_in_turn(side, word_of(forms, before), rest, joined, rest)
+  absorption.join_in_turn(side, form_word(forms, before), rest, joined, rest)
   absorption.join_in_turn(side, near, in_turn(side, part, far), near, far)
   prove in_turn(side, joined, rest) == in_turn(side, near, in_turn(side, part, far))
   spellings.transitive(
     band_laws,
-    in_turn(side, word_of(forms, before), rest),
+    in_turn(side, form_word(forms, before), rest),
     in_turn(side, joined, rest),
     word,
   )
@@ -213,8 +213,8 @@ proof fn tell_apart(forms: Forms, terms: Terms, roots: [Id], ids: [FormId]) {
       band_laws,
       spelling(x),
       spelling(y),
-      word_of(items, ids[i]),
-      word_of(items, ids[j]),
+      form_word(items, ids[i]),
+      form_word(items, ids[j]),
     )
     if equal(band_laws, x, y) { is_stored_once(items, ids[i], ids[j]) }
   }
@@ -224,7 +224,7 @@ proof fn is_stored_once(forms: [Form], a: FormId, b: FormId) {
   require are_forms(forms),
     a < forms.size,
     b < forms.size,
-    same(word_of(forms, a), word_of(forms, b))
+    same(form_word(forms, a), form_word(forms, b))
   require every id, form in forms {
     every earlier in 0..id { forms[earlier] != form }
   }
@@ -248,13 +248,13 @@ proof fn have_same_edge(forms: [Form], side: Side, a: FormId, b: FormId) {
   require are_forms(forms),
     a < forms.size,
     b < forms.size,
-    same(word_of(forms, a), word_of(forms, b))
+    same(form_word(forms, a), form_word(forms, b))
 
   spec (first, second) = (forms[a].edge(side), forms[b].edge(side))
   claim first.symbol == second.symbol and (first.before is none) == (second.before is none)
   claim same(word_before(forms, first.before), word_before(forms, second.before))
 
-  (u, v, symbol) = (word_of(forms, a), word_of(forms, b), second.symbol)
+  (u, v, symbol) = (form_word(forms, a), form_word(forms, b), second.symbol)
   starts_with_edge(forms, side, a)
   starts_with_edge(forms, side, b)
   spellings.alike_words_agree(band_laws, u, v)
@@ -275,11 +275,11 @@ proof fn have_same_edge(forms: [Form], side: Side, a: FormId, b: FormId) {
 }
 
 proof fn is_before_edge(forms: [Form], side: Side, id: FormId, symbol: Int) {
-  require are_forms(forms), id < forms.size, word_of(forms, id).has(symbol)
+  require are_forms(forms), id < forms.size, form_word(forms, id).has(symbol)
 
   spec edge = forms[id].edge(side)
   spec before = word_before(forms, edge.before)
-  claim before_first(side, word_of(forms, id), symbol) == before_first(side, before, symbol)
+  claim before_first(side, form_word(forms, id), symbol) == before_first(side, before, symbol)
 
   starts_with_edge(forms, side, id)
   absorption.before_first_of_both(side, up_to(forms, side, edge), beyond(forms, side, id), symbol)
@@ -294,7 +294,7 @@ spec fn renamed(order: Set<Symbol>, renaming: Renaming, expression: Expression) 
   }
 
   name = spelling(expression)[0]
-  algebra.leaf_of(match renaming {
+  symbols.leaf_of(match renaming {
     :to_position if 0 <= name <= Size.largest() => order.position(Size(name)) else 0
     :to_symbol if 0 <= name < order.size => order.key_at(name)
     else => 0

@@ -1,7 +1,7 @@
 // The identity law can only be needed where an identity is combined with something.
 import ../../expressions { Expression, inputs_in }
 import ../../laws { Laws }
-import ../algebra { spelling }
+import ../../symbols { spelling }
 import ../rewriting { Rewrite, equal }
 import ./spellings
 

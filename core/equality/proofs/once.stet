@@ -1,11 +1,11 @@
 part of once
 
-spec fn word_of(terms: Terms, id: Id?) -> [Int] {
-  if id is some(term) { spelling(terms.expression_of(term)) } else { [] }
+spec fn word_or_nothing(terms: Terms, id: Id?) -> [Int] {
+  if id is some(term) { word_of(terms, term) } else { [] }
 }
 
 spec fn rest_of(word: [Int]) -> [Int] {
-  if word.first() == algebra.identity { word[1..] } else { word }
+  if word.first() == symbols.identity { word[1..] } else { word }
 }
 
 spec fn Squeezed.is_in(self, terms: Terms) -> Bool {
@@ -13,14 +13,14 @@ spec fn Squeezed.is_in(self, terms: Terms) -> Bool {
   @whole < terms.items.size
     and (@rest else 0) < terms.items.size
     and is_squeezed(word)
-    and word_of(terms, @rest) == rest_of(word)
-    and @ends_with_identity == (word.last() == algebra.identity)
+    and word_or_nothing(terms, @rest) == rest_of(word)
+    and @ends_with_identity == (word.last() == symbols.identity)
 }
 
 proof fn squeezes(u: [Int], v: [Int]) {
   require u.size > 0, v.size > 0, is_squeezed(u), is_squeezed(v)
 
-  spec both = u + if u.last() == algebra.identity { rest_of(v) } else { v }
+  spec both = u + if u.last() == symbols.identity { rest_of(v) } else { v }
   claim is_squeezed(both) and both.last() == v.last()
   claim every a: Expression {
     every b: Expression {
@@ -31,7 +31,7 @@ proof fn squeezes(u: [Int], v: [Int]) {
     spellings.transitive(band_laws, both, u + v, spelling(a) + spelling(b))
   }
 
-  if u.last() == algebra.identity and v.first() == algebra.identity {
+  if u.last() == symbols.identity and v.first() == symbols.identity {
     (before, one, after) = (u[..u.size - 1], u[u.size - 1..], v[1..])
 
     // The two identities that meet are merged into one.
@@ -51,7 +51,7 @@ pub proof fn are_one_word(u: [Int], v: [Int]) {
 
   spellings.alike_words_agree(band_laws, u, v)
   if u.is_empty() { return }
-  skipped = if u[0] == algebra.identity { 1 } else { 0 }
+  skipped = if u[0] == symbols.identity { 1 } else { 0 }
   if u.size == skipped {
     prove if v.size > 1 { u.has(v[1]) }
     return
@@ -74,13 +74,14 @@ pub proof fn are_one_word(u: [Int], v: [Int]) {
 }
 
 proof fn is_cut_at(word: [Int], at: Int) {
-  require has_inputs_once(word), 0 <= at < word.size, word[at] != algebra.identity
+  require has_inputs_once(word), 0 <= at < word.size, word[at] != symbols.identity
 
   spec (before, input, after) = (word[..at], word[at], word[at + 1..])
   claim before_first(:front, word, input) == before and before_first(:back, word, input) == after
   claim has_inputs_once(after)
 
-  prove not inputs_in(before).has(input) and not inputs_in(after).has(input)
+  prove not symbols.without_identity(before).has(input)
+    and not symbols.without_identity(after).has(input)
   absorption.before_first_of_both(:front, before, [input] + after, input)
   absorption.before_first_of_both(:back, after, before + [input], input)
 }

@@ -1,7 +1,7 @@
 // Which results can be repaired, for an operation that's associative.
 import ../../expressions { Expression, is_part_of }
-import ../../laws { Laws }
-import ../algebra { identity, spelling, symbols_in }
+import ../../laws { Laws, band_laws }
+import ../../symbols { identity, spelling, symbols_in }
 import ../rewriting { Rewrite, equal, is_repairable }
 import ./absorption
 import ./identities
@@ -131,7 +131,7 @@ proof fn can_be_repaired(laws: Laws, made: Expression, intended: Expression) {
 
   if laws.idempotent {
     absorption.is_absorbed(goal, word)
-    stay_alike(absorption.band_laws, word_laws(laws), goal + word + goal, goal)
+    stay_alike(band_laws, word_laws(laws), goal + word + goal, goal)
 
     // The repair is to put the whole goal on each side.
     is_completed(laws, goal, made, goal, intended)

@@ -72,14 +72,13 @@ proof fn climbs(word: [Int], low: Int, high: Int) {
   spec range = range_list(low, high + 1)
   claim same(word, range)
 
-  laws = absorption.band_laws
   if word.size == 1 { return }
   if low == high {
     (rest, last) = (word[..word.size - 1], [high])
     climbs(rest, low, high)
-    spellings.inside(laws, [], rest, last, last)
-    spellings.merge_parts(laws, last)
-    spellings.transitive(laws, word, last + last, last)
+    spellings.inside(band_laws, [], rest, last, last)
+    spellings.merge_parts(band_laws, last)
+    spellings.transitive(band_laws, word, last + last, last)
   } else {
     top = word.find(high) else 0
     bottom = word.find_last_where(symbol => symbol == low) else 0
@@ -87,16 +86,16 @@ proof fn climbs(word: [Int], low: Int, high: Int) {
     climbs(start, low, high - 1)
     climbs(end, low + 1, high)
     prove range == range_list(low, high) + [high] and range == [low] + range_list(low + 1, high + 1)
-    spellings.inside(laws, [], start, range_list(low, high), [high] + middle)
+    spellings.inside(band_laws, [], start, range_list(low, high), [high] + middle)
     absorption.start_leads(:front, range, middle, word)
-    spellings.inside(laws, word[..bottom] + [low], end, range_list(low + 1, high + 1), [])
+    spellings.inside(band_laws, word[..bottom] + [low], end, range_list(low + 1, high + 1), [])
     absorption.start_leads(:back, range, word[..bottom], word)
-    spellings.alike_words_agree(laws, word, range + middle)
+    spellings.alike_words_agree(band_laws, word, range + middle)
     range_has_all(word, low, high)
     absorption.is_its_ends(word, range, range)
-    spellings.merge_parts(laws, range)
-    spellings.symmetric(laws, range + range, word)
-    spellings.transitive(laws, word, range + range, range)
+    spellings.merge_parts(band_laws, range)
+    spellings.symmetric(band_laws, range + range, word)
+    spellings.transitive(band_laws, word, range + range, range)
   }
 }
 

@@ -1,7 +1,7 @@
 // For an associative operation, all that matters about an expression is the word that it spells.
 import ../../expressions { Expression }
 import ../../laws { Laws }
-import ../algebra { leaf_of, spelling }
+import ../../symbols { leaf_of, spelling }
 import ../rewriting { Rewrite, equal }
 
 // The laws that words are compared under. Trees has dealt with the identity law by then.

@@ -1,7 +1,5 @@
 part of stand_ins
 
-spec fn word_of(terms: Terms, id: Id) -> [Int] { spelling(terms.expression_of(id)) }
-
 spec fn repeated(word: [Int], copies: Int) -> [Int] {
   decreases copies
 

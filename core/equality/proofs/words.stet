@@ -13,7 +13,7 @@ spec fn is_within(items: [Item], rule_count: Int, letter_count: Int) -> Bool {
 
 spec fn Grammar.has(self, items: [Item]) -> Bool { is_within(items, @words.size, @first_unused) }
 
-spec fn word_of(words: Words, item: Item) -> List<Int> {
+spec fn item_word(words: Words, item: Item) -> List<Int> {
   match item {
     :letter(letter) => [letter]
     :rule(rule) => if rule < words.size { words[rule] } else { [] }
@@ -27,7 +27,7 @@ spec fn fits(word: [Int]) -> Bool {
 spec fn spelled(words: Words, items: [Item]) -> List<Int> {
   claim if words.all(fits) { fits(result) }
 
-  items.flat_map(item => word_of(words, item))
+  items.flat_map(item => item_word(words, item))
 }
 
 spec fn Grammar.spell(self, lists: [List<Item>]) -> Words {
@@ -67,7 +67,7 @@ proof fn tell_apart(
   require grammar.words.is_empty(),
     lists.all(items => grammar.has(items)),
     numbers.size == lists.size
-  require match_alike(grammar.spell(lists), roots.map(root => spelling(terms.expression_of(root))))
+  require match_alike(grammar.spell(lists), roots.map(root => word_of(terms, root)))
   require every i, a in lists {
     every j, b in lists { (numbers[i] == numbers[j]) == (a == b) }
   }
@@ -167,7 +167,7 @@ spec fn Alphabet.turns(self, before: [Int], after: [Int]) -> Bool {
 }
 
 spec fn middle_of(words: Words, middle: RuleId?) -> List<Int> {
-  if middle is some(rule) { word_of(words, :rule(rule)) } else { [] }
+  if middle is some(rule) { item_word(words, :rule(rule)) } else { [] }
 }
 
 spec fn last_of(last: Letter?) -> List<Int> {
