@@ -2,10 +2,10 @@
 part proofs/difference
 
 import big { Nat }
-import ./equality/algebra { noted }
 import ./equality/outputs
 import ./equality/proofs/identities
 import ./equality/rewriting { are_required }
+import ./equality/sides { first_seen, noted }
 import ./expressions { inputs_in }
 import ./laws { Laws }
 import ./recording { Recording }
@@ -169,11 +169,11 @@ fn first_appearances(recorded: Recording, output: Size) -> List<Int> {
   claim result == noted([], recorded.inputs_of(output)) and result.all_distinct(input => input)
 
   circuit = recorded.contents.circuit
-  firsts = algebra.first_seen(circuit.terms, circuit.outputs[output], :front)
+  firsts = first_seen(circuit.terms, circuit.outputs[output], :front)
   spec expression = recorded.expressions()[output]
   proof {
-    algebra.reads_all(:front, expression)
-    algebra.notes_all([], inputs_in(expression))
+    sides.reads_all(:front, expression)
+    sides.notes_all([], inputs_in(expression))
     spells_its_inputs(recorded.contents.circuit.terms, recorded.contents.circuit.outputs[output])
     are_noted_alike(symbols.spelling(expression))
     are_kept(firsts)

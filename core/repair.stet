@@ -12,6 +12,7 @@ import ./equality/algebra
 import ./equality/proofs/repairs { fits }
 import ./equality/proofs/spellings { have_same_symbols }
 import ./equality/rewriting { is_repairable }
+import ./equality/sides { first_seen }
 import ./equality/trees { Trees }
 import ./expressions { Expression }
 import ./laws { Laws }
@@ -111,7 +112,7 @@ fn first_stray_tree(found: Terms, steps: [Id], intended: Terms, goal: Id, laws: 
 fn as_met(found: Terms, root: Id, wanted: Set<Symbol>) -> Set<Symbol> {
   claim have_same_symbols(listed(result), listed(wanted))
 
-  var order = Set.of(algebra.first_seen(found, root, :front).filter(symbol => wanted.has(symbol)))
+  var order = Set.of(first_seen(found, root, :front).filter(symbol => wanted.has(symbol)))
   order.add_all(wanted)
   order
 }

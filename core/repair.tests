@@ -26,7 +26,7 @@ fn can_be_repaired(terms: Terms, id: Id, goal: Id, declared: Laws) -> Bool {
 }
 
 fn order_of(terms: Terms, goal: Id, declared: Laws) -> Set<Symbol> {
-  firsts = algebra.first_seen(terms, goal, :front)
+  firsts = first_seen(terms, goal, :front)
   Set.of(firsts.filter(symbol => symbol != symbols.identity or not declared.identity))
 }
 

@@ -12,11 +12,12 @@ import ../laws { Laws }
 import ../leaves
 import ../symbols { Symbol, spelling, word_of }
 import ../terms { Id, Terms }
-import ./algebra { Algebra, first_seen }
+import ./algebra { Algebra }
 import ./once
 import ./pool { Pool }
 import ./proofs/spellings
 import ./rewriting { equal }
+import ./sides { first_seen, noted, reading }
 
 type BagId = Size
 

@@ -6,13 +6,14 @@ import ../expressions { Expression }
 import ../laws { Laws, band_laws }
 import ../symbols { Symbol, spelling }
 import ../terms { Id, Terms }
-import ./algebra { Algebra, Side, first_seen }
+import ./algebra { Algebra }
 import ./bags
 import ./once
 import ./pool { Pool }
 import ./proofs/absorption { before_first, in_turn, leads, same }
 import ./proofs/spellings { has_all, have_same_symbols }
 import ./rewriting { Rewrite, equal }
+import ./sides { Side, first_seen }
 import ./spans { Span }
 import ./words
 
@@ -55,10 +56,10 @@ pub fn are_equal(terms: Terms, a: Id, b: Id) -> Bool {
   var renumbered = Renumbered { order: Set.of(order) }
   found = algebra.evaluate(edit renumbered, terms, [a, b])
   proof {
-    algebra.reads_all(:front, x)
-    algebra.reads_all(:front, y)
-    algebra.notes_all([], spelling(x))
-    algebra.notes_all([], spelling(y))
+    sides.reads_all(:front, x)
+    sides.reads_all(:front, y)
+    sides.notes_all([], spelling(x))
+    sides.notes_all([], spelling(y))
     renumbering_is_harmless(renumbered.order, x, y)
   }
 

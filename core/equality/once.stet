@@ -7,9 +7,10 @@ import ../expressions { Expression }
 import ../laws { band_laws }
 import ../symbols { Symbol, spelling, word_of }
 import ../terms { Id, Terms }
-import ./algebra { Algebra, first_seen, noted }
+import ./algebra { Algebra }
 import ./proofs/absorption { before_first, same }
 import ./proofs/spellings
+import ./sides { first_seen }
 
 // Whether no identity comes just after another.
 pub spec fn is_squeezed(word: [Int]) -> Bool {
@@ -75,8 +76,8 @@ pub fn takes_inputs_once(terms: Terms, root: Id) -> Bool {
 
   inputs = first_seen(terms, root, :front).filter(symbol => symbol != symbols.identity)
   proof {
-    algebra.reads_all(:front, terms.expression_of(root))
-    algebra.notes_all([], word)
+    sides.reads_all(:front, terms.expression_of(root))
+    sides.notes_all([], word)
     pigeonhole(inputs, symbol => Int(symbol), symbols.without_identity(word))
   }
 

@@ -134,7 +134,7 @@ proof fn notes_in_order(inputs: [Int], a: Int, b: Int) {
   if inputs.last() is some(last) {
     rest = inputs[..inputs.size - 1]
     notes_in_order(rest, a, b)
-    algebra.notes_all([], rest)
+    sides.notes_all([], rest)
     comes_last(noted([], rest), last, a, b)
   }
 }
@@ -146,8 +146,8 @@ proof fn repeats_are_passed_over(reordered: [Reordering], found: [Int], intended
 
   claim are_the_reorderings(reordered, found, intended)
 
-  algebra.notes_all([], found)
-  algebra.notes_all([], intended)
+  sides.notes_all([], found)
+  sides.notes_all([], intended)
   prove every swap in reordered {
     are_swapped(found, intended, swap.early, swap.late)
       and are_neighbors(found, intended, swap.early, swap.late)

@@ -2,8 +2,8 @@
 import ../../expressions { Expression }
 import ../../laws { band_laws }
 import ../../symbols { spelling }
-import ../algebra { Side, noted, reading }
 import ../rewriting { Rewrite, equal }
+import ../sides { Side, noted, reading }
 import ./spellings { alike, has_all, have_same_symbols }
 
 pub spec fn same(u: [Int], v: [Int]) -> Bool { alike(band_laws, u, v) }
@@ -237,8 +237,8 @@ proof fn keeps_order(side: Side, rewrite: Rewrite, seen: [Int]) {
   claim noted(seen, start) == noted(seen, end)
 
   if rewrite is :merge(_) {
-    algebra.notes_all(seen, end)
-    algebra.notes_all(noted(seen, end), end)
+    sides.notes_all(seen, end)
+    sides.notes_all(noted(seen, end), end)
   }
 
   if rewrite is :backward(other) { keeps_order(side, other, seen) }
@@ -259,7 +259,7 @@ proof fn keeps_order(side: Side, rewrite: Rewrite, seen: [Int]) {
       right,
       if side is :back { seen } else { noted(seen, reading(side, near.start())) },
     )
-    algebra.notes_in_turn(seen, reading(side, near.start()), reading(side, far.start()))
-    algebra.notes_in_turn(seen, reading(side, near.end()), reading(side, far.end()))
+    sides.notes_in_turn(seen, reading(side, near.start()), reading(side, far.start()))
+    sides.notes_in_turn(seen, reading(side, near.end()), reading(side, far.end()))
   }
 }

@@ -392,14 +392,14 @@ proof fn counts_input(terms: Terms, id: Id, input: Int) {
 }
 
 proof fn are_the_symbols(expression: Expression, sorted: [Symbol]) {
-  require is_permutation<Int>(sorted, algebra.noted([], algebra.reading(:front, expression)))
+  require is_permutation<Int>(sorted, noted([], reading(:front, expression)))
 
   claim every symbol in sorted { spelling(expression).has(symbol) }
   claim every symbol in spelling(expression) { sorted.has(symbol) }
   claim sorted.all_distinct(symbol => symbol)
 
-  algebra.reads_all(:front, expression)
-  algebra.notes_all([], spelling(expression))
+  sides.reads_all(:front, expression)
+  sides.notes_all([], spelling(expression))
 }
 
 proof fn counts_decide(terms: Terms, a: Id, b: Id, counts: [Nat], others: [Nat]) {
