@@ -77,20 +77,3 @@ pub spec fn are_classes(laws: Laws, terms: Terms, roots: [Id], numbers: [Size]) 
     }
   }
 }
-
-// Whether each verdict says truly if its two terms are equal. A verdict of none says nothing.
-pub spec fn are_verdicts(laws: Laws, terms: Terms, pairs: [(Id, Id)], verdicts: [Bool?]) -> Bool {
-  verdicts.size == pairs.size and every at, pair in pairs {
-    if verdicts[at] is some(verdict) {
-      verdict == equal(laws, terms.expression_of(pair.0), terms.expression_of(pair.1))
-    }
-  }
-}
-
-// The first term of each pair, and then the second of each.
-pub fn roots_of(pairs: [(Id, Id)]) -> List<Id> {
-  claim result.size == 2 * pairs.size
-  claim every at, pair in pairs { result[at] == pair.0 and result[pairs.size + at] == pair.1 }
-
-  pairs.map(pair => pair.0) + pairs.map(pair => pair.1)
-}

@@ -14,6 +14,7 @@ import ../symbols { Symbol, spelling, word_of }
 import ../terms { Id, Terms }
 import ./algebra { Algebra }
 import ./once
+import ./pairing { Pair, are_verdicts, map_pairs, roots_of }
 import ./pool { Pool }
 import ./proofs/spellings
 import ./rewriting { equal }
@@ -117,13 +118,11 @@ fn Bags.distinct_input_counts(self) -> List<Size> {
 }
 
 // Has a verdict for every pair, unless `classes` returns none.
-pub fn compare(terms: Terms, pairs: [(Id, Id)], is_idempotent: Bool) -> List<Bool?>? {
-  claim if result is some(verdicts) {
-    algebra.are_verdicts(laws_of(is_idempotent), terms, pairs, verdicts)
-  }
+pub fn compare(terms: Terms, pairs: [Pair], is_idempotent: Bool) -> List<Bool?>? {
+  claim if result is some(verdicts) { are_verdicts(laws_of(is_idempotent), terms, pairs, verdicts) }
 
-  numbers = try classes(terms, algebra.roots_of(pairs), is_idempotent)
-  List.filled_by(pairs.size, at => some(numbers[at] == numbers[pairs.size + at]))
+  numbers = try classes(terms, roots_of(pairs), is_idempotent)
+  map_pairs(numbers, (a, b) => some(a == b))
 }
 
 fn Bags.is_full(self) -> Bool { @pool.size() + @unions.size > @room }

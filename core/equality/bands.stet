@@ -9,6 +9,7 @@ import ../terms { Id, Terms }
 import ./algebra { Algebra }
 import ./bags
 import ./once
+import ./pairing { Pair, are_verdicts, map_pairs, roots_of }
 import ./pool { Pool }
 import ./proofs/absorption { before_first, in_turn, leads, same }
 import ./proofs/spellings { has_all, have_same_symbols }
@@ -19,17 +20,17 @@ import ./words
 
 // Shares its work among the pairs, and has a verdict for all but those that have the same symbols,
 // spell different words and repeat an input. It returns none if the bags would take too much room.
-pub fn compare(terms: Terms, pairs: [(Id, Id)]) -> List<Bool?>? {
-  claim if result is some(verdicts) { algebra.are_verdicts(band_laws, terms, pairs, verdicts) }
+pub fn compare(terms: Terms, pairs: [Pair]) -> List<Bool?>? {
+  claim if result is some(verdicts) { are_verdicts(band_laws, terms, pairs, verdicts) }
 
-  count = pairs.size
-  (squeezed, roots) = once.squeezed(terms, algebra.roots_of(pairs))
-  sets = try bags.symbols_of(squeezed, roots)
-  same_words = words.compare(squeezed, List.filled_by(count, at => (roots[at], roots[count + at])))
+  (squeezed, roots) = once.squeezed(terms, roots_of(pairs))
+  own_pairs = map_pairs(roots, (a, b) => (a, b))
+  sets = map_pairs(try bags.symbols_of(squeezed, roots), (a, b) => (a, b))
+  same_words = words.compare(squeezed, own_pairs)
   var verdicts = List<Bool?>()
   for at, pair in pairs {
-    (a, b) = (sets[at], sets[count + at])
-    spec (x, y) = (squeezed.expression_of(roots[at]), squeezed.expression_of(roots[count + at]))
+    (a, b) = sets[at]
+    spec (x, y) = (squeezed.expression_of(own_pairs[at].0), squeezed.expression_of(own_pairs[at].1))
     proof squeezed_words_decide(terms.expression_of(pair.0), terms.expression_of(pair.1), x, y)
     proof rewriting.more_laws_keep_equality(band_laws, bags.laws_of(true), x, y)
     is_decided = same_words[at] or a.class != b.class or (a.has_inputs_once and b.has_inputs_once)

@@ -4,9 +4,10 @@ part proofs/outputs
 import ../context { Circuit }
 import ../laws { Laws }
 import ../terms { Id, Terms }
-import ./algebra { are_verdicts }
+import ./algebra
 import ./bags
 import ./bands
+import ./pairing { Pair, are_verdicts }
 import ./proofs/identities
 import ./proofs/spellings { word_laws }
 import ./rewriting { equal }
@@ -18,7 +19,7 @@ import ./words
 const few_pairs = 4
 
 // An output that's still in doubt, and its two terms.
-data Pair { output: Size, found: Id, intended: Id }
+data OutputPair { output: Size, found: Id, intended: Id }
 
 // Whether the laws make an output equal to the intended one.
 pub spec fn is_right(found: Circuit, intended: Circuit, laws: Laws, output: Int) -> Bool {
@@ -118,7 +119,7 @@ fn search(
   found_ids = algebra.evaluate(edit trees, found.terms, outputs.map(at => found.outputs[at]))
   intended_ids =
     algebra.evaluate(edit trees, intended.terms, outputs.map(at => intended.outputs[at]))
-  var pairs = List.filled_by(outputs.size, at => Pair {
+  var pairs = List.filled_by(outputs.size, at => OutputPair {
     output: outputs[at],
     found: found_ids[at],
     intended: intended_ids[at],
@@ -155,7 +156,7 @@ fn search(
   different
 }
 
-fn are_equal(terms: Terms, pair: Pair, laws: Laws) -> Bool {
+fn are_equal(terms: Terms, pair: OutputPair, laws: Laws) -> Bool {
   claim result == pair.matches(terms, word_laws(laws))
 
   // Any number of pairs may get this far, so one mustn't take a pass over all of the terms.
@@ -167,7 +168,7 @@ fn are_equal(terms: Terms, pair: Pair, laws: Laws) -> Bool {
 }
 
 // Shares the work among the pairs, so that a scan isn't quadratic. It returns none if it can't.
-fn compare_together(terms: Terms, pairs: [(Id, Id)], laws: Laws) -> List<Bool?>? {
+fn compare_together(terms: Terms, pairs: [Pair], laws: Laws) -> List<Bool?>? {
   claim if result is some(verdicts) { are_verdicts(word_laws(laws), terms, pairs, verdicts) }
 
   if laws.commutative { return bags.compare(terms, pairs, laws.idempotent) }
@@ -175,16 +176,16 @@ fn compare_together(terms: Terms, pairs: [(Id, Id)], laws: Laws) -> List<Bool?>?
   words.compare(terms, pairs).map(are_alike => some(are_alike))
 }
 
-fn ids_of(pairs: [Pair]) -> List<(Id, Id)> { pairs.map(pair => (pair.found, pair.intended)) }
+fn ids_of(pairs: [OutputPair]) -> List<Pair> { pairs.map(pair => (pair.found, pair.intended)) }
 
 // Adds the outputs that were found to differ, and returns the pairs that are still in doubt.
 fn settle(
-  pairs: [Pair],
+  pairs: [OutputPair],
   verdicts: [Bool?],
   edit different: List<Size>,
   terms: ProofOnly<Terms>,
   laws: ProofOnly<Laws>,
-) -> List<Pair> {
+) -> List<OutputPair> {
   proved require verdicts.size == pairs.size and every at, pair in pairs {
     if verdicts[at] is some(verdict) { verdict == pair.matches(terms, word_laws(laws)) }
   }
@@ -194,7 +195,7 @@ fn settle(
     old different + wrong_among(terms, laws, pairs),
   )
 
-  var undecided = List<Pair>()
+  var undecided = List<OutputPair>()
   for at, pair in pairs {
     invariant is_permutation(
       different + wrong_among(terms, laws, undecided),

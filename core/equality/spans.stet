@@ -8,6 +8,7 @@ import ../laws { Laws, band_laws }
 import ../symbols { Symbol, spelling }
 import ../terms { Id, Terms }
 import ./algebra { Algebra }
+import ./pairing { Pair, are_verdicts, map_pairs, roots_of }
 import ./proofs/absorption { same }
 import ./proofs/spellings { alike, word_laws }
 import ./rewriting { equal }
@@ -99,12 +100,12 @@ fn Span.is_range(self, laws: Laws) -> Bool {
 }
 
 // Has a verdict for each pair whose spans can tell.
-pub fn compare(terms: Terms, pairs: [(Id, Id)], laws: Laws) -> List<Bool?> {
-  claim algebra.are_verdicts(word_laws(laws), terms, pairs, result)
+pub fn compare(terms: Terms, pairs: [Pair], laws: Laws) -> List<Bool?> {
+  claim are_verdicts(word_laws(laws), terms, pairs, result)
 
   var summarizer = Spans { laws }
-  found = algebra.evaluate(edit summarizer, terms, algebra.roots_of(pairs))
-  List.filled_by(pairs.size, at => are_equal(found[at], found[pairs.size + at], laws))
+  found = algebra.evaluate(edit summarizer, terms, roots_of(pairs))
+  map_pairs(found, (a, b) => are_equal(a, b, laws))
 }
 
 // Says whether two terms are equal, or returns none if their spans can't tell.

@@ -16,6 +16,7 @@ import ../symbols { Symbol, spelling, word_of }
 import ../terms { Id, Terms }
 import ./algebra { Algebra }
 import ./fingerprints
+import ./pairing { Pair, map_pairs, roots_of }
 import ./pool { Pool }
 import ./proofs/spellings
 import ./rewriting { equal }
@@ -81,7 +82,7 @@ Grammar is Algebra {
 }
 
 // Says of each pair whether its terms spell the same word.
-pub fn compare(terms: Terms, pairs: [(Id, Id)]) -> List<Bool> {
+pub fn compare(terms: Terms, pairs: [Pair]) -> List<Bool> {
   claim result.size == pairs.size
   claim every at, pair in pairs { result[at] == are_one_word(terms, pair) }
 
@@ -89,7 +90,7 @@ pub fn compare(terms: Terms, pairs: [(Id, Id)]) -> List<Bool> {
   prints = fingerprints.of_each(terms)
   likely = pairs.filter(pair => prints[pair.0] == prints[pair.1])
   if likely.is_empty() { return List.filled(pairs.size, false) }
-  stand_in = stand_ins.find(terms, algebra.roots_of(likely), prints)
+  stand_in = stand_ins.find(terms, roots_of(likely), prints)
   in_doubt = likely.filter(pair => stand_in[pair.0] != stand_in[pair.1])
   prove every pair in pairs {
     are_one_word(terms, pair) == (word_of(terms, pair.0) == word_of(terms, pair.1))
@@ -101,7 +102,7 @@ pub fn compare(terms: Terms, pairs: [(Id, Id)]) -> List<Bool> {
   pairs.map(pair => prints[pair.0] == prints[pair.1] and not unequal.has(pair))
 }
 
-pub spec fn are_one_word(terms: Terms, pair: (Id, Id)) -> Bool {
+pub spec fn are_one_word(terms: Terms, pair: Pair) -> Bool {
   equal(regrouping, terms.expression_of(pair.0), terms.expression_of(pair.1))
 }
 
@@ -111,15 +112,15 @@ pub fn are_equal(terms: Terms, a: Id, b: Id) -> Bool {
   compare(terms, [(a, b)])[0]
 }
 
-fn unequal_among(terms: Terms, pairs: [(Id, Id)]) -> Set<(Id, Id)> {
-  claim every pair: (Id, Id) {
+fn unequal_among(terms: Terms, pairs: [Pair]) -> Set<Pair> {
+  claim every pair: Pair {
     result.has(pair) == (pairs.has(pair) and not are_one_word(terms, pair))
   }
 
-  numbers = classes(terms, algebra.roots_of(pairs))
-  var unequal = Set<(Id, Id)>()
+  differ = map_pairs(classes(terms, roots_of(pairs)), (a, b) => a != b)
+  var unequal = Set<Pair>()
   for at, pair in pairs {
-    if numbers[at] != numbers[pairs.size + at] { unequal.add(pair) }
+    if differ[at] { unequal.add(pair) }
   }
 
   unequal

@@ -1,20 +1,20 @@
 part of outputs
 
-spec fn Pair.matches(self, terms: Terms, laws: Laws) -> Bool {
+spec fn OutputPair.matches(self, terms: Terms, laws: Laws) -> Bool {
   equal(laws, terms.expression_of(@found), terms.expression_of(@intended))
 }
 
-spec fn wrong_among(terms: Terms, laws: Laws, pairs: [Pair]) -> [Size] {
+spec fn wrong_among(terms: Terms, laws: Laws, pairs: [OutputPair]) -> [Size] {
   pairs.filter(pair => not pair.matches(terms, word_laws(laws))).map(pair => pair.output)
 }
 
-proof fn one_more(terms: Terms, laws: Laws, pairs: [Pair], pair: Pair) {
+proof fn one_more(terms: Terms, laws: Laws, pairs: [OutputPair], pair: OutputPair) {
   spec earlier = wrong_among(terms, laws, pairs)
   claim wrong_among(terms, laws, pairs + [pair])
     == if pair.matches(terms, word_laws(laws)) { earlier } else { earlier + [pair.output] }
 }
 
-proof fn one_fewer(terms: Terms, laws: Laws, pairs: [Pair], at: Size) {
+proof fn one_fewer(terms: Terms, laws: Laws, pairs: [OutputPair], at: Size) {
   require at < pairs.size
 
   spec later = wrong_among(terms, laws, pairs[at + 1..])
@@ -22,7 +22,7 @@ proof fn one_fewer(terms: Terms, laws: Laws, pairs: [Pair], at: Size) {
     == if pairs[at].matches(terms, word_laws(laws)) { later } else { [pairs[at].output] + later }
 }
 
-spec fn stands_for(found: Circuit, intended: Circuit, reduced: Trees, pair: Pair) -> Bool {
+spec fn stands_for(found: Circuit, intended: Circuit, reduced: Trees, pair: OutputPair) -> Bool {
   found.expressions().get(pair.output) is some(a)
     and intended.expressions().get(pair.output) is some(b)
     and reduced.describes(pair.found, a)
@@ -35,7 +35,7 @@ proof fn trees_decide(
   intended: Circuit,
   reduced: Trees,
   outputs: [Size],
-  pairs: [Pair],
+  pairs: [OutputPair],
 ) {
   require pairs.size == outputs.size
   require every at, pair in pairs {
@@ -59,7 +59,7 @@ proof fn trees_decide(
   }
 }
 
-proof fn tree_decides(found: Circuit, intended: Circuit, reduced: Trees, pair: Pair) {
+proof fn tree_decides(found: Circuit, intended: Circuit, reduced: Trees, pair: OutputPair) {
   require stands_for(found, intended, reduced, pair)
 
   spec (terms, laws) = (reduced.terms, reduced.laws)
