@@ -13,12 +13,11 @@ import ../leaves
 import ../symbols { Symbol, spelling, word_of }
 import ../terms { Id, Terms }
 import ./algebra { Algebra }
-import ./once
 import ./pairing { Pair, are_verdicts, map_pairs, roots_of }
 import ./pool { Pool }
 import ./proofs/spellings
 import ./rewriting { equal }
-import ./sides { first_seen, noted, reading }
+import ./sides { different_inputs, first_seen, noted, reading }
 
 type BagId = Size
 
@@ -41,6 +40,20 @@ pub spec fn laws_of(is_idempotent: Bool) -> Laws {
   Laws { associative: true, commutative: true, idempotent: is_idempotent }
 }
 
+// Whether two words have the same symbols, and unless they're idempotent, as many of each.
+pub spec fn agree(is_idempotent: Bool, u: [Int], v: [Int]) -> Bool {
+  if is_idempotent { spellings.have_same_symbols(u, v) } else { is_permutation(u, v) }
+}
+
+// Whether two roots have the same number exactly when their words agree.
+pub spec fn are_classes(terms: Terms, roots: [Id], is_idempotent: Bool, numbers: [Size]) -> Bool {
+  numbers.size == roots.size and every i, a in roots {
+    every j, b in roots {
+      (numbers[i] == numbers[j]) == agree(is_idempotent, word_of(terms, a), word_of(terms, b))
+    }
+  }
+}
+
 // Tries that share well take about log n entries for each term.
 const max_entries_per_term = 64
 
@@ -52,12 +65,13 @@ pub fn classes(terms: Terms, roots: [Id], is_idempotent: Bool) -> List<Size>? {
   }
 
   (_, found) = try filled(terms, roots, is_idempotent)
+  proof classes_decide(terms, roots, is_idempotent, found)
   found
 }
 
 fn filled(terms: Terms, roots: [Id], is_idempotent: Bool) -> (Bags, List<BagId>)? {
   claim if result is some((bags, found)) {
-    algebra.are_classes(laws_of(is_idempotent), terms, roots, found)
+    are_classes(terms, roots, is_idempotent, found)
       and bags.is_idempotent == is_idempotent
       and every at, root in roots {
         holds(bags.pool.items(), is_idempotent, found[at], word_of(terms, root))
@@ -71,30 +85,28 @@ fn filled(terms: Terms, roots: [Id], is_idempotent: Bool) -> (Bags, List<BagId>)
   (bags, found)
 }
 
-// Terms have the same class exactly when they have the same symbols.
-pub data Symbols { class: Size, has_inputs_once: Bool }
+// The symbols that a term has. Terms have the same class exactly when they have the same ones.
+pub data SymbolSet {
+  class: Size,
+  input_count: Size,  // How many different inputs are among them.
+}
 
-// Like `classes` under the idempotent law, but also says which roots have no input twice.
-pub fn symbols_of(terms: Terms, roots: [Id]) -> List<Symbols>? {
-  claim if result is some(found) {
-    algebra.are_classes(laws_of(true), terms, roots, found.map(each => each.class))
-      and every at, root in roots {
-        if found[at].has_inputs_once { once.has_inputs_once(word_of(terms, root)) }
-      }
+// Like `classes` under the idempotent law, but also counts each root's different inputs.
+pub fn symbol_sets(terms: Terms, roots: [Id]) -> List<SymbolSet>? {
+  claim if result is some(sets) {
+    are_classes(terms, roots, true, sets.map(set => set.class)) and every at, root in roots {
+      sets[at].input_count <= different_inputs(word_of(terms, root))
+    }
   }
 
   (bags, ids) = try filled(terms, roots, is_idempotent: true)
-  (distinct, all) = (bags.distinct_input_counts(), once.input_counts(terms, roots))
-  prove every at, root in roots {
-    if all[at] == distinct[ids[at]] { once.has_inputs_once(word_of(terms, root)) }
-  } by {
-    has_no_repeats(bags.pool.items(), ids[at], word_of(terms, root))
+  counts = bags.distinct_input_counts()
+  prove every at, root in roots { counts[ids[at]] <= different_inputs(word_of(terms, root)) } by {
+    lists_its_inputs(bags.pool.items(), ids[at])
+    sides.has_at_least(inputs_of(bags.pool.items(), ids[at]), word_of(terms, root))
   }
 
-  List.filled_by(roots.size, at => Symbols {
-    class: ids[at],
-    has_inputs_once: all[at] == distinct[ids[at]],
-  })
+  ids.map(id => SymbolSet { class: id, input_count: counts[id] })
 }
 
 // How many different inputs each bag has.

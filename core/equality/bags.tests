@@ -27,11 +27,11 @@ test "a bag is the same in whatever order it's filled" (inputs: List<u8>, idempo
   expect found[0] == found[1]
 }
 
-test "each term that has no input twice is recognized" (picks: List<(u8, u8)>) {
+test "each term's different inputs are counted" (picks: List<(u8, u8)>) {
   terms = model.picked_terms(6, picks)
-  for id, found in try symbols_of(terms, model.all_ids(terms)) {
+  for id, set in try symbol_sets(terms, model.all_ids(terms)) {
     inputs = model.written_out(terms, id).filter(letter => letter != "e")
-    expect found.has_inputs_once == (Set.of(inputs).size == inputs.size)
+    expect set.input_count == Set.of(inputs).size
   }
 }
 

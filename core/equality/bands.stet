@@ -4,7 +4,7 @@ part proofs/bands
 
 import ../expressions { Expression }
 import ../laws { Laws, band_laws }
-import ../symbols { Symbol, spelling }
+import ../symbols { Symbol, spelling, word_of }
 import ../terms { Id, Terms }
 import ./algebra { Algebra }
 import ./bags
@@ -16,28 +16,26 @@ import ./proofs/spellings { has_all, have_same_symbols }
 import ./rewriting { Rewrite, equal }
 import ./sides { Side, first_seen }
 import ./spans { Span }
-import ./words
 
-// Shares its work among the pairs, and has a verdict for all but those that have the same symbols,
-// spell different words and repeat an input. It returns none if the bags would take too much room.
+// Shares its work among the pairs, and has the verdicts of `once.compare`. It returns none if the
+// tries would take too much room.
 pub fn compare(terms: Terms, pairs: [Pair]) -> List<Bool?>? {
   claim if result is some(verdicts) { are_verdicts(band_laws, terms, pairs, verdicts) }
 
-  (squeezed, roots) = once.squeezed(terms, roots_of(pairs))
-  own_pairs = map_pairs(roots, (a, b) => (a, b))
-  sets = map_pairs(try bags.symbols_of(squeezed, roots), (a, b) => (a, b))
-  same_words = words.compare(squeezed, own_pairs)
-  var verdicts = List<Bool?>()
-  for at, pair in pairs {
-    (a, b) = sets[at]
-    spec (x, y) = (squeezed.expression_of(own_pairs[at].0), squeezed.expression_of(own_pairs[at].1))
-    proof squeezed_words_decide(terms.expression_of(pair.0), terms.expression_of(pair.1), x, y)
-    proof rewriting.more_laws_keep_equality(band_laws, bags.laws_of(true), x, y)
-    is_decided = same_words[at] or a.class != b.class or (a.has_inputs_once and b.has_inputs_once)
-    verdicts.push(if is_decided { same_words[at] } else { none })
+  (squeezed, own_pairs) = once.squeezed(terms, pairs)
+  sets = try bags.symbol_sets(squeezed, roots_of(own_pairs))
+  counts = map_pairs(sets, (a, b) => if a.class == b.class { some(a.input_count) } else { none })
+  prove every at, pair in pairs {
+    equal(band_laws, terms.expression_of(pair.0), terms.expression_of(pair.1)) == equal(
+      band_laws,
+      squeezed.expression_of(own_pairs[at].0),
+      squeezed.expression_of(own_pairs[at].1),
+    )
+  } by {
+    squeezing_is_harmless(terms, pair, squeezed, own_pairs[at])
   }
 
-  verdicts
+  once.compare(squeezed, own_pairs, counts)
 }
 
 // The general method can take time cubic in the number of symbols, so cheaper ones go first.
@@ -66,15 +64,17 @@ pub fn are_equal(terms: Terms, a: Id, b: Id) -> Bool {
 
   if spans.are_equal(found[0], found[1], band_laws) is some(answer) { return answer }
 
-  (squeezed, roots) = once.squeezed(terms, [a, b])
-  proof squeezed_words_decide(
-    x,
-    y,
-    squeezed.expression_of(roots[0]),
-    squeezed.expression_of(roots[1]),
-  )
-  if words.are_equal(squeezed, roots[0], roots[1]) { return true }
-  if roots.all(root => once.takes_inputs_once(squeezed, root)) { return false }
+  // For one pair, `order` is a far quicker way to count the inputs than tries are.
+  inputs = order.filter(symbol => symbol != symbols.identity)
+  (squeezed, own_pairs) = once.squeezed(terms, [(a, b)])
+  proof {
+    squeezing_is_harmless(terms, (a, b), squeezed, own_pairs[0])
+    sides.has_at_least(inputs, word_of(squeezed, own_pairs[0].0))
+    sides.has_at_least(inputs, word_of(squeezed, own_pairs[0].1))
+  }
+
+  if once.compare(squeezed, own_pairs, [inputs.size])[0] is some(answer) { return answer }
+
   forms = classes(terms, [a, b])
   forms[0] == forms[1]
 }

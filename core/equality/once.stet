@@ -4,13 +4,16 @@
 part proofs/once
 
 import ../expressions { Expression }
-import ../laws { band_laws }
+import ../laws { Laws, band_laws }
 import ../symbols { Symbol, spelling, word_of }
 import ../terms { Id, Terms }
 import ./algebra { Algebra }
+import ./pairing { Pair, are_verdicts, map_pairs, roots_of }
 import ./proofs/absorption { before_first, same }
 import ./proofs/spellings
-import ./sides { first_seen }
+import ./rewriting { equal }
+import ./sides { different_inputs, noted }
+import ./words
 
 // Whether no identity comes just after another.
 pub spec fn is_squeezed(word: [Int]) -> Bool {
@@ -19,17 +22,76 @@ pub spec fn is_squeezed(word: [Int]) -> Bool {
   }
 }
 
-// Makes a term for each root that has one identity for each run of them.
-pub fn squeezed(terms: Terms, roots: [Id]) -> (Terms, List<Id>) {
-  claim result.1.size == roots.size
-  claim every at, root in roots {
-    word = word_of(result.0, result.1[at])
-    is_squeezed(word) and same(word, word_of(terms, root))
+pub spec fn is_squeezed_from(word: [Int], original: [Int]) -> Bool {
+  is_squeezed(word) and same(word, original)
+}
+
+spec fn has_inputs_once(word: [Int]) -> Bool {
+  symbols.without_identity(word).all_distinct(symbol => symbol)
+}
+
+// What `compare` needs of a pair's count. One that's too low can't make a verdict wrong.
+pub spec fn is_shared_count(count: Size?, terms: Terms, pair: Pair) -> Bool {
+  (u, v) = (word_of(terms, pair.0), word_of(terms, pair.1))
+  known = count else return not spellings.have_same_symbols(u, v)
+  known <= different_inputs(u) and known <= different_inputs(v)
+}
+
+// Compares pairs that have been squeezed. Each one's count is how many different inputs its terms
+// have, or none if they don't have the same symbols. There's a verdict for all but the pairs that
+// have the same symbols, spell different words and repeat an input.
+pub fn compare(terms: Terms, pairs: [Pair], counts: [Size?]) -> List<Bool?> {
+  proved require counts.size == pairs.size and every at, pair in pairs {
+    is_squeezed(word_of(terms, pair.0))
+      and is_squeezed(word_of(terms, pair.1))
+      and is_shared_count(counts[at], terms, pair)
+  }
+
+  claim are_verdicts(band_laws, terms, pairs, result)
+
+  is_same_word = words.compare(terms, pairs)
+  prove every at, pair in pairs { is_told_by_words(terms, pair, is_same_word[at]) } by {
+    words_tell(terms, pair)
+  }
+
+  if not is_same_word.has(false) { return List.filled(pairs.size, some(true)) }
+  takes_once = take_inputs_once(terms, pairs, counts)
+  List.filled_by(pairs.size, at => {
+    is_decided = is_same_word[at] or counts[at] is none or takes_once[at]
+    if is_decided { some(is_same_word[at]) } else { none }
+  })
+}
+
+// A term takes each input once if it has no more inputs in all than it has different ones.
+fn take_inputs_once(terms: Terms, pairs: [Pair], counts: [Size?]) -> List<Bool> {
+  proved require counts.size == pairs.size
+    and every at, pair in pairs { is_shared_count(counts[at], terms, pair) }
+
+  claim result.size == pairs.size
+  claim every at, pair in pairs {
+    if result[at] {
+      has_inputs_once(word_of(terms, pair.0)) and has_inputs_once(word_of(terms, pair.1))
+    }
+  } by {
+    has_no_repeats(word_of(terms, pair.0))
+    has_no_repeats(word_of(terms, pair.1))
+  }
+
+  totals = map_pairs(input_counts(terms, roots_of(pairs)), (a, b) => if a == b { a } else { none })
+  List.filled_by(pairs.size, at => totals[at] is not none and totals[at] == counts[at])
+}
+
+// Makes new terms for each pair, which have one identity for each run of them.
+pub fn squeezed(terms: Terms, pairs: [Pair]) -> (Terms, List<Pair>) {
+  claim result.1.size == pairs.size
+  claim every at, pair in pairs {
+    is_squeezed_from(word_of(result.0, result.1[at].0), word_of(terms, pair.0))
+      and is_squeezed_from(word_of(result.0, result.1[at].1), word_of(terms, pair.1))
   }
 
   var squeezer = Squeezer {}
-  found = algebra.evaluate(edit squeezer, terms, roots)
-  (take squeezer.terms, found.map(each => each.whole))
+  found = algebra.evaluate(edit squeezer, terms, roots_of(pairs))
+  (take squeezer.terms, map_pairs(found, (a, b) => (a.whole, b.whole)))
 }
 
 // `rest` is the whole word without the identity that it starts with, if it starts with one.
@@ -65,27 +127,8 @@ Squeezer is Algebra {
   }
 }
 
-pub spec fn has_inputs_once(word: [Int]) -> Bool {
-  symbols.without_identity(word).all_distinct(symbol => symbol)
-}
-
-// Whether a term has no input twice.
-pub fn takes_inputs_once(terms: Terms, root: Id) -> Bool {
-  spec word = word_of(terms, root)
-  claim if result { has_inputs_once(word) }
-
-  inputs = first_seen(terms, root, :front).filter(symbol => symbol != symbols.identity)
-  proof {
-    sides.reads_all(:front, terms.expression_of(root))
-    sides.notes_all([], word)
-    pigeonhole(inputs, symbol => Int(symbol), symbols.without_identity(word))
-  }
-
-  input_counts(terms, [root])[0] == inputs.size
-}
-
 // How many inputs each root has, counting repeats. It's none if that's too many for a Size.
-pub fn input_counts(terms: Terms, roots: [Id]) -> List<Size?> {
+fn input_counts(terms: Terms, roots: [Id]) -> List<Size?> {
   claim result.size == roots.size
   claim every at, root in roots {
     if result[at] is some(count) { count == symbols.without_identity(word_of(terms, root)).size }

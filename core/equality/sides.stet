@@ -24,6 +24,9 @@ pub spec fn noted(seen: [Int], word: [Int]) -> [Int] {
   if earlier.has(last) { earlier } else { earlier + [last] }
 }
 
+// How many inputs a word has, if each is only counted once.
+pub spec fn different_inputs(word: [Int]) -> Int { noted([], symbols.without_identity(word)).size }
+
 // Lists a term's symbols in the order that they first appear, reading from one side.
 pub fn first_seen(terms: Terms, root: Id, side: Side) -> List<Symbol> {
   spec all = noted([], reading(side, terms.expression_of(root)))

@@ -178,26 +178,18 @@ proof fn tell_apart(bags: Bags, terms: Terms, roots: [Id], ids: [BagId]) {
   require ids.size == roots.size
   require every at, root in roots { holds(tries, is_idempotent, ids[at], word_of(terms, root)) }
 
-  claim algebra.are_classes(laws_of(is_idempotent), terms, roots, ids)
+  claim are_classes(terms, roots, is_idempotent, ids)
 
   prove every i, a in roots {
     every j, b in roots {
-      (ids[i] == ids[j])
-        == equal(laws_of(is_idempotent), terms.expression_of(a), terms.expression_of(b))
+      (ids[i] == ids[j]) == agree(is_idempotent, word_of(terms, a), word_of(terms, b))
     }
   } by {
     (u, v) = (word_of(terms, a), word_of(terms, b))
     symbols.has_real_symbols(terms, a)
-    spellings.decide_equality(
-      laws_of(is_idempotent),
-      terms.expression_of(a),
-      terms.expression_of(b),
-    )
-    spellings.order_is_free(laws_of(is_idempotent), u, v)
+    symbols.has_real_symbols(terms, b)
     count_alike(tries, is_idempotent, ids[i], ids[j], u, v)
-    if equal(laws_of(is_idempotent), terms.expression_of(a), terms.expression_of(b)) {
-      is_stored_once(tries, is_idempotent, ids[i], ids[j])
-    }
+    if agree(is_idempotent, u, v) { is_stored_once(tries, is_idempotent, ids[i], ids[j]) }
   }
 }
 
@@ -205,14 +197,13 @@ proof fn count_alike(bags: [Bag], is_idempotent: Bool, a: BagId, b: BagId, u: [I
   require holds(bags, is_idempotent, a, u), holds(bags, is_idempotent, b, v)
   require every symbol in u + v { 0 <= symbol <= Size.largest() + 1 }
 
-  spec agree = if is_idempotent { spellings.have_same_symbols(u, v) } else { is_permutation(u, v) }
-  claim if agree {
+  claim if agree(is_idempotent, u, v) {
     every symbol: Int {
       times(bags, is_idempotent, a, symbol) == times(bags, is_idempotent, b, symbol)
     }
   }
 
-  claim if a == b { agree }
+  claim if a == b { agree(is_idempotent, u, v) }
 }
 
 // A trie's shape depends only on its contents.
@@ -312,17 +303,6 @@ proof fn lists_its_inputs(bags: [Bag], id: BagId) {
   }
 }
 
-proof fn has_no_repeats(bags: [Bag], id: BagId, word: [Int]) {
-  require are_tries(bags, true), holds(bags, true, id, word)
-
-  claim if symbols.without_identity(word).size == inputs_of(bags, id).size {
-    once.has_inputs_once(word)
-  }
-
-  lists_its_inputs(bags, id)
-  pigeonhole(inputs_of(bags, id), symbol => symbol, symbols.without_identity(word))
-}
-
 spec fn some_symbol(bags: [Bag], id: Int) -> Symbol {
   decreases id
 
@@ -377,6 +357,22 @@ proof fn spans_both_halves(bag: Bag, x: Symbol, y: Symbol, level: Int) {
 
   widens(x, y, level, bag.level - 1)
   widens(x, bag.start, bag.level, level)
+}
+
+proof fn classes_decide(terms: Terms, roots: [Id], is_idempotent: Bool, numbers: [Size]) {
+  require are_classes(terms, roots, is_idempotent, numbers)
+
+  spec laws = laws_of(is_idempotent)
+  claim algebra.are_classes(laws, terms, roots, numbers)
+
+  prove every i, a in roots {
+    every j, b in roots {
+      (numbers[i] == numbers[j]) == equal(laws, terms.expression_of(a), terms.expression_of(b))
+    }
+  } by {
+    spellings.decide_equality(laws, terms.expression_of(a), terms.expression_of(b))
+    spellings.order_is_free(laws, word_of(terms, a), word_of(terms, b))
+  }
 }
 
 proof fn counts_input(terms: Terms, id: Id, input: Int) {

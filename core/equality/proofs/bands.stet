@@ -1,21 +1,20 @@
 part of bands
 
-proof fn squeezed_words_decide(a: Expression, b: Expression, for_a: Expression, for_b: Expression) {
-  spec (u, v) = (spelling(for_a), spelling(for_b))
+proof fn squeezing_is_harmless(terms: Terms, pair: Pair, squeezed: Terms, own: Pair) {
+  spec (u, v) = (word_of(squeezed, own.0), word_of(squeezed, own.1))
 
-  require once.is_squeezed(u), same(u, spelling(a)), once.is_squeezed(v), same(v, spelling(b))
+  require same(u, word_of(terms, pair.0)), same(v, word_of(terms, pair.1))
 
-  spec are_one_word = equal(Laws { associative: true }, for_a, for_b)
-  claim equal(band_laws, a, b) == equal(band_laws, for_a, for_b)
-  claim if are_one_word { equal(band_laws, a, b) }
-  claim if equal(band_laws, a, b) and once.has_inputs_once(u) and once.has_inputs_once(v) {
-    are_one_word
-  }
+  claim equal(band_laws, terms.expression_of(pair.0), terms.expression_of(pair.1))
+    == equal(band_laws, squeezed.expression_of(own.0), squeezed.expression_of(own.1))
+  claim have_same_symbols(u, word_of(terms, pair.0))
+    and have_same_symbols(v, word_of(terms, pair.1))
 
-  spellings.decide_equality(band_laws, a, b)
-  spellings.stand_in(band_laws, spelling(a), spelling(b), u, v)
-  rewriting.more_laws_keep_equality(Laws { associative: true }, band_laws, for_a, for_b)
-  if same(u, v) and once.has_inputs_once(u) and once.has_inputs_once(v) { once.are_one_word(u, v) }
+  spellings.decide_equality(band_laws, terms.expression_of(pair.0), terms.expression_of(pair.1))
+  spellings.decide_equality(band_laws, squeezed.expression_of(own.0), squeezed.expression_of(own.1))
+  spellings.stand_in(band_laws, word_of(terms, pair.0), word_of(terms, pair.1), u, v)
+  spellings.alike_words_agree(band_laws, u, word_of(terms, pair.0))
+  spellings.alike_words_agree(band_laws, v, word_of(terms, pair.1))
 }
 
 // One of the words that a form stands for: all up to its front edge, and all from its back one.

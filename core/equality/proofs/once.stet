@@ -41,9 +41,45 @@ proof fn squeezes(u: [Int], v: [Int]) {
   }
 }
 
+proof fn has_no_repeats(word: [Int]) {
+  spec inputs = symbols.without_identity(word)
+  claim if inputs.size <= different_inputs(word) { has_inputs_once(word) }
+
+  sides.notes_all([], inputs)
+  pigeonhole(noted([], inputs), symbol => symbol, inputs)
+}
+
+// Terms that are one word are equal. Equal ones have the same symbols, and are one word if they
+// take each input once.
+spec fn is_told_by_words(terms: Terms, pair: Pair, is_same_word: Bool) -> Bool {
+  (u, v) = (word_of(terms, pair.0), word_of(terms, pair.1))
+  if equal(band_laws, terms.expression_of(pair.0), terms.expression_of(pair.1)) {
+    spellings.have_same_symbols(u, v)
+      and if has_inputs_once(u) and has_inputs_once(v) { is_same_word }
+  } else {
+    not is_same_word
+  }
+}
+
+proof fn words_tell(terms: Terms, pair: Pair) {
+  spec (u, v) = (word_of(terms, pair.0), word_of(terms, pair.1))
+
+  require is_squeezed(u), is_squeezed(v)
+
+  claim is_told_by_words(terms, pair, words.are_one_word(terms, pair))
+
+  (a, b) = (terms.expression_of(pair.0), terms.expression_of(pair.1))
+  spellings.decide_equality(band_laws, a, b)
+  spellings.decide_equality(Laws { associative: true }, a, b)
+  spellings.reflexive(Laws { associative: true }, u)
+  spellings.alike_words_agree(band_laws, u, v)
+  rewriting.more_laws_keep_equality(Laws { associative: true }, band_laws, a, b)
+  if same(u, v) and has_inputs_once(u) and has_inputs_once(v) { are_one_word(u, v) }
+}
+
 // Words that are equal are also equal after an input's last appearance. So they can be matched an
 // input at a time, from the front.
-pub proof fn are_one_word(u: [Int], v: [Int]) {
+proof fn are_one_word(u: [Int], v: [Int]) {
   require is_squeezed(u), has_inputs_once(u), is_squeezed(v), has_inputs_once(v), same(u, v)
   decreases u.size
 

@@ -19,6 +19,16 @@ pub proof fn notes_all(seen: [Int], word: [Int]) {
   if word.size > 0 { notes_all(seen, word[..word.size - 1]) }
 }
 
+pub proof fn has_at_least(inputs: [Int], word: [Int]) {
+  require inputs.all_distinct(symbol => symbol)
+  require every symbol in inputs { symbol != symbols.identity and word.has(symbol) }
+
+  claim inputs.size <= different_inputs(word)
+
+  notes_all([], symbols.without_identity(word))
+  pigeonhole(inputs, symbol => symbol, noted([], symbols.without_identity(word)))
+}
+
 pub proof fn reads_all(side: Side, expression: Expression) {
   claim every symbol in reading(side, expression) { spelling(expression).has(symbol) }
   claim every symbol in spelling(expression) { reading(side, expression).has(symbol) }
