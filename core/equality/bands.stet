@@ -7,7 +7,6 @@ import ../laws { Laws, band_laws }
 import ../symbols { Symbol, spelling, word_of }
 import ../terms { Id, Terms }
 import ./algebra { Algebra }
-import ./bags
 import ./once
 import ./pairing { Pair, are_verdicts, map_pairs, roots_of }
 import ./pool { Pool }
@@ -16,6 +15,7 @@ import ./proofs/spellings { has_all, have_same_symbols }
 import ./rewriting { Rewrite, equal }
 import ./sides { Side, first_seen }
 import ./spans { Span }
+import ./tries
 
 // Shares its work among the pairs, and has the verdicts of `once.compare`. It returns none if the
 // tries would take too much room.
@@ -23,7 +23,7 @@ pub fn compare(terms: Terms, pairs: [Pair]) -> List<Bool?>? {
   claim if result is some(verdicts) { are_verdicts(band_laws, terms, pairs, verdicts) }
 
   (squeezed, own_pairs) = once.squeezed(terms, pairs)
-  sets = try bags.symbol_sets(squeezed, roots_of(own_pairs))
+  sets = try tries.symbol_sets(squeezed, roots_of(own_pairs))
   counts = map_pairs(sets, (a, b) => if a.class == b.class { some(a.input_count) } else { none })
   prove every at, pair in pairs {
     equal(band_laws, terms.expression_of(pair.0), terms.expression_of(pair.1)) == equal(
