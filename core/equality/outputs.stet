@@ -1,25 +1,16 @@
 // Decides which outputs of two circuits are equal under any set of laws, and which sets are enough.
+// methods.stet says how two terms are compared.
 part proofs/outputs
 
 import ../context { Circuit }
 import ../laws { Laws }
 import ../terms { Id, Terms }
 import ./algebra
-import ./bags
-import ./bands
-import ./pairing { Pair, are_verdicts }
+import ./methods { OutputPair, wrong_among }
 import ./proofs/identities
 import ./proofs/spellings { word_laws }
 import ./rewriting { equal }
-import ./spans
 import ./trees { Trees }
-import ./words
-
-// Up to this many pairs are quicker to compare one at a time.
-const few_pairs = 4
-
-// An output that's still in doubt, and its two terms.
-data OutputPair { output: Size, found: Id, intended: Id }
 
 // Whether the laws make an output equal to the intended one.
 pub spec fn is_right(found: Circuit, intended: Circuit, laws: Laws, output: Int) -> Bool {
@@ -99,7 +90,7 @@ fn reaches_identity(circuit: Circuit, outputs: [Size]) -> Bool {
   false
 }
 
-// Finds outputs that differ, by cheaper methods first. It may stop once it has found `enough`.
+// Finds outputs that differ. It may stop once it has found `enough`.
 fn search(
   found: Circuit,
   intended: Circuit,
@@ -115,6 +106,26 @@ fn search(
 
   claim result.size >= enough or is_permutation(result, wrong)
 
+  (trees, pairs) = simplified(found, intended, outputs, laws)
+  if not laws.associative { return pairs.map(pair => pair.output) }
+  methods.unequal(trees.terms, pairs, laws, enough)
+}
+
+// Puts both circuits' outputs in one store, and applies every declared law but associativity. It
+// returns a pair for each output whose two terms aren't the same by then.
+fn simplified(
+  found: Circuit,
+  intended: Circuit,
+  outputs: [Size],
+  laws: Laws,
+) -> (Trees, List<OutputPair>) {
+  claim outputs.filter(output => not is_right(found, intended, laws, output))
+    == if laws.associative {
+      wrong_among(result.0.terms, laws, result.1)
+    } else {
+      result.1.map(pair => pair.output)
+    }
+
   var trees = Trees(laws)
   found_ids = algebra.evaluate(edit trees, found.terms, outputs.map(at => found.outputs[at]))
   intended_ids =
@@ -127,90 +138,5 @@ fn search(
 
   proof trees_decide(found, intended, trees, outputs, pairs)
   pairs.retain(pair => pair.found != pair.intended)
-  if not laws.associative { return pairs.map(pair => pair.output) }
-
-  terms = trees.terms
-  prove wrong_among(terms, laws, pairs) == wrong
-  var different = List<Size>()
-  pairs = settle(
-    pairs,
-    spans.compare(terms, ids_of(pairs), laws),
-    edit different,
-    proof_only(terms),
-    proof_only(laws),
-  )
-  if different.size >= enough or pairs.is_empty() { return different }
-
-  if pairs.size > few_pairs and compare_together(terms, ids_of(pairs), laws) is some(verdicts) {
-    pairs = settle(pairs, verdicts, edit different, proof_only(terms), proof_only(laws))
-  }
-
-  for at, pair in pairs {
-    invariant is_permutation(different + wrong_among(terms, laws, pairs[at..]), wrong)
-
-    if different.size >= enough { break }
-    proof one_fewer(terms, laws, pairs, at)
-    if not are_equal(terms, pair, laws) { different.push(pair.output) }
-  }
-
-  different
-}
-
-fn are_equal(terms: Terms, pair: OutputPair, laws: Laws) -> Bool {
-  claim result == pair.matches(terms, word_laws(laws))
-
-  // Any number of pairs may get this far, so one mustn't take a pass over all of the terms.
-  (own_terms, roots) = terms.extract([pair.found, pair.intended])
-  (a, b) = (roots[0], roots[1])
-  if laws.commutative { return bags.are_equal(own_terms, a, b, laws.idempotent) }
-  if laws.idempotent { return bands.are_equal(own_terms, a, b) }
-  words.are_equal(own_terms, a, b)
-}
-
-// Shares the work among the pairs, so that a scan isn't quadratic. It returns none if it can't.
-fn compare_together(terms: Terms, pairs: [Pair], laws: Laws) -> List<Bool?>? {
-  claim if result is some(verdicts) { are_verdicts(word_laws(laws), terms, pairs, verdicts) }
-
-  if laws.commutative { return bags.compare(terms, pairs, laws.idempotent) }
-  if laws.idempotent { return bands.compare(terms, pairs) }
-  words.compare(terms, pairs).map(are_alike => some(are_alike))
-}
-
-fn ids_of(pairs: [OutputPair]) -> List<Pair> { pairs.map(pair => (pair.found, pair.intended)) }
-
-// Adds the outputs that were found to differ, and returns the pairs that are still in doubt.
-fn settle(
-  pairs: [OutputPair],
-  verdicts: [Bool?],
-  edit different: List<Size>,
-  terms: ProofOnly<Terms>,
-  laws: ProofOnly<Laws>,
-) -> List<OutputPair> {
-  proved require verdicts.size == pairs.size and every at, pair in pairs {
-    if verdicts[at] is some(verdict) { verdict == pair.matches(terms, word_laws(laws)) }
-  }
-
-  claim is_permutation(
-    different + wrong_among(terms, laws, result),
-    old different + wrong_among(terms, laws, pairs),
-  )
-
-  var undecided = List<OutputPair>()
-  for at, pair in pairs {
-    invariant is_permutation(
-      different + wrong_among(terms, laws, undecided),
-      old different + wrong_among(terms, laws, pairs[..at]),
-    )
-
-    prove pairs[..at + 1] == pairs[..at] + [pair]
-    proof one_more(terms, laws, pairs[..at], pair)
-    proof one_more(terms, laws, undecided, pair)
-    match verdicts[at] {
-      some(true) => {}
-      some(false) => different.push(pair.output)
-      none => undecided.push(pair)
-    }
-  }
-
-  undecided
+  (trees, pairs)
 }

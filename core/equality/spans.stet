@@ -21,7 +21,8 @@ pub data Span {
   high: Symbol,
   is_unbroken: Bool,
 
-  // Terms whose checksums differ have different counts. Equal checksums prove nothing.
+  // Terms whose checksums differ have different counts. Equal checksums prove nothing. Unlike a
+  // Fingerprint, it ignores order.
   checksum: u64,
 }
 

@@ -1,27 +1,5 @@
 part of outputs
 
-spec fn OutputPair.matches(self, terms: Terms, laws: Laws) -> Bool {
-  equal(laws, terms.expression_of(@found), terms.expression_of(@intended))
-}
-
-spec fn wrong_among(terms: Terms, laws: Laws, pairs: [OutputPair]) -> [Size] {
-  pairs.filter(pair => not pair.matches(terms, word_laws(laws))).map(pair => pair.output)
-}
-
-proof fn one_more(terms: Terms, laws: Laws, pairs: [OutputPair], pair: OutputPair) {
-  spec earlier = wrong_among(terms, laws, pairs)
-  claim wrong_among(terms, laws, pairs + [pair])
-    == if pair.matches(terms, word_laws(laws)) { earlier } else { earlier + [pair.output] }
-}
-
-proof fn one_fewer(terms: Terms, laws: Laws, pairs: [OutputPair], at: Size) {
-  require at < pairs.size
-
-  spec later = wrong_among(terms, laws, pairs[at + 1..])
-  claim wrong_among(terms, laws, pairs[at..])
-    == if pairs[at].matches(terms, word_laws(laws)) { later } else { [pairs[at].output] + later }
-}
-
 spec fn stands_for(found: Circuit, intended: Circuit, reduced: Trees, pair: OutputPair) -> Bool {
   found.expressions().get(pair.output) is some(a)
     and intended.expressions().get(pair.output) is some(b)
