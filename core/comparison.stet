@@ -78,9 +78,9 @@ pub fn new(take found: Recording, take intended: Recording, declared: Laws) -> C
 
   shared: List<Size> =
     List.filled_by(min(found.output_count(), intended.output_count()), output => output)
-  (made, wanted) = (found.contents, intended.contents)
+  (made, wanted) = (found.circuit, intended.circuit)
   sufficient = if found.output_count() == intended.output_count() {
-    outputs.sufficient_laws(made.circuit, wanted.circuit, shared)
+    outputs.sufficient_laws(made, wanted, shared)
   } else {
     List<Laws>()
   }
@@ -89,11 +89,11 @@ pub fn new(take found: Recording, take intended: Recording, declared: Laws) -> C
   wrong_outputs = if sufficient.has(declared) {
     List<Size>()
   } else {
-    outputs.unequal(made.circuit, wanted.circuit, shared, declared)
+    outputs.unequal(made, wanted, shared, declared)
   }
 
-  proof are_the_wrong_ones(made.circuit, wanted.circuit, declared, shared, wrong_outputs)
-  proof cover_all(made.circuit, wanted.circuit, shared)
+  proof are_the_wrong_ones(made, wanted, declared, shared, wrong_outputs)
+  proof cover_all(made, wanted, shared)
   proof rewriting.more_laws_keep_all_equal(found.expressions(), intended.expressions())
   required_laws = laws.minimal(sufficient)
   prove are_required(required_laws, found.expressions(), intended.expressions())

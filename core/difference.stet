@@ -116,7 +116,7 @@ pub fn of(found: Recording, intended: Recording, output: Size) -> Difference {
 
   miscounts = miscounts_of(found.appearances(output), intended.appearances(output))
   reordered = reorderings(first_appearances(found, output), first_appearances(intended, output))
-  sufficient = outputs.sufficient_laws(found.contents.circuit, intended.contents.circuit, [output])
+  sufficient = outputs.sufficient_laws(found.circuit, intended.circuit, [output])
   has_same_order = sufficient.has(Laws { associative: true, identity: true })
   spec (has, wants) = (found.inputs_of(output), intended.inputs_of(output))
   spec (a, b) = (found.expressions()[output], intended.expressions()[output])
@@ -168,13 +168,13 @@ fn miscounts_of(found: [Nat], intended: [Nat]) -> List<Miscount> {
 fn first_appearances(recorded: Recording, output: Size) -> List<Int> {
   claim result == noted([], recorded.inputs_of(output)) and result.all_distinct(input => input)
 
-  circuit = recorded.contents.circuit
+  circuit = recorded.circuit
   firsts = first_seen(circuit.terms, circuit.outputs[output], :front)
   spec expression = recorded.expressions()[output]
   proof {
     sides.reads_all(:front, expression)
     sides.notes_all([], inputs_in(expression))
-    spells_its_inputs(recorded.contents.circuit.terms, recorded.contents.circuit.outputs[output])
+    spells_its_inputs(recorded.circuit.terms, recorded.circuit.outputs[output])
     are_noted_alike(symbols.spelling(expression))
     are_kept(firsts)
   }

@@ -25,9 +25,9 @@ pub spec fn is_finding_of(
   output: Size,
   laws: Laws,
 ) -> Bool {
-  root = found.contents.circuit.outputs.get(output) else return false
+  root = found.circuit.outputs.get(output) else return false
   goal = intended.expressions().get(output) else return false
-  terms = found.contents.circuit.terms
+  terms = found.circuit.terms
   if terms.items.get(root) is not some(:combined(_, _)) { return given is none }
   if not symbols_in(laws, goal).all_distinct(symbol => symbol) {
     return given is some(:not_looked_for)
@@ -47,7 +47,7 @@ pub spec fn is_finding_of(
 }
 
 spec fn has_its_stage(step: Step, found: Recording) -> Bool {
-  step.stage == found.contents.circuit.stages.name_of(found.size + step.number)
+  step.stage == found.circuit.stages.name_of(found.size + step.number)
 }
 
 // Returns none if no step made the output.
@@ -56,13 +56,12 @@ pub fn of(found: Recording, intended: Recording, output: Size, laws: Laws) -> Fi
 
   claim is_finding_of(result, found, intended, output, laws)
 
-  (made, wanted) = (found.contents, intended.contents)
-  (terms, root) = (made.circuit.terms, made.circuit.outputs[output])
+  (terms, root) = (found.circuit.terms, found.circuit.outputs[output])
   if terms.items[root] is not :combined(_, _) { return none }
 
-  goal = wanted.circuit.outputs[output]
-  order = reader.if_distinct(wanted, goal, laws) else return :not_looked_for
-  match repair.first_beyond(terms, root, wanted.circuit.terms, goal, order, laws) {
+  goal = intended.circuit.outputs[output]
+  order = reader.if_distinct(intended, goal, laws) else return :not_looked_for
+  match repair.first_beyond(terms, root, intended.circuit.terms, goal, order, laws) {
     some(id) => :wrong_step(step_that_made(found, id))
     none => :last_step(step_that_made(found, root))
   }

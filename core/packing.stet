@@ -26,7 +26,7 @@ pub fn unpacked(encoded: [u8], original: ProofOnly<Recording>) -> Recording {
 
   flat = bytes.try_decode<Flat>(encoded) else panic("what was packed can be read back")
   (size, steps, outputs, named) = flat
-  spec circuit = original.contents.circuit
+  spec circuit = original.circuit
   recorded = recording.new(size, Circuit {
     terms: terms_from(size, steps, proof_only(circuit.terms)),
     outputs,
@@ -48,7 +48,7 @@ type FlatSteps = (List<Id>, List<Id>)
 type FlatStages = (List<Id>, List<Size>, List<Text>)
 
 spec fn is_flat_form(flat: Flat, recorded: Recording) -> Bool {
-  circuit = recorded.contents.circuit
+  circuit = recorded.circuit
   flat.0 == recorded.size
     and are_steps_of(flat.1, recorded.size, circuit.terms)
     and flat.2 == circuit.outputs
@@ -74,7 +74,7 @@ spec fn are_stages_of(named: FlatStages, stages: Stages) -> Bool {
 fn flattened(recorded: Recording) -> Flat {
   claim is_flat_form(result, recorded)
 
-  circuit = recorded.contents.circuit
+  circuit = recorded.circuit
   (
     recorded.size,
     flat_steps(recorded.size, circuit.terms),

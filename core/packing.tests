@@ -24,5 +24,5 @@ test "a run is read back as it was" (actions: List<Action>) {
   recorded = recording.new(size, circuit)
   read_back = unpacked(packed(recorded), proof_only(recorded))
   expect read_back.size == size and read_back.cost == recorded.cost
-  expect read_back.contents.circuit == circuit
+  expect read_back.circuit.value == circuit
 }

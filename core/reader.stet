@@ -1,8 +1,8 @@
 // Reads a term's symbols from left to right, and only as far as they're needed, since there may be
 // far more of them than memory holds. Under the identity law, the identity isn't one of them.
-import ./contents { Contents }
 import ./laws { Laws }
 import ./leaves
+import ./recording { Recording }
 import ./symbols { Symbol, listed, symbols_in }
 import ./terms { Id, Terms }
 
@@ -11,14 +11,14 @@ pub spec fn word_under(terms: Terms, id: Int, laws: Laws) -> [Int] {
 }
 
 // Returns a term's symbols in order, or none if it has one twice.
-pub fn if_distinct(made: Contents, root: Id, laws: Laws) -> Set<Symbol>? {
-  spec word = word_under(made.circuit.terms, root, laws)
+pub fn if_distinct(recorded: Recording, root: Id, laws: Laws) -> Set<Symbol>? {
+  spec word = word_under(recorded.circuit.terms, root, laws)
   claim (result is none) == not word.all_distinct(symbol => symbol)
   claim if result is some(distinct) { listed(distinct) == word }
 
   var seen = Set<Symbol>(), pending: List<Id> = [root]
-  while next(made, laws, edit pending) is some(symbol) {
-    invariant listed(seen) + unread(made.circuit.terms, pending, laws) == word
+  while next(recorded, laws, edit pending) is some(symbol) {
+    invariant listed(seen) + unread(recorded.circuit.terms, pending, laws) == word
 
     if not seen.add(symbol) { return none }
   }
@@ -37,8 +37,8 @@ pub spec fn spelled(runs: [Run]) -> [Int] {
 }
 
 // Returns the first few runs in a term, each as long as it can be.
-pub fn runs(made: Contents, root: Id, laws: Laws, limit: Size) -> Runs {
-  spec word = word_under(made.circuit.terms, root, laws)
+pub fn runs(recorded: Recording, root: Id, laws: Laws, limit: Size) -> Runs {
+  spec word = word_under(recorded.circuit.terms, root, laws)
   claim spelled(result.leading).is_prefix_of(word)
   claim result.has_more == (spelled(result.leading).size < word.size)
   claim if result.has_more { result.leading.size == limit } else { result.leading.size <= limit }
@@ -47,8 +47,8 @@ pub fn runs(made: Contents, root: Id, laws: Laws, limit: Size) -> Runs {
   }
 
   var leading = List<Run>(), pending: List<Id> = [root]
-  while next(made, laws, edit pending) is some(symbol) {
-    invariant spelled(leading) + unread(made.circuit.terms, pending, laws) == word
+  while next(recorded, laws, edit pending) is some(symbol) {
+    invariant spelled(leading) + unread(recorded.circuit.terms, pending, laws) == word
 
     if edit leading.last() is some(run) and run.goes_on_with(symbol) {
       run.size += 1
@@ -67,19 +67,19 @@ fn Run.goes_on_with(self, symbol: Symbol) -> Bool {
 }
 
 // Takes the first symbol from a stack of terms.
-fn next(made: Contents, laws: Laws, edit pending: List<Id>) -> Symbol? {
-  spec all = unread(made.circuit.terms, old pending, laws)
+fn next(recorded: Recording, laws: Laws, edit pending: List<Id>) -> Symbol? {
+  spec all = unread(recorded.circuit.terms, old pending, laws)
   claim match result {
-    some(symbol) => all == [Int(symbol)] + unread(made.circuit.terms, pending, laws)
+    some(symbol) => all == [Int(symbol)] + unread(recorded.circuit.terms, pending, laws)
     none => all.is_empty()
   }
 
   while pending.pop() is some(id) {
-    invariant unread(made.circuit.terms, pending, laws) == all
+    invariant unread(recorded.circuit.terms, pending, laws) == all
 
-    proof blanks_are_empty(made.circuit.terms, id, laws)
-    if laws.identity and made.is_blank[id] { continue }
-    match made.circuit.terms.items[id] {
+    proof blanks_are_empty(recorded.circuit.terms, id, laws)
+    if laws.identity and recorded.is_blank[id] { continue }
+    match recorded.circuit.terms.items[id] {
       :identity => return symbols.identity
       :input(input) => return symbols.symbol_of(input)
       :combined(left, right) => {

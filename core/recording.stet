@@ -1,6 +1,5 @@
 // What one routine did at one size.
 import big { Nat }
-import ./contents { Contents }
 import ./context { Circuit, Context, Element }
 import ./expressions { Expression, inputs_in }
 import ./leaves
@@ -33,28 +32,41 @@ pub spec fn is_unused(circuit: Circuit, id: Int) -> Bool {
 pub type Recording {
   pub readonly size: Size,
   pub readonly cost: Cost,
-  internal readonly contents: Frozen<Contents>,
+
+  // These may be large, so copies of a recording share them. The lists have an item for each term.
+  internal readonly circuit: Frozen<Circuit>,
+  internal readonly is_blank: Frozen<List<Bool>>,
+  depths: Frozen<List<Size>>,
 }
-  claim measures(@cost, @contents.circuit)
-  claim context.numbers_its_steps(@contents.circuit.terms, @size)
+  claim measures(@cost, @circuit)
+  claim leaves.marks_blanks(@circuit.terms, @is_blank)
+  claim @depths.size == @circuit.terms.items.size
+  claim every id, depth in @depths { depth == @circuit.terms.depth_of(id) }
+  claim context.numbers_its_steps(@circuit.terms, @size)
 
 pub fn new(size: Size, take circuit: Circuit) -> Recording {
   proved require context.numbers_its_steps(circuit.terms, size)
 
-  claim result.size == size and result.contents.circuit == old circuit
+  claim result.size == size and result.circuit == old circuit
 
-  made = Contents(circuit)
+  (depths, is_blank) = (circuit.terms.depths(), leaves.blanks(circuit.terms))
   cost = Cost {
-    work: made.circuit.terms.items.count(term => term is :combined(_, _)),
-    unused_work: unused_work(made.circuit),
-    depth: made.depths.max() else 0,
+    work: circuit.terms.items.count(term => term is :combined(_, _)),
+    unused_work: unused_work(circuit),
+    depth: depths.max() else 0,
   }
 
-  Recording { size, cost, contents: Frozen.of(made) }
+  Recording {
+    size,
+    cost,
+    circuit: Frozen.of(circuit),
+    is_blank: Frozen.of(is_blank),
+    depths: Frozen.of(depths),
+  }
 }
 
 pub proof fn is_settled_by_its_circuit(a: Recording, b: Recording) {
-  require a.size == b.size, a.contents.circuit == b.contents.circuit
+  require a.size == b.size, a.circuit == b.circuit
 
   claim identical(a, b)
 }
@@ -77,12 +89,12 @@ pub spec fn Recording.is_run_of<E>(
   routine: readonly fn(edit Context, [Element]) -> List<Element> fails E,
 ) -> Bool {
   made = context.circuit_of(@size, routine) catch _ { return false }
-  @contents.circuit == made
+  @circuit == made
 }
 
-pub spec fn Recording.expressions(self) -> [Expression] { @contents.circuit.expressions() }
+pub spec fn Recording.expressions(self) -> [Expression] { @circuit.expressions() }
 
-pub fn Recording.output_count(self) -> Size { @contents.circuit.outputs.size }
+pub fn Recording.output_count(self) -> Size { @circuit.outputs.size }
 
 // Returns how many times each input appears in an output, indexed by the input. This takes a pass
 // over the whole recording.
@@ -94,7 +106,7 @@ pub fn Recording.appearances(self, output: Size) -> List<Nat> {
     count.value() == @inputs_of(output).count(each => each == input)
   }
 
-  leaves.appearances(@contents.circuit.terms, @contents.circuit.outputs[output], @size)
+  leaves.appearances(@circuit.terms, @circuit.outputs[output], @size)
 }
 
 // Lists the inputs in an output from left to right, with any repeats, and without identities. A
@@ -104,30 +116,25 @@ pub fn Recording.order(self, output: Size, limit: Size = Size.max_items()) -> Li
 
   claim result == @inputs_of(output)[..min(limit, @inputs_of(output).size)]
 
-  leaves.in_order(
-    @contents.circuit.terms,
-    @contents.is_blank,
-    @contents.circuit.outputs[output],
-    limit,
-  )
+  leaves.in_order(@circuit.terms, @is_blank, @circuit.outputs[output], limit)
 }
 
 pub spec fn Recording.inputs_of(self, output: Int) -> [Int] {
   claim if @expressions().get(output) is some(expression) { result == inputs_in(expression) } by {
-    leaves.are_the_expressions(@contents.circuit.terms, @contents.circuit.outputs[output])
+    leaves.are_the_expressions(@circuit.terms, @circuit.outputs[output])
   }
 
-  root = @contents.circuit.outputs.get(output) else return []
-  leaves.inputs_of(@contents.circuit.terms, root)
+  root = @circuit.outputs.get(output) else return []
+  leaves.inputs_of(@circuit.terms, root)
 }
 
 // The longest chain of combinations that an output waits for.
 pub fn Recording.depth(self, output: Size) -> Size {
   require output < @output_count()
 
-  claim result == @contents.circuit.terms.depth_of(@contents.circuit.outputs[output])
+  claim result == @circuit.terms.depth_of(@circuit.outputs[output])
 
-  @contents.depths[@contents.circuit.outputs[output]]
+  @depths[@circuit.outputs[output]]
 }
 
 // Writes an output just as it was grouped, as in "(x0 * x1) * e". If it has more than `max_leaves`
@@ -135,7 +142,7 @@ pub fn Recording.depth(self, output: Size) -> Size {
 pub fn Recording.expression(self, output: Size, max_leaves: Size = usual_max_leaves) -> Text {
   require output < @output_count()
 
-  @contents.circuit.terms.write(@contents.circuit.outputs[output], max_leaves)
+  @circuit.terms.write(@circuit.outputs[output], max_leaves)
 }
 
 // The stage that a step belongs to, if one had been named. Each combination is a step, whether or
@@ -143,22 +150,22 @@ pub fn Recording.expression(self, output: Size, max_leaves: Size = usual_max_lea
 pub fn Recording.stage(self, step: Size) -> Text? {
   require 1 <= step <= @cost.work
 
-  claim result == @contents.circuit.stages.name_of(@size + step)
+  claim result == @circuit.stages.name_of(@size + step)
 
-  @contents.circuit.stages.name_at(@size + step)
+  @circuit.stages.name_at(@size + step)
 }
 
 // Divides the work among the stages that have a step, in the order of their first steps. Any steps
 // with no stage have an entry too. This takes a pass over the whole recording if a stage was named.
 pub fn Recording.stage_costs(self) -> List<StageCost> {
-  claim stage_costs.are_costs_of(result, @contents.circuit)
+  claim stage_costs.are_costs_of(result, @circuit)
 
   // No step is lost or counted twice.
   claim result.sum(entry => entry.work) == @cost.work
   claim result.sum(entry => entry.unused_work) == @cost.unused_work
 
-  if not @contents.circuit.stages.items.is_empty() { return stage_costs.of(@contents.circuit) }
-  proof stage_costs.with_no_names(@contents.circuit, @contents.circuit.terms.items.size)
+  if not @circuit.stages.items.is_empty() { return stage_costs.of(@circuit) }
+  proof stage_costs.with_no_names(@circuit, @circuit.terms.items.size)
   if @cost.work == 0 { return [] }
   [StageCost { stage: none, work: @cost.work, unused_work: @cost.unused_work }]
 }
@@ -168,12 +175,12 @@ pub fn Recording.operands(self, step: Size) -> (Text, Text) {
   require 1 <= step <= @cost.work
 
   (left, right) = @operand_ids(step)
-  terms = @contents.circuit.terms
+  terms = @circuit.terms
   (terms.write(left, usual_max_leaves), terms.write(right, usual_max_leaves))
 }
 
 internal fn Recording.operand_ids(self, step: Size) -> (Id, Id) {
-  claim @contents.circuit.terms.items.get(@size + step) == :combined(result.0, result.1)
+  claim @circuit.terms.items.get(@size + step) == :combined(result.0, result.1)
 
-  @contents.circuit.terms.operands(@size + step)
+  @circuit.terms.operands(@size + step)
 }

@@ -37,10 +37,7 @@ pub fn add(edit results: Report, take compared: Comparison) {
   claim results.declared == old results.declared
   claim identical(results.first_failure, old results.first_failure)
     or identical(results.first_failure, some(old compared))
-  claim results.stages.is_of(
-    (old compared).found.contents.circuit,
-    results.first_failure is not none,
-  )
+  claim results.stages.is_of((old compared).found.circuit, results.first_failure is not none)
 
   has_failed = results.first_failure is not none or not compared.outcome.passed()
   results.stages = stage_costs.listing(compared.found, has_failed)

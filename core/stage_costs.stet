@@ -136,7 +136,7 @@ pub spec fn Listing.is_of(self, circuit: Circuit, has_failed: Bool) -> Bool {
 
 // A failure's report has to stay short, and a routine may name a stage for each block or each step.
 pub fn listing(recorded: Recording, has_failed: Bool) -> Listing {
-  claim result.is_of(recorded.contents.circuit, has_failed)
+  claim result.is_of(recorded.circuit, has_failed)
 
   costs = recorded.stage_costs()
   if not has_failed or costs.size <= max_listed_in_failure { return Listing { listed: costs } }

@@ -20,7 +20,7 @@ pub spec fn is_comparison_of<E>(
   size = compared.outcome.size
   made = context.circuit_of(size, routine) catch _ { return false }
   wanted = context.outputs_of(size, intended) catch _ { return false }
-  compared.found.contents.circuit == made and compared.intended.expressions() == wanted
+  compared.found.circuit == made and compared.intended.expressions() == wanted
 }
 
 // Whether an outcome is the true one for what these two routines return at its size.

@@ -187,9 +187,8 @@ fn of_name(name: Str) -> Text {
 
 fn of_operand(found: Recording, id: Id, declared: Laws) -> Text {
   // An operand that has no input shows its identities, whatever the laws.
-  made = found.contents
-  shown_under = if made.is_blank[id] { Laws {} } else { declared }
-  Runs { leading, has_more } = reader.runs(made, id, shown_under, max_items_shown)
+  shown_under = if found.is_blank[id] { Laws {} } else { declared }
+  Runs { leading, has_more } = reader.runs(found, id, shown_under, max_items_shown)
   items = leading.flat_map(of_run)
   rest = if has_more or items.size > max_items_shown { ", ..." } else { "" }
   "[{items.first_items(max_items_shown).join(", ")}{rest}]"
