@@ -9,6 +9,7 @@ import ./core/difference
 import ./core/expressions { grouped_from_left, grouped_from_right }
 import ./core/finding
 import ./core/laws
+import ./core/packing
 import ./core/recording
 import ./core/report
 import ./core/stage_costs
@@ -160,7 +161,7 @@ pub fn examine<E>(
 
 // A test that fails prints only the start of a failure's fields. So `words` comes first, and has
 // the report's lines with what's wrong at the top.
-pub type NotVerified { pub readonly words: Text, packed: report.Packed }
+pub type NotVerified { pub readonly words: Text, packed: packing.PackedReport }
 
 // Unpacks the report, which takes a pass over the two runs at the smallest size that failed.
 pub fn NotVerified.report(self) -> Report {
@@ -198,7 +199,7 @@ pub fn verify<E>(
 
   results = examine(sizes, declared, intended, routine)
   if not results.passed() {
-    fail NotVerified { words: wording.for_failed_test(results), packed: report.packed(results) }
+    fail NotVerified { words: wording.for_failed_test(results), packed: packing.packed(results) }
   }
 
   results

@@ -1,7 +1,6 @@
 // Compares what a routine did at one size with what was intended.
 part proofs/comparison
 
-import bytes
 import ./context { Circuit }
 import ./difference { Difference }
 import ./equality/outputs
@@ -9,7 +8,6 @@ import ./equality/rewriting { all_equal, are_required, equal }
 import ./expressions { Expression }
 import ./finding { Finding }
 import ./laws { Laws }
-import ./packing
 import ./recording { Cost, Recording }
 import ./wording
 
@@ -109,43 +107,22 @@ pub fn new(take found: Recording, take intended: Recording, declared: Laws) -> C
   Comparison { found, intended, declared, outcome, wrong_outputs }
 }
 
-// A comparison whose long lists have been turned into bytes.
-pub type Packed {
-  found: List<u8>,
-  intended: List<u8>,
+// Puts a comparison together again from its own parts, without comparing anything.
+pub fn restored(
+  take found: Recording,
+  take intended: Recording,
   declared: Laws,
   outcome: Outcome,
-  wrong_outputs: List<u8>,
-  pub readonly original: ProofOnly<Comparison>,
-}
-  claim packing.holds(@found, @original.found) and packing.holds(@intended, @original.intended)
-  claim @declared == @original.declared and @outcome == @original.outcome
-  claim bytes.spells(@wrong_outputs, @original.wrong_outputs)
+  take wrong_outputs: List<Size>,
+  original: ProofOnly<Comparison>,
+) -> Comparison {
+  proved require identical(found, original.found) and identical(intended, original.intended)
+  proved require declared == original.declared and outcome == original.outcome
+  proved require wrong_outputs == original.wrong_outputs
 
-pub fn packed(compared: Comparison) -> Packed {
-  claim identical(result.original, compared)
+  claim identical(result, original)
 
-  Packed {
-    found: packing.packed(compared.found),
-    intended: packing.packed(compared.intended),
-    declared: compared.declared,
-    outcome: compared.outcome,
-    wrong_outputs: bytes.encode(compared.wrong_outputs),
-    original: proof_only(compared),
-  }
-}
-
-pub fn Packed.unpacked(self) -> Comparison {
-  claim identical(result, @original)
-
-  Comparison {
-    found: packing.unpacked(@found, proof_only(@original.found)),
-    intended: packing.unpacked(@intended, proof_only(@original.intended)),
-    declared: @declared,
-    outcome: @outcome,
-    wrong_outputs: bytes.try_decode<List<Size>>(@wrong_outputs)
-      else panic("what was packed can be read back"),
-  }
+  Comparison { found, intended, declared, outcome, wrong_outputs }
 }
 
 // Says which inputs an output lacks, repeats or reorders. It can be asked about an output that

@@ -1,30 +1,111 @@
-// Turns a recording into bytes and back.
+// Packs the report that `verify` fails with, and unpacks it again.
 //
-// A failed test prints nothing of a failure that has over two million values or 64 MiB in it. A
-// list of bytes counts as one value. README.md says how many bytes each part of a run may take.
+// A failed test prints nothing of a failure that has over two million values or 64 MiB in it, but a
+// list of bytes counts as one value. So the parts that can be long are turned into bytes:
+//
+// - A PackedReport is a Report whose first failure is a PackedComparison.
+// - That's a Comparison whose two recordings and list of wrong outputs are bytes.
+// - A recording's bytes are those of a FlatRun, which has only what can't be worked out again.
+//
+// README.md says how many bytes each part may take.
 import bytes
+import ./comparison { Comparison, Outcome }
 import ./context { Circuit }
 import ./equality/pool { Pool }
+import ./laws { Laws }
 import ./recording { Recording }
+import ./report { Report }
+import ./stage_costs { Listing }
 import ./stages { Stages }
 import ./terms { Id, Terms }
 
-pub spec fn holds(encoded: [u8], recorded: Recording) -> Bool {
-  any flat: Flat { bytes.spells(encoded, flat) and is_flat_form(flat, recorded) }
+pub type PackedReport {
+  declared: Laws,
+  outcomes: List<Outcome>,
+  first_failure: PackedComparison?,
+  stages: Listing,
+  pub readonly original: ProofOnly<Report>,
+}
+  claim @declared == @original.declared and @outcomes == @original.outcomes
+  claim @stages == @original.stages
+  claim match @first_failure {
+    some(failure) => identical(@original.first_failure, some(failure.original))
+    none => @original.first_failure is none
+  }
+
+pub fn packed(results: Report) -> PackedReport {
+  claim identical(result.original, results)
+
+  PackedReport {
+    declared: results.declared,
+    outcomes: results.outcomes,
+    first_failure: results.first_failure.map(packed_comparison),
+    stages: results.stages,
+    original: proof_only(results),
+  }
 }
 
-pub fn packed(recorded: Recording) -> List<u8> {
+pub fn PackedReport.unpacked(self) -> Report {
+  claim identical(result, @original)
+
+  first_failure = @first_failure.map(failure => failure.unpacked())
+  report.restored(@declared, @outcomes, first_failure, @stages, @original)
+}
+
+type PackedComparison {
+  found: List<u8>,
+  intended: List<u8>,
+  declared: Laws,
+  outcome: Outcome,
+  wrong_outputs: List<u8>,
+  original: ProofOnly<Comparison>,
+}
+  claim holds(@found, @original.found) and holds(@intended, @original.intended)
+  claim @declared == @original.declared and @outcome == @original.outcome
+  claim bytes.spells(@wrong_outputs, @original.wrong_outputs)
+
+fn packed_comparison(compared: Comparison) -> PackedComparison {
+  claim identical(result.original, compared)
+
+  PackedComparison {
+    found: packed_run(compared.found),
+    intended: packed_run(compared.intended),
+    declared: compared.declared,
+    outcome: compared.outcome,
+    wrong_outputs: bytes.encode(compared.wrong_outputs),
+    original: proof_only(compared),
+  }
+}
+
+fn PackedComparison.unpacked(self) -> Comparison {
+  claim identical(result, @original)
+
+  comparison.restored(
+    unpacked_run(@found, proof_only(@original.found)),
+    unpacked_run(@intended, proof_only(@original.intended)),
+    @declared,
+    @outcome,
+    bytes.try_decode<List<Size>>(@wrong_outputs) else panic("what was packed can be read back"),
+    @original,
+  )
+}
+
+spec fn holds(encoded: [u8], recorded: Recording) -> Bool {
+  any flat: FlatRun { bytes.spells(encoded, flat) and is_flat_form(flat, recorded) }
+}
+
+fn packed_run(recorded: Recording) -> List<u8> {
   claim holds(result, recorded)
 
   bytes.encode(flattened(recorded))
 }
 
-pub fn unpacked(encoded: [u8], original: ProofOnly<Recording>) -> Recording {
+fn unpacked_run(encoded: [u8], original: ProofOnly<Recording>) -> Recording {
   proved require holds(encoded, original)
 
   claim identical(result, original)
 
-  flat = bytes.try_decode<Flat>(encoded) else panic("what was packed can be read back")
+  flat = bytes.try_decode<FlatRun>(encoded) else panic("what was packed can be read back")
   (size, steps, outputs, named) = flat
   spec circuit = original.circuit
   recorded = recording.new(size, Circuit {
@@ -37,9 +118,10 @@ pub fn unpacked(encoded: [u8], original: ProofOnly<Recording>) -> Recording {
   recorded
 }
 
-// A run's size, steps, outputs and stages. A line for Bytes on their own types would make those
-// saved types, which a release has to record. A list of plain numbers takes four bytes for each.
-type Flat = (Size, FlatSteps, List<Id>, FlatStages)
+// A run's size, steps, outputs and stages. These are tuples, since a line for Bytes would make a
+// record a saved type, which a release has to record. A list of plain numbers takes four bytes for
+// each.
+type FlatRun = (Size, FlatSteps, List<Id>, FlatStages)
 
 // The left operands, and the right ones. The terms before the steps follow from the size.
 type FlatSteps = (List<Id>, List<Id>)
@@ -47,12 +129,13 @@ type FlatSteps = (List<Id>, List<Id>)
 // Where each stage starts, the number of its name, and each different name.
 type FlatStages = (List<Id>, List<Size>, List<Text>)
 
-spec fn is_flat_form(flat: Flat, recorded: Recording) -> Bool {
+spec fn is_flat_form(flat: FlatRun, recorded: Recording) -> Bool {
+  (size, steps, outputs, named) = flat
   circuit = recorded.circuit
-  flat.0 == recorded.size
-    and are_steps_of(flat.1, recorded.size, circuit.terms)
-    and flat.2 == circuit.outputs
-    and are_stages_of(flat.3, circuit.stages)
+  size == recorded.size
+    and are_steps_of(steps, size, circuit.terms)
+    and outputs == circuit.outputs
+    and are_stages_of(named, circuit.stages)
 }
 
 spec fn are_steps_of(steps: FlatSteps, size: Size, terms: Terms) -> Bool {
@@ -71,7 +154,7 @@ spec fn are_stages_of(named: FlatStages, stages: Stages) -> Bool {
     }
 }
 
-fn flattened(recorded: Recording) -> Flat {
+fn flattened(recorded: Recording) -> FlatRun {
   claim is_flat_form(result, recorded)
 
   circuit = recorded.circuit

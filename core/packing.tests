@@ -22,7 +22,7 @@ test "a run is read back as it was" (actions: List<Action>) {
   circuit =
     context.run(size, (edit operation, inputs) => acted_out(edit operation, inputs, actions))
   recorded = recording.new(size, circuit)
-  read_back = unpacked(packed(recorded), proof_only(recorded))
+  read_back = unpacked_run(packed_run(recorded), proof_only(recorded))
   expect read_back.size == size and read_back.cost == recorded.cost
   expect read_back.circuit.value == circuit
 }

@@ -25,7 +25,7 @@ pub Report is Shown {
   fn text(self) -> Text { wording.of_report(self) }
 }
 
-// `empty`, `add` and `packed` aren't methods, so that the package's users can't call them.
+// `empty`, `add` and `restored` aren't methods, so that the package's users can't call them.
 pub fn empty(declared: Laws) -> Report {
   claim result.outcomes.is_empty() and result.declared == declared and result.first_failure is none
 
@@ -47,42 +47,20 @@ pub fn add(edit results: Report, take compared: Comparison) {
   }
 }
 
-// A report that a failed test can print, however large the run that failed.
-pub type Packed {
+// Puts a report together again from its own parts.
+pub fn restored(
   declared: Laws,
-  outcomes: List<Outcome>,
-  first_failure: comparison.Packed?,
+  outcomes: [Outcome],
+  take first_failure: Comparison?,
   stages: Listing,
-  pub readonly original: ProofOnly<Report>,
-}
-  claim @declared == @original.declared and @outcomes == @original.outcomes
-  claim @stages == @original.stages
-  claim match @first_failure {
-    some(failure) => identical(@original.first_failure, some(failure.original))
-    none => @original.first_failure is none
-  }
+  original: ProofOnly<Report>,
+) -> Report {
+  proved require declared == original.declared and outcomes == original.outcomes
+  proved require identical(first_failure, original.first_failure) and stages == original.stages
 
-pub fn packed(results: Report) -> Packed {
-  claim identical(result.original, results)
+  claim identical(result, original)
 
-  Packed {
-    declared: results.declared,
-    outcomes: results.outcomes,
-    first_failure: results.first_failure.map(comparison.packed),
-    stages: results.stages,
-    original: proof_only(results),
-  }
-}
-
-pub fn Packed.unpacked(self) -> Report {
-  claim identical(result, @original)
-
-  Report {
-    declared: @declared,
-    outcomes: @outcomes,
-    first_failure: @first_failure.map(failure => failure.unpacked()),
-    stages: @stages,
-  }
+  Report { declared, outcomes, first_failure, stages }
 }
 
 // Whether at least one size was run, and all that were run passed. It says nothing of other sizes.
