@@ -1,19 +1,9 @@
 import big { Nat }
-import symcheck { Context, Difference, Element, Laws, Miscount, Reordering }
-
-fn spell(edit context: Context, xs: [Element], word: [Int]) -> List<Element> {
-  symcheck.fold(edit context, word.map(input => xs[input]))
-}
+import symcheck { Difference, Laws, Miscount, Reordering }
+import ./helpers/words { compare_words, spell }
 
 fn difference(found: [Int], intended: [Int]) -> Difference {
-  compared = symcheck.compare(
-    5,
-    Laws {},
-    (edit context, xs) => spell(edit context, xs, intended),
-    (edit context, xs) => spell(edit context, xs, found),
-  )
-
-  compared.difference(0)
+  compare_words(5, Laws {}, found, intended).difference(0)
 }
 
 fn miscount(input: Int, found: u64, intended: u64) -> Miscount {

@@ -1,6 +1,6 @@
 // What the words for any failure have to be like, whatever the routine.
 import symcheck { Comparison, Context, Element, Laws }
-import ./shapes { Growth, Shape }
+import ./helpers/shapes { Growth, Shape }
 
 fn grown(edit context: Context, xs: [Element], shape: [Growth]) -> List<Element> {
   [shapes.grow(xs + [context.identity()], shape, (a, b) => context.combine(a, b))]

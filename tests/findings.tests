@@ -3,7 +3,8 @@ import sim
 import symcheck { Comparison, Finding, Laws, Step }
 import tasks
 import ../demo/routines
-import ./faults
+import ./helpers/faults
+import ./helpers/words { compare_words }
 
 const associative = Laws { associative: true }
 const monoid = Laws { associative: true, identity: true }
@@ -24,7 +25,7 @@ expect strided(Laws { associative: true, commutative: true }).finding(0) is none
 test "every output has its own finding, with its stage's whole name" {
   name = "a".repeat(100) + "\n"
   compared = symcheck.compare(40, monoid, symcheck.scan, (edit context, xs) => {
-    faults.block_scan(edit context, xs, :carries_on_the_right, name)
+    faults.faulty_block_scan(edit context, xs, :carries_on_the_right, name)
   })
 
   for output in 0..32 { expect compared.finding(output) is none }
@@ -41,14 +42,7 @@ test "a step that's thrown away has a number, but isn't blamed" {
 }
 
 fn finding(declared: Laws, found: [Int], intended: [Int]) -> Finding? {
-  symcheck
-    .compare(
-      3,
-      declared,
-      (edit context, xs) => faults.spell(edit context, xs, intended),
-      (edit context, xs) => faults.spell(edit context, xs, found),
-    )
-    .finding(0)
+  compare_words(3, declared, found, intended).finding(0)
 }
 
 test "no step is looked for if the intended output has a symbol twice" {

@@ -1,6 +1,6 @@
 // Reads written expressions back, and holds them against plain trees that were built the same way.
 import symcheck
-import ./shapes { Shape }
+import ./helpers/shapes { Shape }
 
 type Tree = symbol(Text) | mark | product(Frozen<Tree>, Frozen<Tree>)
 

@@ -1,6 +1,6 @@
 // How much work each stage does, as data.
 import symcheck { Context, Element, StageCost }
-import ./staged
+import ./helpers/staged
 
 fn entry(stage: Text?, work: Size, unused_work: Size = 0) -> StageCost {
   StageCost { stage, work, unused_work }

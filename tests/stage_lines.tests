@@ -1,8 +1,8 @@
 // The lines under the cost line, which show how much work each stage does.
 import symcheck { Context, Element, Laws }
 import ../demo/routines
-import ./faults
-import ./staged
+import ./helpers/faults
+import ./helpers/staged
 
 const monoid = Laws { associative: true, identity: true }
 
@@ -22,7 +22,7 @@ fn block_scan(edit context: Context, xs: [Element]) -> List<Element> {
 }
 
 fn swapped_scan(edit context: Context, xs: [Element]) -> List<Element> {
-  faults.block_scan(edit context, xs, :carries_on_the_right)
+  faults.faulty_block_scan(edit context, xs, :carries_on_the_right)
 }
 
 test "a pass lists the stages of its largest size" {

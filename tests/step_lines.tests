@@ -1,6 +1,7 @@
 // The line of a report that shows where an output went wrong.
 import symcheck { Comparison, Context, Element, Laws }
-import ./faults { ScanFault }
+import ./helpers/faults { ScanFault }
+import ./helpers/words { compare_words }
 
 const associative = Laws { associative: true }
 const monoid = Laws { associative: true, identity: true }
@@ -14,29 +15,34 @@ fn step_line(compared: Comparison) -> Text {
   lines[(lines.find_where(line => line.starts_with("  found ")) else panic("it passed")) - 1]
 }
 
-fn block_scan(size: Size, declared: Laws, fault: ScanFault, stage: Str = "carry") -> Comparison {
+fn compare_faulty_scan(
+  size: Size,
+  declared: Laws,
+  fault: ScanFault,
+  stage: Str = "carry",
+) -> Comparison {
   symcheck.compare(size, declared, symcheck.scan, (edit context, xs) => {
-    faults.block_scan(edit context, xs, fault, stage)
+    faults.faulty_block_scan(edit context, xs, fault, stage)
   })
 }
 
 test "a scan that forgets a block has no step beyond repair" {
-  compared = block_scan(65, monoid, :forgets_earlier_blocks)
+  compared = compare_faulty_scan(65, monoid, :forgets_earlier_blocks)
   expect "{compared}".contains("output 64 is wrong:\n  missing     x0-x31\n")
   expect step_line(compared) == `  last step   127 in "carry": [x32-x63] * [x64]`
   expect compared.outcome.cost.work == 127
 }
 
 test "a scan that carries on the wrong side is caught at its first carry that matters" {
-  compared = block_scan(40, monoid, :carries_on_the_right)
+  compared = compare_faulty_scan(40, monoid, :carries_on_the_right)
   expect compared.wrong_outputs[0] == 32
   expect step_line(compared) == `  wrong step  71 in "carry": [x32] * [x0-x31]`
-  expect step_line(block_scan(40, associative, :carries_on_the_right))
+  expect step_line(compare_faulty_scan(40, associative, :carries_on_the_right))
     == `  wrong step  32 in "carry": [x0] * [e]`
 }
 
 fn shown_name(name: Str) -> Text {
-  line = step_line(block_scan(1, associative, :carries_on_the_right, name))
+  line = step_line(compare_faulty_scan(1, associative, :carries_on_the_right, name))
   line.trim_prefix(`  wrong step  1 in "`).trim_suffix(`": [x0] * [e]`)
 }
 
@@ -87,30 +93,22 @@ test "a ring goes wrong in the round that overlaps" {
   expect step_line(compared) == "  wrong step  9001: [x0-x511] * [x512-x999, x0-x23]"
 }
 
-fn spelled(size: Size, declared: Laws, found: [Int], intended: [Int]) -> Comparison {
-  symcheck.compare(
-    size,
-    declared,
-    (edit context, xs) => faults.spell(edit context, xs, intended),
-    (edit context, xs) => faults.spell(edit context, xs, found),
-  )
-}
-
 test "a fold of the even inputs lists eight of each kind" {
-  compared = spelled(40, like_sum, List.filled_by(20, at => 2 * at), symcheck.sizes_from(0, 39))
+  compared =
+    compare_words(40, like_sum, List.filled_by(20, at => 2 * at), symcheck.sizes_from(0, 39))
   expect "{compared}".contains("\n  missing     x1, x3, x5, x7, x9, x11, x13, x15 and 12 more\n")
   expect step_line(compared) == "  last step   19: [x0, x2, x4, x6, x8, x10, x12, x14, ...] * [x38]"
 }
 
-expect step_line(spelled(2, Laws {}, [0, 1], [0, 0]))
+expect step_line(compare_words(2, Laws {}, [0, 1], [0, 0]))
   == "  step        not looked for, as the intended output repeats a symbol"
 
-expect not "{spelled(2, Laws {}, [1], [0, 0])}".contains("step")
+expect not "{compare_words(2, Laws {}, [1], [0, 0])}".contains("step")
 
 // How a fold of these inputs is written, as the left operand of a last step. x99 is always missing.
 fn operand(word: [Int], has_identity: Bool = false) -> Text {
   declared = Laws { ..band, identity: has_identity }
-  line = step_line(spelled(100, declared, word + [0], symcheck.sizes_from(0, 99) + [-1]))
+  line = step_line(compare_words(100, declared, word + [0], symcheck.sizes_from(0, 99) + [-1]))
   line.trim_prefix("  last step   {word.size}: ").trim_suffix(" * [x0]")
 }
 

@@ -1,6 +1,7 @@
 import big { Nat }
 import symcheck { Context, Element, Laws, NotVerified }
 import ../demo/routines
+import ./helpers/words { compare_words }
 
 const associative = Laws { associative: true }
 
@@ -79,19 +80,12 @@ test "the README's strided fold is explained before its expressions are shown" {
     """
 }
 
-fn spelled(declared: Laws, found: [Int], intended: [Int]) -> Text {
-  compared = symcheck.compare(
-    12,
-    declared,
-    (edit context, xs) => symcheck.fold(edit context, intended.map(input => xs[input])),
-    (edit context, xs) => symcheck.fold(edit context, found.map(input => xs[input])),
-  )
-
-  "{compared}"
+fn report_on(declared: Laws, found: [Int], intended: [Int]) -> Text {
+  "{compare_words(12, declared, found, intended)}"
 }
 
 test "what the laws excuse is left out" {
-  expect spelled(associative, [2, 0, 0, 3], [0, 1, 2]) == """
+  expect report_on(associative, [2, 0, 0, 3], [0, 1, 2]) == """
     FAILED at size 12.
     Declared: associative
     Required: no set of laws is enough
@@ -107,19 +101,19 @@ test "what the laws excuse is left out" {
     """
 
   like_max = Laws { associative: true, commutative: true, idempotent: true }
-  expect spelled(like_max, [2, 0, 0], [0, 1, 2, 2]).contains(
+  expect report_on(like_max, [2, 0, 0], [0, 1, 2, 2]).contains(
     "wrong:\n  missing     x1\n  step        not looked for, as the intended output repeats a symbol\n  found "
   )
 }
 
-expect spelled(associative, [0], symcheck.sizes_from(0, 11))
+expect report_on(associative, [0], symcheck.sizes_from(0, 11))
   .contains("missing     x1-x11\n  found ")
 
-expect spelled(associative, symcheck.sizes_from(0, 11).reversed(), symcheck.sizes_from(0, 11))
+expect report_on(associative, symcheck.sizes_from(0, 11).reversed(), symcheck.sizes_from(0, 11))
   .contains(", x4 before x3 and 3 more\n")
 
-expect spelled(associative, [0, 1, 1, 0], [0, 1, 0, 1]).contains("repeats of the same inputs")
-expect spelled(associative, [0], [0]).starts_with("Passed at size 12.\n")
+expect report_on(associative, [0, 1, 1, 0], [0, 1, 0, 1]).contains("repeats of the same inputs")
+expect report_on(associative, [0], [0]).starts_with("Passed at size 12.\n")
 
 expect "{symcheck.examine([], associative, symcheck.scan, backward)}"
   == "FAILED: no sizes were run."

@@ -81,6 +81,13 @@ pub fn all_terms(input_count: Size, max_leaves: Size) -> Terms {
   terms
 }
 
+// Combines a term with itself, and so on, for 2^times copies of it.
+pub fn doubled(edit terms: Terms, id: Id, times: Size) -> Id {
+  var power = id
+  for _ in 0..times { power = terms.add(:combined(power, power)) }
+  power
+}
+
 pub fn all_ids(terms: Terms) -> List<Id> { List.filled_by(terms.items.size, id => id) }
 
 // Expects two terms to have the same class exactly when the model finds them equal.

@@ -23,8 +23,8 @@ test "each term that has no input twice is recognized" (picks: List<(u8, u8)>) {
 }
 
 test "2^64 extra copies of an input aren't taken for none" {
-  var terms = model.picked_terms(1, []), copies = 0
-  for _ in 0..64 { copies = terms.add(:combined(copies, copies)) }
+  var terms = model.picked_terms(1, [])
+  copies = model.doubled(edit terms, 0, 64)
   root = terms.add(:combined(copies, 0))
   expect take_inputs_once(terms, [(root, root), (0, root), (0, 0)], [1, 1, 1])
     == [false, false, true]

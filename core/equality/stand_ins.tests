@@ -39,16 +39,10 @@ test "totals that double at each input are matched an update at a time" {
   expect found[regrouped] == found[plain]
 }
 
-fn doubled(edit terms: Terms, id: Id) -> Id {
-  var copies = id
-  for _ in 0..300 { copies = terms.add(:combined(copies, copies)) }
-  copies
-}
-
 test "it gives up on long words whose parts never line up" {
   var terms = model.picked_terms(2, [])
-  abs = doubled(edit terms, terms.add(:combined(0, 1)))
-  bas = doubled(edit terms, terms.add(:combined(1, 0)))
+  abs = model.doubled(edit terms, terms.add(:combined(0, 1)), 300)
+  bas = model.doubled(edit terms, terms.add(:combined(1, 0)), 300)
   (a, b) = (terms.add(:combined(abs, 0)), terms.add(:combined(0, bas)))
   found = of_all(terms)
   expect found[a] != found[b]

@@ -36,8 +36,8 @@ test "each term's different inputs are counted" (picks: List<(u8, u8)>) {
 }
 
 test "counts that differ by 2^64 are told apart" {
-  var terms = model.picked_terms(1, []), doubled = 0
-  for _ in 0..64 { doubled = terms.add(:combined(doubled, doubled)) }
+  var terms = model.picked_terms(1, [])
+  doubled = model.doubled(edit terms, 0, 64)
   roots = [0, terms.add(:combined(doubled, 0)), terms.add(:combined(0, doubled))]
   found = try classes(terms, roots, is_idempotent: false)
   expect found[0] != found[1] and found[1] == found[2]

@@ -37,16 +37,10 @@ test "a word is the same however it's grouped" (word: List<Input>, cuts: List<u8
   expect found[0] == found[1]
 }
 
-fn doubled(edit terms: Terms, id: Id, times: Size) -> Id {
-  var power = id
-  for _ in 0..times { power = terms.add(:combined(power, power)) }
-  power
-}
-
 test "(ab)^n a is a (ba)^n, and isn't (ba)^n a, for n = 2^300" {
   var terms = model.picked_terms(2, [])
-  abs = doubled(edit terms, terms.add(:combined(0, 1)), 300)
-  bas = doubled(edit terms, terms.add(:combined(1, 0)), 300)
+  abs = model.doubled(edit terms, terms.add(:combined(0, 1)), 300)
+  bas = model.doubled(edit terms, terms.add(:combined(1, 0)), 300)
   roots = [terms.add(:combined(abs, 0)), terms.add(:combined(0, bas)), terms.add(:combined(bas, 0))]
   found = classes(terms, roots)
   expect found[0] == found[1] and found[0] != found[2]

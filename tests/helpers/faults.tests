@@ -4,7 +4,7 @@ import symcheck { Context, Element }
 pub type ScanFault = forgets_earlier_blocks | carries_on_the_right
 
 // Scans in blocks of 32. It names the first stage of each "local".
-pub fn block_scan(
+pub fn faulty_block_scan(
   edit context: Context,
   xs: [Element],
   fault: ScanFault,
@@ -37,10 +37,4 @@ pub fn swapped_pairs(edit context: Context, xs: [Element]) -> List<Element> {
   second = context.combine(xs[3], xs[2])
   third = context.combine(xs[1], xs[0])
   [context.combine(third, second)]
-}
-
-// Folds the inputs that `word` names. -1 stands for the identity.
-pub fn spell(edit context: Context, xs: [Element], word: [Int]) -> List<Element> {
-  operands = word.map(input => if input == -1 { context.identity() } else { xs[input] })
-  symcheck.fold(edit context, operands)
 }
