@@ -1,22 +1,9 @@
 // Checks the routines in routines.stet. The strided fold adds numbers correctly but reorders them,
 // and Blelloch's scan is only right at powers of two.
 import symcheck { Context, Element, Laws, Report }
+import ./law_sets { like_max, monoid }
 import ./routines
-
-// Joining strings and multiplying matrices obey these laws, as does adding integers.
-const monoid = Laws { associative: true, identity: true }
-
-fn kogge_stone(edit context: Context, xs: [Element]) -> List<Element> {
-  routines.kogge_stone(xs, (a, b) => context.combine(a, b))
-}
-
-fn strided_fold(edit context: Context, xs: [Element]) -> List<Element> {
-  [routines.strided_fold(xs, (a, b) => context.combine(a, b))]
-}
-
-fn blelloch(edit context: Context, xs: [Element]) -> List<Element> {
-  routines.blelloch(xs, context.identity(), (a, b) => context.combine(a, b))
-}
+import ./wrapped { blelloch, kogge_stone, strided_fold }
 
 // What's intended can be any plain routine. This one folds each five neighbors.
 fn plain_windows(edit context: Context, xs: [Element]) -> List<Element> {
@@ -43,7 +30,6 @@ fn main() {
     symcheck.examine([1, 2, 4, 6, 8], monoid, symcheck.exclusive_scan, blelloch),
   )
 
-  like_max = Laws { associative: true, commutative: true, idempotent: true }
   show(
     "Overlapping windows",
     symcheck.examine(symcheck.sizes_from(5, 64), like_max, plain_windows, overlapping_windows),

@@ -3,12 +3,8 @@
 import random
 import symcheck { Context, Element, Laws }
 import tasks
+import ../demo/law_sets { associative, band, like_sum, monoid }
 import ../demo/routines
-
-const regrouping = Laws { associative: true }
-const like_sum = Laws { associative: true, commutative: true }
-const monoid = Laws { associative: true, identity: true }
-const band = Laws { associative: true, idempotent: true }
 
 data LacksLine { title: Text, line: Text, report: Text }
 
@@ -126,7 +122,7 @@ fn regrouped(edit context: Context, xs: [Element], swapped: Int? = none) -> List
 }
 
 fn check_doubling() {
-  for declared in [regrouping, like_sum] {
+  for declared in [associative, like_sum] {
     for (sizes, verdict, cost) in [
       (List.filled(1, 16_384), "size 16384", "Cost at size 16384: work 32766, depth 32766"),
       (symcheck.sizes_from(1, 1024), "sizes 1-1024", "Cost at size 1024: work 2046, depth 2046"),
@@ -146,7 +142,7 @@ fn check_doubling() {
   required = "Required: associative + commutative"
   for size in [64, 16_384] {
     for (declared, line) in [
-      (regrouping, "reordered   repeats of the same inputs"),
+      (associative, "reordered   repeats of the same inputs"),
       (like_sum, passed_at("size {size}")),
     ] {
       expect_lines("one swap", [size], declared, [required, line], horner, (edit context, xs) => {
@@ -227,7 +223,7 @@ fn check_radixes() {
     expect_lines(
       "Horner's rule in base {radix}",
       [16_384],
-      regrouping,
+      associative,
       [passed_at("size 16384")],
       (edit context, xs) => digits(edit context, xs, radix, doubles_first: false),
       (edit context, xs) => digits(edit context, xs, radix, doubles_first: true),

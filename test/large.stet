@@ -3,12 +3,11 @@
 // To time another size, pass it as the argument.
 import symcheck { Context, Element, Laws }
 import tasks
+import ../demo/law_sets { band, like_max, like_sum, monoid }
 import ../demo/routines
+import ../demo/wrapped { blelloch, kogge_stone, strided_fold }
 
-const monoid = Laws { associative: true, identity: true }
-const like_sum = Laws { associative: true, commutative: true, identity: true }
-const band = Laws { associative: true, idempotent: true }
-const like_max = Laws { associative: true, commutative: true, idempotent: true }
+const like_sum_with_zero = Laws { ..like_sum, identity: true }
 
 data WrongVerdict { title: Text }
 
@@ -30,14 +29,6 @@ fn run(
     "{title}: {words.lines()[0]} Work {outcome.cost.work}, in {Clock.monotonic() - start}"
   )
   if outcome.wrong_count != wrong_count { fail WrongVerdict { title } }
-}
-
-fn blelloch(edit context: Context, xs: [Element]) -> List<Element> {
-  routines.blelloch(xs, context.identity(), (a, b) => context.combine(a, b))
-}
-
-fn strided(edit context: Context, xs: [Element]) -> List<Element> {
-  [routines.strided_fold(xs, (a, b) => context.combine(a, b))]
 }
 
 // The size is a power of two, so an odd multiplier makes this a permutation.
@@ -74,22 +65,15 @@ fn filter(edit context: Context, pixels: [Element], overlaps: Bool) -> List<Elem
 fn main() {
   n = if Env.args() is [size] { size.to_int() else panic("the size is a number") } else { 1 << 16 }
   run("Blelloch", n, monoid, 0, symcheck.exclusive_scan, blelloch)
-  run(
-    "Kogge-Stone",
-    n,
-    monoid,
-    0,
-    symcheck.scan,
-    (edit context, xs) => routines.kogge_stone(xs, (a, b) => context.combine(a, b)),
-  )
-  run("racing scan", n, like_sum, n - 2, symcheck.scan, racing_scan)
-  run("strided sum", n, like_sum, 0, symcheck.fold, strided)
-  run("strided concatenation", n, monoid, 1, symcheck.fold, strided)
+  run("Kogge-Stone", n, monoid, 0, symcheck.scan, kogge_stone)
+  run("racing scan", n, like_sum_with_zero, n - 2, symcheck.scan, racing_scan)
+  run("strided sum", n, like_sum_with_zero, 0, symcheck.fold, strided_fold)
+  run("strided concatenation", n, monoid, 1, symcheck.fold, strided_fold)
   run("swapped operands", n, monoid, n - 2, symcheck.exclusive_scan, (edit context, xs) => {
     routines.blelloch(xs, context.identity(), (a, b) => context.combine(b, a))
   })
 
-  for declared in [monoid, like_sum, band] {
+  for declared in [monoid, like_sum_with_zero, band] {
     run(
       "scattered scan, {declared}",
       n,
@@ -125,7 +109,7 @@ fn main() {
   run(
     "scattered scan with swapped operands",
     n,
-    like_sum,
+    like_sum_with_zero,
     0,
     (edit context, xs) => symcheck.exclusive_scan(edit context, scattered(xs)),
     (edit context, xs) => {
@@ -135,15 +119,15 @@ fn main() {
 
   // A sum's wrong step is hardest to find when the steps before it share their parts, or take the
   // same inputs in another order.
-  run("sum of a scattered scan", n, like_sum, 1, symcheck.fold, (edit context, xs) => {
+  run("sum of a scattered scan", n, like_sum_with_zero, 1, symcheck.fold, (edit context, xs) => {
     sums = routines.kogge_stone(scattered(xs), (a, b) => context.combine(a, b))
     symcheck.fold(edit context, sums)
   })
 
-  run("sum in three orders", n, like_sum, 1, symcheck.fold, (edit context, xs) => {
+  run("sum in three orders", n, like_sum_with_zero, 1, symcheck.fold, (edit context, xs) => {
     plain = symcheck.fold(edit context, xs)
     shuffled = symcheck.fold(edit context, scattered(xs))
-    halved = strided(edit context, xs)
+    halved = strided_fold(edit context, xs)
     symcheck.fold(edit context, plain + shuffled + halved)
   })
 

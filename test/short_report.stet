@@ -1,5 +1,6 @@
 // A failure's report is still short at a million inputs, and shows the step that went wrong.
 import symcheck { Context, Element, Laws }
+import ../demo/law_sets { like_sum }
 
 data BuriedFault { report_size: Size }
 
@@ -20,7 +21,6 @@ fn main() {
     symcheck.fold(edit context, xs[..xs.size - 1])
   })
 
-  like_sum = Laws { associative: true, commutative: true }
   expect_line("wrong step  500001: [x0-x500000] * [x500000]", like_sum, (edit context, xs) => {
     symcheck.fold(edit context, xs[..=500_000] + xs[500_000..])
   })

@@ -1,7 +1,7 @@
 import symcheck { Context, Cost, Element, Laws }
+import ../demo/law_sets { associative, like_sum }
 import ../demo/routines
-
-const associative = Laws { associative: true }
+import ../demo/wrapped { blelloch, kogge_stone, strided_fold }
 
 fn expressions(recording: symcheck.Recording) -> List<Text> {
   List.filled_by(recording.output_count(), output => recording.expression(output))
@@ -60,27 +60,21 @@ test "a routine may be generic in its context too" {
 }
 
 test "a strided sum needs reordering too" (declared: Laws) {
-  outcome = symcheck.compare(100, declared, symcheck.fold, (edit context, xs) => [
-    routines.strided_fold(xs, (a, b) => context.combine(a, b)),
-  ]).outcome
+  outcome = symcheck.compare(100, declared, symcheck.fold, strided_fold).outcome
 
   expect outcome.passed() == (declared.associative and declared.commutative)
   expect outcome.required_laws == [Laws { associative: true, commutative: true }]
 }
 
 test "Kogge and Stone's scan has the textbook's work and depth" {
-  outcome = symcheck.compare(1024, associative, symcheck.scan, (edit context, xs) => {
-    routines.kogge_stone(xs, (a, b) => context.combine(a, b))
-  }).outcome
+  outcome = symcheck.compare(1024, associative, symcheck.scan, kogge_stone).outcome
 
   expect outcome.passed() and outcome.required_laws == [associative]
   expect outcome.cost == Cost { work: 1024 * 10 - 1023, unused_work: 0, depth: 10 }
 }
 
 test "Blelloch's scan needs an identity, and throws away the totals on its right edge" {
-  compared = symcheck.compare(8, associative, symcheck.exclusive_scan, (edit context, xs) => {
-    routines.blelloch(xs, context.identity(), (a, b) => context.combine(a, b))
-  })
+  compared = symcheck.compare(8, associative, symcheck.exclusive_scan, blelloch)
 
   expect compared.wrong_outputs == [1, 2, 3, 4, 5, 6, 7]
   expect compared.outcome.required_laws == [Laws { associative: true, identity: true }]
@@ -147,7 +141,6 @@ fn double_scan(edit context: Context, xs: [Element]) -> List<Element> {
 }
 
 test "a scan of a scan is judged, though no two of its outputs have the same counts" {
-  like_sum = Laws { associative: true, commutative: true }
   outcome = symcheck.compare(600, like_sum, double_scan, (edit context, xs) => {
     sums = routines.kogge_stone(xs, (a, b) => context.combine(b, a))
     symcheck.scan(edit context, sums)
@@ -177,7 +170,6 @@ test "2^64 extra copies of an input aren't overlooked" {
 }
 
 test "a fault that hides from the checksum is found in a scan of a scan" {
-  like_sum = Laws { associative: true, commutative: true }
   compared = symcheck.compare(600, like_sum, double_scan, (edit context, xs) => {
     var sums =
       symcheck.scan(edit context, routines.kogge_stone(xs, (a, b) => context.combine(b, a)))

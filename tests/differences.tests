@@ -1,5 +1,6 @@
 import big { Nat }
 import symcheck { Difference, Laws, Miscount, Reordering }
+import ../demo/law_sets { like_sum }
 import ./helpers/words { compare_words, spell }
 
 fn difference(found: [Int], intended: [Int]) -> Difference {
@@ -58,7 +59,6 @@ test "something is reported exactly when the inputs differ" (a: List<Input>, b: 
 }
 
 test "an output that passed still has the difference that its laws excused" {
-  like_sum = Laws { associative: true, commutative: true }
   compared = symcheck.compare(3, like_sum, symcheck.fold, (edit context, xs) => {
     spell(edit context, xs, [0, 2, 1])
   })

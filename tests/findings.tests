@@ -2,21 +2,16 @@
 import sim
 import symcheck { Comparison, Finding, Laws, Step }
 import tasks
-import ../demo/routines
+import ../demo/law_sets { associative, band, monoid }
+import ../demo/wrapped { strided_fold }
 import ./helpers/faults
 import ./helpers/words { compare_words }
-
-const associative = Laws { associative: true }
-const monoid = Laws { associative: true, identity: true }
-const band = Laws { associative: true, idempotent: true }
 
 fn wrong_step(number: Size) -> Finding { :wrong_step(Step { number, stage: none }) }
 fn last_step(number: Size) -> Finding { :last_step(Step { number, stage: none }) }
 
 fn strided(declared: Laws) -> Comparison {
-  symcheck.compare(3, declared, symcheck.fold, (edit context, xs) => {
-    [routines.strided_fold(xs, (a, b) => context.combine(a, b))]
-  })
+  symcheck.compare(3, declared, symcheck.fold, strided_fold)
 }
 
 expect strided(associative).finding(0) == wrong_step(1)

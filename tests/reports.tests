@@ -1,24 +1,19 @@
 import sim
 import symcheck { Context, Element, Laws }
 import tasks
+import ../demo/law_sets { associative, monoid }
 import ../demo/routines
-
-const associative = Laws { associative: true }
+import ../demo/wrapped { blelloch }
 
 expect symcheck.sizes_from(2, 4) == [2, 3, 4] and symcheck.sizes_from(4, 2).is_empty()
 expect symcheck.powers_of_two(8) == [1, 2, 4, 8] and symcheck.powers_of_two(7) == [1, 2, 4]
 expect symcheck.powers_of_two(0).is_empty()
 
-fn blelloch(edit context: Context, xs: [Element]) -> List<Element> {
-  routines.blelloch(xs, context.identity(), (a, b) => context.combine(a, b))
-}
-
 test "a pass covers only the sizes that were run" {
-  declared = Laws { associative: true, identity: true }
-  report = symcheck.examine(symcheck.powers_of_two(64), declared, symcheck.exclusive_scan, blelloch)
+  report = symcheck.examine(symcheck.powers_of_two(64), monoid, symcheck.exclusive_scan, blelloch)
   expect report.passed() and report.first_failure is none
   expect report.covers(32) and not report.covers(33) and not report.covers(128)
-  expect report.required_laws() == [declared]
+  expect report.required_laws() == [monoid]
 }
 
 test "running no sizes isn't a pass" {

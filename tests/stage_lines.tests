@@ -1,10 +1,9 @@
 // The lines under the cost line, which show how much work each stage does.
 import symcheck { Context, Element, Laws }
-import ../demo/routines
+import ../demo/law_sets { monoid }
+import ../demo/wrapped { block_scan }
 import ./helpers/faults
 import ./helpers/staged
-
-const monoid = Laws { associative: true, identity: true }
 
 fn from_cost_line(words: Str) -> Text {
   words[(words.find_bytes("Cost at") else panic("{words}"))..]
@@ -15,10 +14,6 @@ fn fold_lines(size: Size, routine: readonly fn(edit Context, [Element]) -> List<
   lines = from_cost_line("{symcheck.examine([size], monoid, symcheck.fold, routine)}")
   expect from_cost_line("{symcheck.compare(size, monoid, symcheck.fold, routine)}") == lines
   lines
-}
-
-fn block_scan(edit context: Context, xs: [Element]) -> List<Element> {
-  routines.block_scan(xs, context.identity(), edit context, Context.combine, Context.name_stage)
 }
 
 fn swapped_scan(edit context: Context, xs: [Element]) -> List<Element> {

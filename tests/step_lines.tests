@@ -1,12 +1,8 @@
 // The line of a report that shows where an output went wrong.
 import symcheck { Comparison, Context, Element, Laws }
+import ../demo/law_sets { associative, band, like_sum, monoid }
 import ./helpers/faults { ScanFault }
 import ./helpers/words { compare_words }
-
-const associative = Laws { associative: true }
-const monoid = Laws { associative: true, identity: true }
-const band = Laws { associative: true, idempotent: true }
-const like_sum = Laws { associative: true, commutative: true }
 
 // The line just before the first found expression.
 fn step_line(compared: Comparison) -> Text {

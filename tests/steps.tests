@@ -2,13 +2,9 @@
 import sim
 import symcheck { Context, Element, Laws }
 import tasks
+import ../demo/law_sets { monoid }
 import ../demo/routines
-
-const monoid = Laws { associative: true, identity: true }
-
-fn block_scan(edit context: Context, xs: [Element]) -> List<Element> {
-  routines.block_scan(xs, context.identity(), edit context, Context.combine, Context.name_stage)
-}
+import ../demo/wrapped { block_scan }
 
 fn unnamed_block_scan(edit context: Context, xs: [Element]) -> List<Element> {
   routines.block_scan(xs, context.identity(), edit context, Context.combine, (edit _, _) => {})

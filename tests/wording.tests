@@ -1,13 +1,9 @@
 import big { Nat }
 import symcheck { Context, Element, Laws, NotVerified }
+import ../demo/law_sets { associative, like_max }
 import ../demo/routines
+import ../demo/wrapped { kogge_stone, strided_fold }
 import ./helpers/words { compare_words }
-
-const associative = Laws { associative: true }
-
-fn kogge_stone(edit context: Context, xs: [Element]) -> List<Element> {
-  routines.kogge_stone(xs, (a, b) => context.combine(a, b))
-}
 
 fn backward(edit context: Context, xs: [Element]) -> List<Element> {
   routines.kogge_stone(xs, (a, b) => context.combine(b, a))
@@ -61,9 +57,7 @@ test "verify fails with the report, which explains the smallest failure" {
 
 test "the README's strided fold is explained before its expressions are shown" {
   sizes = symcheck.sizes_from(1, 64)
-  report = symcheck.examine(sizes, associative, symcheck.fold, (edit context, xs) => {
-    [routines.strided_fold(xs, (a, b) => context.combine(a, b))]
-  })
+  report = symcheck.examine(sizes, associative, symcheck.fold, strided_fold)
 
   expect "{report}" == """
     FAILED at sizes 3-64.
@@ -100,7 +94,6 @@ test "what the laws excuse is left out" {
       intended    (x0 * x1) * x2
     """
 
-  like_max = Laws { associative: true, commutative: true, idempotent: true }
   expect report_on(like_max, [2, 0, 0], [0, 1, 2, 2]).contains(
     "wrong:\n  missing     x1\n  step        not looked for, as the intended output repeats a symbol\n  found "
   )
