@@ -1,5 +1,6 @@
 // How much work each stage does, as data.
-import symcheck { Context, Element, StageCost }
+import symcheck { Context, StageCost }
+import ./helpers/actions { Action, perform }
 import ./helpers/staged
 
 fn entry(stage: Text?, work: Size, unused_work: Size = 0) -> StageCost {
@@ -20,35 +21,15 @@ test "steps with no stage have an entry even if nothing was named" {
   expect symcheck.record(1, symcheck.fold).stage_costs().is_empty()
 }
 
-// A step's operands are among the last few results, so that some steps are used and some aren't.
-type Action = name(u8) | combine(u8, u8)
-
-const names: List<Text> = ["", "a", "A", "a ", "no stage"]
-
-fn perform(edit context: Context, xs: [Element], actions: [Action]) -> List<Element> {
-  var made = copy xs
-  for action in actions {
-    match action {
-      :name(pick) => context.name_stage(names[Int(pick) % names.size])
-      :combine(a, b) =>
-        made.push(context.combine(made[recent(made.size, a)], made[recent(made.size, b)]))
-    }
-  }
-
-  copy made.last_items(1)
-}
-
-fn recent(count: Size, pick: u8) -> Size { count - 1 - Int(pick) % 3 }
-
 // A slow, plain version, which never looks at a recording.
 fn plain_costs(actions: [Action]) -> List<StageCost> {
   // Each result has the set of steps that it's made from.
   var made = List.filled(3, Set<Int>()), stages = List<Text?>(), latest: Text? = none
   for action in actions {
     match action {
-      :name(pick) => latest = names[Int(pick) % names.size]
+      :name(name) => latest = name.text()
       :combine(a, b) => {
-        var parts = made[recent(made.size, a)].union(made[recent(made.size, b)])
+        var parts = made[a.place(made.size)].union(made[b.place(made.size)])
         parts.add(stages.size)
         made.push(parts)
         stages.push(latest)
@@ -65,7 +46,11 @@ fn plain_costs(actions: [Action]) -> List<StageCost> {
 }
 
 test "each step counts once, toward its own stage" (actions: List<Action>) {
-  recording = symcheck.record(3, (edit context, xs) => perform(edit context, xs, actions))
+  recording = symcheck.record(3, (edit context, xs) => {
+    made = perform(actions, xs, edit context, Context.combine, Context.name_stage)
+    copy made.last_items(1)
+  })
+
   costs = recording.stage_costs()
   expect costs == plain_costs(actions)
   expect costs.sum(cost => cost.work) == recording.cost.work

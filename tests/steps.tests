@@ -5,6 +5,7 @@ import tasks
 import ../demo/law_sets { monoid }
 import ../demo/routines
 import ../demo/wrapped { block_scan }
+import ./helpers/actions { Action, perform }
 
 fn unnamed_block_scan(edit context: Context, xs: [Element]) -> List<Element> {
   routines.block_scan(xs, context.identity(), edit context, Context.combine, (edit _, _) => {})
@@ -29,28 +30,6 @@ test "an operand is shortened as an output is" {
   recording = symcheck.record(40, symcheck.scan)
   expect recording.operands(39) == (recording.expression(38), "x39")
   expect recording.operands(39).0.ends_with(" * x15) * ...")
-}
-
-type Action = name(Text) | combine(u8, u8)
-
-// Each action either names a stage, or combines two of the leaves and the results so far.
-fn perform<T: Copy + Owned, State: Any>(
-  actions: [Action],
-  leaves: [T],
-  edit state: State,
-  combine: fn(edit State, T, T) -> T,
-  name_stage: fn(edit State, Str),
-) -> List<T> {
-  var made = copy leaves
-  for action in actions {
-    match action {
-      :name(name) => name_stage(edit state, name)
-      :combine(a, b) =>
-        made.push(combine(edit state, made[Int(a) % made.size], made[Int(b) % made.size]))
-    }
-  }
-
-  made
 }
 
 // What a routine did, by the numbers of its leaves and results.
