@@ -1,5 +1,7 @@
 // A report is packed when `verify` fails, and has to give the same answers afterward.
 import symcheck { Context, Element, Laws, Report }
+import ../demo/law_sets { associative }
+import ./helpers/named_steps { fold_naming_each_step }
 
 data Changed { before: Text, after: Text }
 data Passed {}
@@ -59,14 +61,12 @@ fn check_many_wrong_outputs() {
 }
 
 fn check_many_names() {
-  report = caught(1_000_000, Laws { associative: true }, symcheck.fold, (edit context, xs) => {
-    var sum = xs[0]
-    for at in 1..xs.size - 1 {
-      context.name_stage("adding in the item at position {at}")
-      sum = context.combine(sum, xs[at])
-    }
-
-    [sum]
+  report = caught(1_000_000, associative, symcheck.fold, (edit context, xs) => {
+    fold_naming_each_step(
+      edit context,
+      xs[..xs.size - 1],
+      at => "adding in the item at position {at}",
+    )
   })
 
   found = (report.first_failure else fail Passed {}).found
@@ -74,10 +74,9 @@ fn check_many_names() {
 }
 
 fn main() {
-  laws = Laws { associative: true }
   expect_same(
-    answers(symcheck.examine([size], laws, symcheck.scan, lossy_scan)),
-    answers(caught(size, laws, symcheck.scan, lossy_scan)),
+    answers(symcheck.examine([size], associative, symcheck.scan, lossy_scan)),
+    answers(caught(size, associative, symcheck.scan, lossy_scan)),
   )
   check_many_wrong_outputs()
   check_many_names()

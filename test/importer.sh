@@ -1,15 +1,7 @@
 #!/bin/sh
 # A program that calls the package outside its tests proves many of the package's claims again, and
 # without proofs/found. Its proof has to pass, even with a check inside a check.
-set -e
-package=$PWD
-project=$(mktemp -d)
-trap 'rm -rf "$project"' EXIT
-cd "$project"
-mkdir src
-head -n 1 "$package/package.stet" > package.stet
-echo 'fn main() {}' > src/main.stet
-stet add "$package" local/symcheck > /dev/null
+. test/helpers/project.inc
 
 cat > src/main.stet <<END
 import local/symcheck { Laws }

@@ -1,15 +1,7 @@
 #!/bin/sh
 # A program whose routine does anything but move and combine its elements mustn't build. It's a
 # project of its own, since code inside the package is allowed to compare elements.
-set -e
-package=$PWD
-project=$(mktemp -d)
-trap 'rm -rf "$project"' EXIT
-cd "$project"
-mkdir src
-head -n 1 "$package/package.stet" > package.stet
-echo 'fn main() {}' > src/main.stet
-stet add "$package" local/symcheck > /dev/null
+. test/helpers/project.inc
 
 # Writes a routine with one more line, in a program or in a test, and checks the project. Stet
 # allows a test some things that it refuses a program, so each misuse is tried in both.

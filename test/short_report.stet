@@ -1,6 +1,7 @@
 // A failure's report is still short at a million inputs, and shows the step that went wrong.
 import symcheck { Context, Element, Laws }
-import ../demo/law_sets { like_sum }
+import ../demo/law_sets { associative, like_sum }
+import ./helpers/named_steps { fold_naming_each_step }
 
 data BuriedFault { report_size: Size }
 
@@ -17,7 +18,7 @@ fn expect_line(
 }
 
 fn main() {
-  expect_line("missing     x999999", Laws { associative: true }, (edit context, xs) => {
+  expect_line("missing     x999999", associative, (edit context, xs) => {
     symcheck.fold(edit context, xs[..xs.size - 1])
   })
 
@@ -27,12 +28,6 @@ fn main() {
 
   // It names a stage for each step, and forgets the last input.
   expect_line("and 999958 more stages: work 999958", like_sum, (edit context, xs) => {
-    var sum = xs[0]
-    for at in 1..xs.size - 1 {
-      context.name_stage("add {at}")
-      sum = context.combine(sum, xs[at])
-    }
-
-    [sum]
+    fold_naming_each_step(edit context, xs[..xs.size - 1], at => "add {at}")
   })
 }
