@@ -1,35 +1,12 @@
-// Runs right and wrong routines at a large size, each with a limit on CPU time that grows only as
-// the size does. Between them they reach each way of comparing terms but the cubic one for bands.
-// To time another size, pass it as the argument.
+// Right and wrong routines at any large size. Between them they reach each method of comparing
+// terms but the cubic one for bands.
 import symcheck { Context, Element, Laws }
-import tasks
-import ../demo/law_sets { band, like_max, like_sum, monoid }
-import ../demo/routines
-import ../demo/wrapped { blelloch, kogge_stone, strided_fold }
+import ../../demo/law_sets { band, like_max, like_sum, monoid }
+import ../../demo/routines
+import ../../demo/wrapped { blelloch, kogge_stone, strided_fold }
+import ./timing { expect_wrong_count }
 
 const like_sum_with_zero = Laws { ..like_sum, identity: true }
-
-data WrongVerdict { title: Text }
-
-fn run(
-  title: Str,
-  size: Size,
-  declared: Laws,
-  wrong_count: Size,
-  intended: readonly fn(edit Context, [Element]) -> List<Element>,
-  routine: readonly fn(edit Context, [Element]) -> List<Element>,
-) {
-  start = Clock.monotonic()
-  (outcome, words) = tasks.isolated(limits: tasks.Limits { cpu: :total(1s + 1ms * size) }, () => {
-    compared = symcheck.compare(size, declared, intended, routine)
-    (compared.outcome, "{compared}")
-  })
-
-  Console.print(
-    "{title}: {words.lines()[0]} Work {outcome.cost.work}, in {Clock.monotonic() - start}"
-  )
-  if outcome.wrong_count != wrong_count { fail WrongVerdict { title } }
-}
 
 // The size is a power of two, so an odd multiplier makes this a permutation.
 fn scattered(xs: [Element]) -> List<Element> {
@@ -62,33 +39,46 @@ fn filter(edit context: Context, pixels: [Element], overlaps: Bool) -> List<Elem
   threes(edit context, rows, pixels.size.isqrt(), overlaps)
 }
 
-fn main() {
-  n = if Env.args() is [size] { size.to_int() else panic("the size is a number") } else { 1 << 16 }
-  run("Blelloch", n, monoid, 0, symcheck.exclusive_scan, blelloch)
-  run("Kogge-Stone", n, monoid, 0, symcheck.scan, kogge_stone)
-  run("racing scan", n, like_sum_with_zero, n - 2, symcheck.scan, racing_scan)
-  run("strided sum", n, like_sum_with_zero, 0, symcheck.fold, strided_fold)
-  run("strided concatenation", n, monoid, 1, symcheck.fold, strided_fold)
-  run("swapped operands", n, monoid, n - 2, symcheck.exclusive_scan, (edit context, xs) => {
-    routines.blelloch(xs, context.identity(), (a, b) => context.combine(b, a))
-  })
+pub fn check(n: Size) {
+  expect_wrong_count("Blelloch", n, monoid, 0, symcheck.exclusive_scan, blelloch)
+  expect_wrong_count("Kogge-Stone", n, monoid, 0, symcheck.scan, kogge_stone)
+  expect_wrong_count("racing scan", n, like_sum_with_zero, n - 2, symcheck.scan, racing_scan)
+  expect_wrong_count("strided sum", n, like_sum_with_zero, 0, symcheck.fold, strided_fold)
+  expect_wrong_count("strided concatenation", n, monoid, 1, symcheck.fold, strided_fold)
+  expect_wrong_count(
+    "swapped operands",
+    n,
+    monoid,
+    n - 2,
+    symcheck.exclusive_scan,
+    (edit context, xs) => {
+      routines.blelloch(xs, context.identity(), (a, b) => context.combine(b, a))
+    },
+  )
 
   for declared in [monoid, like_sum_with_zero, band] {
-    run(
-      "scattered scan, {declared}",
+    expect_wrong_count(
+      "scattered scan",
       n,
       Laws { ..declared, identity: true },
       0,
       (edit context, xs) => symcheck.exclusive_scan(edit context, scattered(xs)),
       (edit context, xs) => blelloch(edit context, scattered(xs)),
     )
-    run("scan that loses x5, {declared}", n, declared, n - 5, symcheck.scan, (edit context, xs) => {
-      symcheck.scan(edit context, symcheck.route(xs, n, at => if at == 5 { 4 } else { at }))
-    })
+    expect_wrong_count(
+      "scan that loses x5",
+      n,
+      declared,
+      n - 5,
+      symcheck.scan,
+      (edit context, xs) => {
+        symcheck.scan(edit context, symcheck.route(xs, n, at => if at == 5 { 4 } else { at }))
+      },
+    )
 
     // Each output is small, and isn't a range.
-    run(
-      "windows with gaps, {declared}",
+    expect_wrong_count(
+      "windows with gaps",
       n,
       declared,
       if declared.idempotent { 0 } else { n - 4 },
@@ -98,7 +88,7 @@ fn main() {
   }
 
   // These two can't be matched a step at a time, so they take recompression and tries.
-  run(
+  expect_wrong_count(
     "scattered Kogge-Stone",
     n,
     monoid,
@@ -106,7 +96,7 @@ fn main() {
     (edit context, xs) => symcheck.scan(edit context, scattered(xs)),
     (edit context, xs) => routines.kogge_stone(scattered(xs), (a, b) => context.combine(a, b)),
   )
-  run(
+  expect_wrong_count(
     "scattered scan with swapped operands",
     n,
     like_sum_with_zero,
@@ -119,23 +109,42 @@ fn main() {
 
   // A sum's wrong step is hardest to find when the steps before it share their parts, or take the
   // same inputs in another order.
-  run("sum of a scattered scan", n, like_sum_with_zero, 1, symcheck.fold, (edit context, xs) => {
-    sums = routines.kogge_stone(scattered(xs), (a, b) => context.combine(a, b))
-    symcheck.fold(edit context, sums)
-  })
+  expect_wrong_count(
+    "sum of a scattered scan",
+    n,
+    like_sum_with_zero,
+    1,
+    symcheck.fold,
+    (edit context, xs) => {
+      sums = routines.kogge_stone(scattered(xs), (a, b) => context.combine(a, b))
+      symcheck.fold(edit context, sums)
+    },
+  )
 
-  run("sum in three orders", n, like_sum_with_zero, 1, symcheck.fold, (edit context, xs) => {
-    plain = symcheck.fold(edit context, xs)
-    shuffled = symcheck.fold(edit context, scattered(xs))
-    halved = strided_fold(edit context, xs)
-    symcheck.fold(edit context, plain + shuffled + halved)
-  })
+  expect_wrong_count(
+    "sum in three orders",
+    n,
+    like_sum_with_zero,
+    1,
+    symcheck.fold,
+    (edit context, xs) => {
+      plain = symcheck.fold(edit context, xs)
+      shuffled = symcheck.fold(edit context, scattered(xs))
+      halved = strided_fold(edit context, xs)
+      symcheck.fold(edit context, plain + shuffled + halved)
+    },
+  )
 
-  run("chunks that overlap by two", n, band, 0, symcheck.fold, (edit context, xs) => {
-    symcheck.fold(edit context, xs[..n / 2 + 2] + xs[n / 2..])
-  })
+  expect_wrong_count(
+    "chunks that overlap by two",
+    n,
+    band,
+    0,
+    symcheck.fold,
+    (edit context, xs) => { symcheck.fold(edit context, xs[..n / 2 + 2] + xs[n / 2..]) },
+  )
 
-  run(
+  expect_wrong_count(
     "max filter",
     n,
     like_max,
@@ -143,7 +152,7 @@ fn main() {
     (edit context, xs) => filter(edit context, xs, overlaps: false),
     (edit context, xs) => filter(edit context, xs, overlaps: true),
   )
-  run(
+  expect_wrong_count(
     "rotation",
     n,
     Laws {},
