@@ -1,5 +1,5 @@
 // The lines under the cost line, which show how much work each stage does.
-import symcheck { Context, Element, Laws }
+import symcheck { Context, Element }
 import ../demo/law_sets { monoid }
 import ../demo/wrapped { block_scan }
 import ./helpers/faults

@@ -3,7 +3,7 @@
 part proofs/bands
 
 import ../expressions { Expression }
-import ../laws { Laws, band_laws }
+import ../laws { band_laws }
 import ../symbols { Symbol, spelling, word_of }
 import ../terms { Id, Terms }
 import ./algebra { Algebra }

@@ -6,7 +6,7 @@ import splitmix
 import ../expressions { Expression }
 import ../laws { Laws, band_laws }
 import ../symbols { Symbol, spelling }
-import ../terms { Id, Terms }
+import ../terms { Terms }
 import ./algebra { Algebra }
 import ./pairing { Pair, are_verdicts, map_pairs, roots_of }
 import ./proofs/absorption { same }
