@@ -73,6 +73,7 @@ fn take_inputs_once(terms: Terms, pairs: [Pair], counts: [Size?]) -> List<Bool> 
       has_inputs_once(word_of(terms, pair.0)) and has_inputs_once(word_of(terms, pair.1))
     }
   } by {
+    // Each word has at least `counts[at]` different inputs, which leaves no room for a repeat.
     has_no_repeats(word_of(terms, pair.0))
     has_no_repeats(word_of(terms, pair.1))
   }

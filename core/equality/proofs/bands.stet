@@ -10,6 +10,7 @@ proof fn squeezing_is_harmless(terms: Terms, pair: Pair, squeezed: Terms, own: P
   claim have_same_symbols(u, word_of(terms, pair.0))
     and have_same_symbols(v, word_of(terms, pair.1))
 
+  // Each pair is equal just when its words are, and one pair's words stand in for the other's.
   spellings.decide_equality(band_laws, terms.expression_of(pair.0), terms.expression_of(pair.1))
   spellings.decide_equality(band_laws, squeezed.expression_of(own.0), squeezed.expression_of(own.1))
   spellings.stand_in(band_laws, word_of(terms, pair.0), word_of(terms, pair.1), u, v)

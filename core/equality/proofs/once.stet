@@ -70,8 +70,6 @@ proof fn words_tell(terms: Terms, pair: Pair) {
 
   (a, b) = (terms.expression_of(pair.0), terms.expression_of(pair.1))
   spellings.decide_equality(band_laws, a, b)
-  spellings.decide_equality(Laws { associative: true }, a, b)
-  spellings.reflexive(Laws { associative: true }, u)
   spellings.alike_words_agree(band_laws, u, v)
   rewriting.more_laws_keep_equality(Laws { associative: true }, band_laws, a, b)
   if same(u, v) and has_inputs_once(u) and has_inputs_once(v) { are_one_word(u, v) }
